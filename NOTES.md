@@ -1,0 +1,21 @@
+# Notes
+
+## Open questions about the spec
+- **Does "shares block deliveries" mean dividing a hop's capacity, or sending one copy for all?**
+  It's read as dividing capacity. Each controller gets its own copy of each block.
+- **What is an allowance?** It's read as blocks in any one second, set by the operator. A
+  controller's own blocks count against its allowance too, and the office's radio has one.
+- **Does a controller have one route or several?** It's read as one at a time, which may change.
+- **May a relay restart while something behind it still needs the update?** Not while that one is
+  calling in, even if the new firmware could relay for it. If it has gone silent or has given up,
+  it holds the relay back only if the new firmware can't relay for it.
+
+## Rules that must always hold
+1. No restart is approved that would leave another controller without a compatible route to the
+   server.
+2. No relay is restarted while a controller behind it is still calling in for its update.
+3. A controller never restarts while it's watering.
+4. A controller never restarts before its whole image is verified.
+5. Blocks granted through a shared hop never exceed that hop's allowance.
+6. An interruption loses nothing: a download goes on from the blocks that the controller has, and
+   the server remembers who is behind whom.
