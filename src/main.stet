@@ -1,0 +1,52 @@
+// A firmware server for controllers that relay for one another. README.md says how to run it.
+import cli
+import error
+import net
+import serving
+import system
+import tasks
+import server/saved_state
+import ./link
+import ./serve { Server }
+import ./state { database }
+
+// Updates controllers that relay for one another. GROVE_KEY holds the key that they share.
+type Command =
+  | serve(ServeOptions)  // run the firmware server
+
+Command is cli.Cli
+
+data ServeOptions {
+  listen: net.Address,  // where controllers call in
+  data: cli.File?,      // the folder for what the server remembers (data by default)
+}
+
+fn run_server(options: ServeOptions) {
+  system.private_file_modes()
+  key = link.key_from_env()
+  data: Path = options.data?.path() else "data"
+  with saved_state.Store = database.open_in(data) {
+    _serving = serving.begin()
+    server = Server { socket: net.listen_udp(options.listen.host, options.listen.port), key }
+    Console.line("listening on {options.listen}")
+    was_told_to_stop = database.upkeep().run(
+      () => tasks.cancel_when(
+        () => {
+          server.run()
+          tasks.is_canceled()
+        },
+        () => { _ = Signal.wait_for_term() },
+      )
+    )
+
+    if not was_told_to_stop { fail error.other("the socket failed") }
+  }
+}
+
+// The exit code is 2 for a bad setting, 3 if the data is in use, 4 if it's damaged, and 1 for any
+// other failure.
+fn main() {
+  match cli.read<Command>("valley") {
+    :serve(options) => run_server(options)
+  }
+}

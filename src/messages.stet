@@ -1,0 +1,41 @@
+// What controllers and the server say to each other. PROTOCOL.md gives the meaning of each field.
+
+pub const max_controllers = 1_000
+pub const max_hops = 32
+pub const max_waterings = 8
+
+pub type ControllerId = Int where 1 <= it <= max_controllers
+
+// The relays between the office and a controller, from the office outward.
+pub type Route = List<ControllerId> where it.size <= max_hops and has_no_repeats(it)
+
+fn has_no_repeats(hops: [ControllerId]) -> Bool {
+  hops.all(hop => hops.count(other => other == hop) == 1)
+}
+
+pub data Firmware { version: u32, oldest_relayed: u32 } where oldest_relayed <= version
+
+// Both are in seconds, and count from when the check-in was sent, so no two clocks have to agree.
+pub data Watering { starts_in: u32, lasts: u32 } where lasts >= 1
+
+pub type Waterings = List<Watering> where it.size <= max_waterings
+
+// Puts one controller's check-ins in the order that they were sent.
+pub data Stamp { boot: u32, sequence: u32 }
+pub Stamp is Ordered
+
+// What a controller says about itself.
+pub data Report {
+  firmware: Firmware,
+  restart_seconds: u16,
+  route: Route = [],
+  waterings: Waterings = [],
+}
+
+pub data CheckIn { id: ControllerId, stamp: Stamp, report: Report } where not report.route.has(id)
+
+pub type Advice = wait | outdated(boot: u32)
+
+pub data Answer { id: ControllerId, stamp: Stamp, advice: Advice }
+
+pub type Message = check_in(CheckIn) | answer(Answer)

@@ -1,0 +1,138 @@
+// Writes and reads messages, laid out as PROTOCOL.md says.
+must only panic explicitly
+
+import cursor { Cursor }
+import ./messages {
+  Advice, Answer, CheckIn, ControllerId, Firmware, Message, Report, Route, Stamp, Watering,
+  Waterings,
+}
+
+data Malformed {}
+
+pub fn encode(message: Message) -> List<u8> {
+  var out = List<u8>()
+  match message {
+    :check_in(check_in) => {
+      out.push(1)
+      put_sender(edit out, check_in.id, check_in.stamp)
+      put_report(edit out, check_in.report)
+    }
+    :answer(answer) => {
+      out.push(2)
+      put_sender(edit out, answer.id, answer.stamp)
+      put_advice(edit out, answer.advice)
+    }
+  }
+
+  out
+}
+
+// Returns none unless the bytes are exactly one valid message.
+pub fn decode(bytes: [u8]) -> Message? {
+  var input = cursor.new(bytes)
+  message = read_message(edit input) catch _ { return none }
+  if input.is_at_end() { message } else { none }
+}
+
+fn read_message(edit input: Cursor) -> Message {
+  match input.u8() {
+    1 => :check_in(read_check_in(edit input))
+    2 => {
+      id = read_id(edit input)
+      stamp = read_stamp(edit input)
+      :answer(Answer { id, stamp, advice: read_advice(edit input) })
+    }
+    else => fail Malformed {}
+  }
+}
+
+// ## Check-ins
+
+fn put_report(edit out: List<u8>, report: Report) {
+  put_firmware(edit out, report.firmware)
+  out.put_be16(report.restart_seconds)
+  out.push(u8(report.route.size))
+  for hop in report.route { out.put_be16(u16(hop)) }
+
+  out.push(u8(report.waterings.size))
+  for watering in report.waterings {
+    out.put_be32(watering.starts_in)
+    out.put_be32(watering.lasts)
+  }
+}
+
+fn read_check_in(edit input: Cursor) -> CheckIn {
+  id = read_id(edit input)
+  stamp = read_stamp(edit input)
+  report = read_report(edit input)
+  if report.route.has(id) { fail Malformed {} }
+  CheckIn { id, stamp, report }
+}
+
+fn read_report(edit input: Cursor) -> Report {
+  firmware = read_firmware(edit input)
+  restart_seconds = input.be16()
+  route = Route.of(read_list(edit input, read_id)) else fail Malformed {}
+  waterings = Waterings.of(read_list(edit input, read_watering)) else fail Malformed {}
+  Report { firmware, restart_seconds, route, waterings }
+}
+
+fn read_watering(edit input: Cursor) -> Watering {
+  starts_in = input.be32()
+  lasts = input.be32()
+  if lasts == 0 { fail Malformed {} }
+  Watering { starts_in, lasts }
+}
+
+// ## Answers
+
+fn put_advice(edit out: List<u8>, advice: Advice) {
+  match advice {
+    :wait => out.push(0)
+    :outdated(boot) => {
+      out.push(1)
+      out.put_be32(boot)
+    }
+  }
+}
+
+fn read_advice(edit input: Cursor) -> Advice {
+  match input.u8() {
+    0 => :wait
+    1 => :outdated(input.be32())
+    else => fail Malformed {}
+  }
+}
+
+// ## Parts of several messages
+
+fn put_sender(edit out: List<u8>, id: ControllerId, stamp: Stamp) {
+  out.put_be16(u16(id))
+  out.put_be32(stamp.boot)
+  out.put_be32(stamp.sequence)
+}
+
+fn read_id(edit input: Cursor) -> ControllerId {
+  ControllerId.of(input.be16()) else fail Malformed {}
+}
+
+fn read_stamp(edit input: Cursor) -> Stamp { Stamp { boot: input.be32(), sequence: input.be32() } }
+
+fn put_firmware(edit out: List<u8>, firmware: Firmware) {
+  out.put_be32(firmware.version)
+  out.put_be32(firmware.oldest_relayed)
+}
+
+fn read_firmware(edit input: Cursor) -> Firmware {
+  version = input.be32()
+  oldest_relayed = input.be32()
+  if oldest_relayed > version { fail Malformed {} }
+  Firmware { version, oldest_relayed }
+}
+
+fn read_list<T: Owned, E>(edit input: Cursor, read_item: fn(edit Cursor) -> T fails E) -> List<T> {
+  var items = List<T>()
+  for _ in 0..input.u8() { items.push(read_item(edit input)) }
+
+  items
+}

@@ -1,0 +1,43 @@
+const check_in_bytes: List<u8> = concat([
+  [1, 0, 7],                     // a check-in from 7
+  [0, 0, 0, 2, 0, 0, 0, 9],      // boot 2, sequence 9
+  [0, 0, 0, 3, 0, 0, 0, 1],      // version 3, which relays for 1 and up
+  [0, 20],                       // 20 seconds to restart
+  [2, 0, 1, 0, 4],               // by way of 1 and 4
+  [1, 0, 0, 1, 0, 0, 0, 0, 60],  // waters in 256 seconds, for a minute
+])
+
+fn decode_with(at: Size, byte: u8) -> Message? {
+  var bytes = copy check_in_bytes
+  bytes[at] = byte
+  decode(bytes)
+}
+
+test "a check-in is laid out as documented" {
+  report = Report {
+    firmware: Firmware { version: 3, oldest_relayed: 1 },
+    restart_seconds: 20,
+    route: [1, 4],
+    waterings: [Watering { starts_in: 256, lasts: 60 }],
+  }
+
+  check_in = CheckIn { id: 7, stamp: Stamp { boot: 2, sequence: 9 }, report }
+  expect encode(:check_in(check_in)) == check_in_bytes
+}
+
+test "a check-in that makes no sense is refused" {
+  expect decode_with(2, 8) is not none
+  expect decode_with(2, 0) is none   // There's no controller 0.
+  expect decode_with(1, 4) is none   // Nor is there a 1,031.
+  expect decode_with(18, 4) is none  // The firmware can't relay for itself.
+  expect decode_with(25, 1) is none  // The route has a loop.
+  expect decode_with(25, 7) is none  // It's on its own route.
+  expect decode_with(34, 0) is none  // The watering takes no time.
+}
+
+test "a message reads back, but not with a byte more or less" (message: Message) {
+  bytes = encode(message)
+  expect decode(bytes) == message
+  expect decode(bytes[..bytes.size - 1]) is none
+  expect decode(concat([bytes, [0]])) is none
+}
