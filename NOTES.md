@@ -19,3 +19,6 @@
 5. Blocks granted through a shared hop never exceed that hop's allowance.
 6. An interruption loses nothing: a download goes on from the blocks that the controller has, and
    the server remembers who is behind whom.
+
+## Other rules
+- A controller that runs the release's version or a later one is left alone. Nothing is downgraded.

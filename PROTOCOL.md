@@ -16,6 +16,13 @@ before it, under the grove's key. One with a bad seal or a malformed message get
 | restart seconds | u16 | The longest that its restart takes |
 | route | list of u16 | Its relays, from the office outward: at most 32, all different, and not itself |
 | waterings | list of (u32, u32) | Its next waterings, at most 8: seconds until each starts (0 if it has), and seconds from then until it ends (at least 1) |
+| image | u8 and its fields | What's in its spare flash, as below |
+
+| u8 | Image | Fields |
+|-|-|-|
+| 0 | empty | |
+| 1 | partial | The 32-byte digest that was offered, a u16 count of the blocks that it has, and a list of at most 128 u16 numbers of blocks that it wants next |
+| 2 | whole | The SHA-256 that it has computed from the whole image in its flash |
 
 A controller checks in at least every 30 seconds, and acts only on the answer to its latest
 check-in. A second copy of a check-in gets no answer.
@@ -27,3 +34,5 @@ The check-in's id, boot and sequence, and then a u8 and its fields:
 |-|-|-|-|
 | 0 | wait | | There's nothing to do for now |
 | 1 | outdated | boot: u32 | The server has seen a later check-in, as when a controller's board was replaced. Go on with a higher boot than this |
+| 2 | up to date | | It runs the release, or something newer |
+| 3 | download | version: u32, oldest relayed: u32, size: u32, SHA-256: 32 bytes | Carry on with a partial image that has this digest. Discard any other image, and start on this one |

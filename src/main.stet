@@ -3,9 +3,11 @@ import cli
 import error
 import net
 import serving
+import settings
 import system
 import tasks
 import server/saved_state
+import ./config { Config }
 import ./link
 import ./serve { Server }
 import ./state { database }
@@ -18,16 +20,26 @@ Command is cli.Cli
 
 data ServeOptions {
   listen: net.Address,  // where controllers call in
+  config: cli.File,     // the JSON file that describes the release and the grove
   data: cli.File?,      // the folder for what the server remembers (data by default)
+}
+
+fn load_config() -> Config {
+  settings.load(() => {
+    :serve(options) = cli.given<Command>()
+    config.read_config(options.config.path())
+  })
 }
 
 fn run_server(options: ServeOptions) {
   system.private_file_modes()
   key = link.key_from_env()
+  loaded = load_config()
   data: Path = options.data?.path() else "data"
   with saved_state.Store = database.open_in(data) {
     _serving = serving.begin()
-    server = Server { socket: net.listen_udp(options.listen.host, options.listen.port), key }
+    socket = net.listen_udp(options.listen.host, options.listen.port)
+    server = Server { socket, key, config: loaded }
     Console.line("listening on {options.listen}")
     was_told_to_stop = database.upkeep().run(
       () => tasks.cancel_when(

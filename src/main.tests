@@ -3,15 +3,34 @@ import sha256
 import server/scenarios {
   checkpoint, power_loss, run_command, send_sigterm, start, udp_connect_to, write_bytes,
 }
-import ./messages { Advice, CheckIn, ControllerId, Firmware, Message, Report, Stamp }
+import ./messages { Advice, CheckIn, ControllerId, Firmware, Message, Release, Report, Stamp }
 import ./wire
 
 with scenarios
 
 const key = "an olive grove's key"
 
-fn with_server(scene: fn()) {
-  scenarios.run(main, settings: ["GROVE_KEY={key}", "serve", "--listen", "127.0.0.1:8090"], scene)
+// It has 20 full blocks and a short one, and no two are alike.
+const image: List<u8> = List.filled_by(20 * 512 + 100, i => u8(i % 251))
+
+const release = Release {
+  firmware: Firmware { version: 2, oldest_relayed: 2 },
+  size: image.size,
+  digest: sha256.sha256(image),
+}
+
+// `grove` is the members of the config that follow its release.
+fn config_text(grove: Str) -> Text {
+  `{"release": {"image": "image.bin", "version": 2, "oldest_relayed": 2}` + grove + "}"
+}
+
+fn with_server(grove: Str = "", scene: fn()) {
+  scenarios.run(
+    main,
+    settings: ["GROVE_KEY={key}", "serve", "--listen", "127.0.0.1:8090", "--config", "grove.json"],
+    files: [("grove.json", config_text(grove)), ("image.bin", image)],
+    scene,
+  )
 }
 
 fn sealed(message: Message, with_key: Str = key) -> List<u8> {
@@ -49,13 +68,40 @@ fn check_in(
 
 test "a repeated or overtaken check-in isn't acted on, even after a power failure" {
   with_server(() => {
-    expect check_in(1, 5) == :wait
+    expect check_in(1, 5) == :download(release)
     power_loss()
     start([])
     expect check_in(1, 5) is none
     expect check_in(1, 4) == :outdated(1)
-    expect check_in(1, 0, boot: 2) == :wait
+    expect check_in(1, 0, boot: 2) == :download(release)
     expect check_in(1, 6) == :outdated(2)
+  })
+}
+
+test "the release is offered until a controller has all of it, and never to a newer one" {
+  with_server(() => {
+    expect check_in(1, 1) == :download(release)
+    damaged = sha256.sha256(image[1..])
+    expect check_in(1, 2, Report { ..old_report, image: :whole(damaged) }) == :download(release)
+    expect check_in(1, 3, Report { ..old_report, image: :whole(release.digest) }) == :wait
+    expect check_in(1, 4, Report { ..old_report, firmware: release.firmware }) == :up_to_date
+    newer = Firmware { version: 3, oldest_relayed: 1 }
+    expect check_in(1, 5, Report { ..old_report, firmware: newer }) == :up_to_date
+  })
+}
+
+test "the server won't start with a bad config" {
+  (text, complaint) = each(
+    (config_text("").replace(`"version": 2`, `"version": 1`), "oldest_relayed"),
+    (config_text("").replace("image.bin", "empty.bin"), "is empty"),
+    (config_text("").replace("image.bin", "missing.bin"), "missing.bin"),
+    (config_text(`, "colour": 1`), "isn't allowed here"),
+  )
+
+  files: [(Str, [u8])] = [("grove.json", text), ("image.bin", image), ("empty.bin", [])]
+  scenarios.run(main, autostart: false, settings: ["GROVE_KEY={key}"], files: files, () => {
+    ended = run_command("serve --listen 127.0.0.1:8090 --config grove.json")
+    expect ended.exit_code == 2 and ended.stderr.contains(complaint)
   })
 }
 
@@ -66,13 +112,13 @@ test "only a sealed request gets a reply" {
     expect exchange(1, sealed(request, with_key: "some other grove's key")) is none
     expect exchange(1, wire.encode(request)) is none
     expect exchange(1, sealed(:answer(messages.Answer { id: 1, stamp, advice: :wait }))) is none
-    expect check_in(1, 1) == :wait
+    expect check_in(1, 1) == :download(release)
   })
 }
 
 test "the server won't start with a short key" {
   scenarios.run(main, autostart: false, () => {
-    ended = run_command("GROVE_KEY=olive serve --listen 127.0.0.1:8090")
+    ended = run_command("GROVE_KEY=olive serve --listen 127.0.0.1:8090 --config grove.json")
     expect ended.exit_code == 2 and ended.stderr.contains("GROVE_KEY")
   })
 }

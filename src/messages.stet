@@ -3,6 +3,9 @@
 pub const max_controllers = 1_000
 pub const max_hops = 32
 pub const max_waterings = 8
+pub const max_wanted_blocks = 128
+pub const block_size = 512
+pub const max_image_size = 16 << 20
 
 pub type ControllerId = Int where 1 <= it <= max_controllers
 
@@ -14,6 +17,23 @@ fn has_no_repeats(hops: [ControllerId]) -> Bool {
 }
 
 pub data Firmware { version: u32, oldest_relayed: u32 } where oldest_relayed <= version
+
+pub type Digest = [u8; 32]
+pub type ImageSize = Int where 1 <= it <= max_image_size
+
+// The firmware that the grove is being updated to.
+pub data Release { firmware: Firmware, size: ImageSize, digest: Digest }
+
+pub fn Release.block_count(self) -> Int { @size.ceil_div(block_size) }
+
+pub type WantedBlocks = List<u16> where it.size <= max_wanted_blocks
+
+// `digest` names the image, as the server offered it.
+pub data Download { digest: Digest, blocks_held: u16, wanted: WantedBlocks }
+
+// What's in a controller's spare flash. The digest of a `whole` image is the one that the
+// controller computed from that flash.
+pub type Image = empty | partial(Download) | whole(Digest)
 
 // Both are in seconds, and count from when the check-in was sent, so no two clocks have to agree.
 pub data Watering { starts_in: u32, lasts: u32 } where lasts >= 1
@@ -30,11 +50,12 @@ pub data Report {
   restart_seconds: u16,
   route: Route = [],
   waterings: Waterings = [],
+  image: Image = :empty,
 }
 
 pub data CheckIn { id: ControllerId, stamp: Stamp, report: Report } where not report.route.has(id)
 
-pub type Advice = wait | outdated(boot: u32)
+pub type Advice = wait | outdated(boot: u32) | up_to_date | download(Release)
 
 pub data Answer { id: ControllerId, stamp: Stamp, advice: Advice }
 

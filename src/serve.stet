@@ -2,13 +2,14 @@
 import net
 import tasks
 import server/rules
+import ./config { Config }
 import ./link { Key, Received }
 import ./messages { Answer, CheckIn, Message }
 import ./state { database }
 
 const max_requests_at_once = 256
 
-pub data Server { socket: net.Socket, key: Key }
+pub data Server { socket: net.Socket, key: Key, config: Config }
 
 // Returns when it's canceled, or if the socket fails.
 pub fn Server.run(self) {
@@ -25,7 +26,11 @@ pub fn Server.run(self) {
 
 // The answer leaves only once the check-in is on disk. If there's none, the controller calls again.
 fn Server.handle_check_in(self, sender: net.Peer, check_in: CheckIn) {
-  saved = database.change(rules.no_caller(), (state, _) => state.check_in(check_in)) catch e {
+  release = @config.build.release
+  saved = database.change(
+    rules.no_caller(),
+    (state, _) => state.check_in(check_in, release),
+  ) catch e {
     return Log.line("can't save a check-in from controller {check_in.id}: {e}")
   }
 

@@ -1,7 +1,7 @@
 // What the server remembers, and how a check-in changes it.
 import server/saved_state
 import server/store
-import ./messages { Advice, CheckIn, ControllerId, Report, Stamp }
+import ./messages { Advice, CheckIn, ControllerId, Release, Report, Stamp }
 
 pub data Controller { stamp: Stamp, report: Report }
 
@@ -24,7 +24,7 @@ pub State is saved_state.Stored {
 }
 
 // Returns none for a second copy of a check-in, which gets no answer.
-pub fn State.check_in(edit self, check_in: CheckIn) -> Advice? {
+pub fn State.check_in(edit self, check_in: CheckIn, release: Release) -> Advice? {
   CheckIn { id, stamp, report } = check_in
   if @controllers.get(id) is some(known) {
     if stamp == known.stamp { return none }
@@ -32,5 +32,6 @@ pub fn State.check_in(edit self, check_in: CheckIn) -> Advice? {
   }
 
   @controllers.put(id, Controller { stamp, report })
-  :wait
+  if report.firmware.version >= release.firmware.version { return :up_to_date }
+  if report.image == :whole(release.digest) { :wait } else { :download(release) }
 }

@@ -3,8 +3,8 @@ must only panic explicitly
 
 import cursor { Cursor }
 import ./messages {
-  Advice, Answer, CheckIn, ControllerId, Firmware, Message, Report, Route, Stamp, Watering,
-  Waterings,
+  Digest, Download, Image, ImageSize, Release, WantedBlocks, Advice, Answer, CheckIn, ControllerId,
+  Firmware, Message, Report, Route, Stamp, Watering, Waterings,
 }
 
 data Malformed {}
@@ -59,6 +59,25 @@ fn put_report(edit out: List<u8>, report: Report) {
     out.put_be32(watering.starts_in)
     out.put_be32(watering.lasts)
   }
+
+  put_image(edit out, report.image)
+}
+
+fn put_image(edit out: List<u8>, image: Image) {
+  match image {
+    :empty => out.push(0)
+    :partial(download) => {
+      out.push(1)
+      out.extend(download.digest)
+      out.put_be16(download.blocks_held)
+      out.push(u8(download.wanted.size))
+      for number in download.wanted { out.put_be16(number) }
+    }
+    :whole(digest) => {
+      out.push(2)
+      out.extend(digest)
+    }
+  }
 }
 
 fn read_check_in(edit input: Cursor) -> CheckIn {
@@ -74,7 +93,7 @@ fn read_report(edit input: Cursor) -> Report {
   restart_seconds = input.be16()
   route = Route.of(read_list(edit input, read_id)) else fail Malformed {}
   waterings = Waterings.of(read_list(edit input, read_watering)) else fail Malformed {}
-  Report { firmware, restart_seconds, route, waterings }
+  Report { firmware, restart_seconds, route, waterings, image: read_image(edit input) }
 }
 
 fn read_watering(edit input: Cursor) -> Watering {
@@ -82,6 +101,20 @@ fn read_watering(edit input: Cursor) -> Watering {
   lasts = input.be32()
   if lasts == 0 { fail Malformed {} }
   Watering { starts_in, lasts }
+}
+
+fn read_image(edit input: Cursor) -> Image {
+  match input.u8() {
+    0 => :empty
+    1 => {
+      digest = read_digest(edit input)
+      blocks_held = input.be16()
+      wanted = WantedBlocks.of(read_list(edit input, Cursor.be16)) else fail Malformed {}
+      :partial(Download { digest, blocks_held, wanted })
+    }
+    2 => :whole(read_digest(edit input))
+    else => fail Malformed {}
+  }
 }
 
 // ## Answers
@@ -93,6 +126,13 @@ fn put_advice(edit out: List<u8>, advice: Advice) {
       out.push(1)
       out.put_be32(boot)
     }
+    :up_to_date => out.push(2)
+    :download(release) => {
+      out.push(3)
+      put_firmware(edit out, release.firmware)
+      out.put_be32(u32(release.size))
+      out.extend(release.digest)
+    }
   }
 }
 
@@ -100,6 +140,12 @@ fn read_advice(edit input: Cursor) -> Advice {
   match input.u8() {
     0 => :wait
     1 => :outdated(input.be32())
+    2 => :up_to_date
+    3 => {
+      firmware = read_firmware(edit input)
+      size = ImageSize.of(input.be32()) else fail Malformed {}
+      :download(Release { firmware, size, digest: read_digest(edit input) })
+    }
     else => fail Malformed {}
   }
 }
@@ -128,6 +174,13 @@ fn read_firmware(edit input: Cursor) -> Firmware {
   oldest_relayed = input.be32()
   if oldest_relayed > version { fail Malformed {} }
   Firmware { version, oldest_relayed }
+}
+
+fn read_digest(edit input: Cursor) -> Digest {
+  var digest = [u8(0); 32]
+  for edit byte in digest { byte = input.u8() }
+
+  digest
 }
 
 fn read_list<T: Owned, E>(edit input: Cursor, read_item: fn(edit Cursor) -> T fails E) -> List<T> {

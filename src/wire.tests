@@ -5,6 +5,7 @@ const check_in_bytes: List<u8> = concat([
   [0, 20],                       // 20 seconds to restart
   [2, 0, 1, 0, 4],               // by way of 1 and 4
   [1, 0, 0, 1, 0, 0, 0, 0, 60],  // waters in 256 seconds, for a minute
+  [0],                           // has no image
 ])
 
 fn decode_with(at: Size, byte: u8) -> Message? {
