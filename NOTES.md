@@ -22,3 +22,4 @@
 
 ## Other rules
 - A controller that runs the release's version or a later one is left alone. Nothing is downgraded.
+- Controllers behind a hop take turns at one block each. Among newcomers, the farthest goes first.

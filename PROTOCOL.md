@@ -36,3 +36,11 @@ The check-in's id, boot and sequence, and then a u8 and its fields:
 | 1 | outdated | boot: u32 | The server has seen a later check-in, as when a controller's board was replaced. Go on with a higher boot than this |
 | 2 | up to date | | It runs the release, or something newer |
 | 3 | download | version: u32, oldest relayed: u32, size: u32, SHA-256: 32 bytes | Carry on with a partial image that has this digest. Discard any other image, and start on this one |
+
+## Block (kind 3, from the server)
+The controller's id (u16), the release's version (u32), the block's number (u16), its size (u16) and
+its bytes. Blocks are numbered from 0, and each but the last has 512 bytes.
+
+The server sends a round of blocks about once a second. Each block that a check-in wants is sent
+once, as the allowances permit, and the next check-in's list replaces what's left. A number past the
+end of the image is ignored. To recover a lost block, ask for it again.

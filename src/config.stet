@@ -1,24 +1,42 @@
 // The operator's file, which describes the release and the grove.
 import json { Json }
 import settings
+import ./allowance { Allowance, Allowances, office }
 import ./build { Build }
-import ./messages { Firmware, max_image_size }
+import ./messages { ControllerId, Firmware, max_image_size }
 
 data ReleaseFile { image: Path, version: u32, oldest_relayed: u32 }
   where oldest_relayed <= version, "oldest_relayed can't be above version"
 
-data ConfigFile is Json { release: ReleaseFile }
+data ControllerEntry { id: ControllerId, allowance: Allowance? }
 
-pub data Config { build: Build }
+data ConfigFile is Json {
+  release: ReleaseFile,
+  office_allowance: Allowance,
+  allowance: Allowance,
+  controllers: List<ControllerEntry>,
+}
+
+pub data Config { build: Build, allowances: Allowances }
 
 pub fn read_config(path: Path) -> Config {
   file = settings.read_json<ConfigFile>(path)
-  ReleaseFile { image, version, oldest_relayed } = file.release
+  var allowances = Allowances { usual: file.allowance }, listed = Set<ControllerId>()
+  allowances.exceptions[office] = file.office_allowance
+  for entry in file.controllers {
+    if not listed.add(entry.id) { fail settings.invalid("controllers", "has {entry.id} twice") }
+    if entry.allowance is some(own) { allowances.exceptions[entry.id] = own }
+  }
+
+  Config { build: read_build(file.release), allowances }
+}
+
+fn read_build(release: ReleaseFile) -> Build {
+  ReleaseFile { image, version, oldest_relayed } = release
   bytes = settings.read_file(image, max_image_size) catch e {
     fail settings.invalid("release.image", "can't be read: {e}")
   }
 
-  build = Build.of(Firmware { version, oldest_relayed }, bytes)
+  Build.of(Firmware { version, oldest_relayed }, bytes)
     else fail settings.invalid("release.image", "is empty")
-  Config { build }
 }

@@ -1,9 +1,13 @@
 // These tests run the real main on a simulated network, disk and clock.
 import sha256
+import sim
+import tasks
 import server/scenarios {
   checkpoint, power_loss, run_command, send_sigterm, start, udp_connect_to, write_bytes,
 }
-import ./messages { Advice, CheckIn, ControllerId, Firmware, Message, Release, Report, Stamp }
+import ./messages {
+  Advice, Block, CheckIn, Download, Route, ControllerId, Firmware, Message, Release, Report, Stamp,
+}
 import ./wire
 
 with scenarios
@@ -19,16 +23,18 @@ const release = Release {
   digest: sha256.sha256(image),
 }
 
-// `grove` is the members of the config that follow its release.
-fn config_text(grove: Str) -> Text {
-  `{"release": {"image": "image.bin", "version": 2, "oldest_relayed": 2}` + grove + "}"
+fn config_text(controllers: Str = "[]") -> Text {
+  `{"release": {"image": "image.bin", "version": 2, "oldest_relayed": 2}, `
+    + `"office_allowance": 50, "allowance": 30, "controllers": `
+    + controllers
+    + "}"
 }
 
-fn with_server(grove: Str = "", scene: fn()) {
+fn with_server(controllers: Str = "[]", scene: fn()) {
   scenarios.run(
     main,
     settings: ["GROVE_KEY={key}", "serve", "--listen", "127.0.0.1:8090", "--config", "grove.json"],
-    files: [("grove.json", config_text(grove)), ("image.bin", image)],
+    files: [("grove.json", config_text(controllers)), ("image.bin", image)],
     scene,
   )
 }
@@ -92,10 +98,12 @@ test "the release is offered until a controller has all of it, and never to a ne
 
 test "the server won't start with a bad config" {
   (text, complaint) = each(
-    (config_text("").replace(`"version": 2`, `"version": 1`), "oldest_relayed"),
-    (config_text("").replace("image.bin", "empty.bin"), "is empty"),
-    (config_text("").replace("image.bin", "missing.bin"), "missing.bin"),
-    (config_text(`, "colour": 1`), "isn't allowed here"),
+    (config_text().replace(`"version": 2`, `"version": 1`), "oldest_relayed"),
+    (config_text().replace("image.bin", "empty.bin"), "is empty"),
+    (config_text().replace("image.bin", "missing.bin"), "missing.bin"),
+    (config_text(`[{"id": 1, "colour": 1}]`), "isn't allowed here"),
+    (config_text(`[{"id": 1, "allowance": 0}]`), "allowance"),
+    (config_text(`[{"id": 1}, {"id": 1}]`), "twice"),
   )
 
   files: [(Str, [u8])] = [("grove.json", text), ("image.bin", image), ("empty.bin", [])]
@@ -128,5 +136,67 @@ test "SIGTERM stops the server cleanly" {
     since = checkpoint()
     send_sigterm()
     expect since.exit_codes() == [0]
+  })
+}
+
+// ## Downloads
+
+fn asking(wanted: [u16], route: Route = []) -> Report {
+  download = Download { digest: release.digest, blocks_held: 0, wanted }
+  Report { ..old_report, route, image: :partial(download) }
+}
+
+const all_blocks: List<u16> = List.filled_by(21, i => u16(i))
+
+// Listens until three seconds bring nothing. Each block comes with its time in milliseconds.
+fn receive_blocks(id: ControllerId) -> List<(Int, Block)> {
+  var arrivals = List<(Int, Block)>()
+  while exchange(id, [], 3s) is some(:block(block)) { arrivals.push((checkpoint().at, block)) }
+
+  arrivals
+}
+
+test "controllers that download at once share their hop's allowance in every second" {
+  with_server(controllers: `[{"id": 1, "allowance": 6}]`, () => {
+    sim.set_max_delay(0s)  // The test times blocks as they arrive, so it mustn't be woken late.
+    routes: [Route] = [[], [1], [1, 2]]
+    downloads = simulate(only: [], () => tasks.map_index(3, i => {
+      expect check_in(i + 1, 1, asking(all_blocks, routes[i])) == :download(release)
+      receive_blocks(i + 1)
+    }))
+
+    for arrivals in downloads {
+      expect arrivals.flat_map(((_, block)) => block.bytes) == image
+    }
+
+    // Any seven in a row span a second, and the 63 blocks take no more than 11 rounds.
+    times = downloads.flat_map(arrivals => arrivals.map(((at, _)) => at)).sorted()
+    for i in 6..times.size { expect times[i] - times[i - 6] >= 1000 }
+
+    expect times[62] - times[0] < 11_000
+  })
+}
+
+test "a download resumes with the missing blocks after the server is restarted" {
+  with_server(() => {
+    expect check_in(1, 1, asking(all_blocks)) == :download(release)
+    power_loss()
+    start([])
+    expect check_in(1, 2, asking([4, 20])) == :download(release)
+    expect receive_blocks(1).map(((_, block)) => block) == [
+      Block { id: 1, version: 2, number: 4, bytes: image[2048..2560] },
+      Block { id: 1, version: 2, number: 20, bytes: image[10240..] },
+    ]
+  })
+}
+
+test "no blocks are sent for another image, or from past the end of this one" {
+  with_server(() => {
+    expect check_in(1, 1, asking([21, 65535])) == :download(release)
+    expect receive_blocks(1).is_empty()
+
+    other = Download { digest: sha256.sha256("other"), blocks_held: 0, wanted: [0] }
+    expect check_in(1, 2, Report { ..old_report, image: :partial(other) }) == :download(release)
+    expect receive_blocks(1).is_empty()
   })
 }

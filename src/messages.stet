@@ -59,4 +59,7 @@ pub type Advice = wait | outdated(boot: u32) | up_to_date | download(Release)
 
 pub data Answer { id: ControllerId, stamp: Stamp, advice: Advice }
 
-pub type Message = check_in(CheckIn) | answer(Answer)
+pub type BlockBytes = List<u8> where 1 <= it.size <= block_size
+pub data Block { id: ControllerId, version: u32, number: u16, bytes: BlockBytes }
+
+pub type Message = check_in(CheckIn) | answer(Answer) | block(Block)

@@ -1,25 +1,61 @@
-// The server's side of the socket.
+// The server's side of the socket: it answers check-ins, and sends a round of blocks each second.
 import net
 import tasks
 import server/rules
+import ./allowance { Allowances, Grant }
 import ./config { Config }
+import ./downloads { Queue }
 import ./link { Key, Received }
-import ./messages { Answer, CheckIn, Message }
+import ./messages { Answer, CheckIn, ControllerId, Message }
 import ./state { database }
 
 const max_requests_at_once = 256
+const round_gap = 1s
+
+// The download queue, and where each controller last called from.
+type Dispatcher { queue: Queue = Queue(), addresses: Map<ControllerId, net.Peer> = Map() }
+
+shared port Deliveries = Dispatcher { ask, next_round }
+
+fn Dispatcher.ask(edit self, sender: net.Peer, check_in: CheckIn, wanted: [u16]) {
+  @addresses[check_in.id] = sender
+  @queue.ask(check_in.id, check_in.stamp, check_in.report.route, wanted)
+}
+
+fn Dispatcher.next_round(edit self, allowances: Allowances) -> List<(net.Peer, Grant)> {
+  @queue.share(allowances).map(grant => {
+    (@addresses.get(grant.to) else panic("whoever asked has an address"), grant)
+  })
+}
 
 pub data Server { socket: net.Socket, key: Key, config: Config }
 
 // Returns when it's canceled, or if the socket fails.
 pub fn Server.run(self) {
+  with Deliveries = Dispatcher {} {
+    tasks.cancel_when(() => @handle_requests(), () => @deliver_rounds())
+  }
+}
+
+// The gap runs from the end of one round to the start of the next, and also comes before the first.
+// So no second holds blocks of two rounds, even if sending is slow or the server is restarted.
+fn Server.deliver_rounds(self) {
+  while tasks.sleep(round_gap) is :woke {
+    for (address, grant) in Deliveries.next_round(@config.allowances) {
+      @send(address, :block(@config.build.block_for(grant.to, grant.block)))
+    }
+  }
+}
+
+fn Server.handle_requests(self) {
   tasks.workers<Received>(
     max_tasks: max_requests_at_once,
     limits: tasks.request_limits,
     () => if @key.receive(@socket) is some(received) { :ok(received) } else { :done },
     received => match received.message {
       :check_in(check_in) => @handle_check_in(received.sender, check_in)
-      :answer(_) => {}  // Two servers that replied to each other's answers would never stop.
+      // Two servers that replied to each other's replies would never stop.
+      :answer(_) | :block(_) => {}
     },
   )
 }
@@ -35,6 +71,8 @@ fn Server.handle_check_in(self, sender: net.Peer, check_in: CheckIn) {
   }
 
   advice = saved else return
+  wanted = if advice is :download(_) { @config.build.wanted_by(check_in.report.image) } else { [] }
+  if advice is not :outdated(_) { Deliveries.ask(sender, check_in, wanted) }
   @send(sender, :answer(Answer { id: check_in.id, stamp: check_in.stamp, advice }))
 }
 

@@ -3,8 +3,8 @@ must only panic explicitly
 
 import cursor { Cursor }
 import ./messages {
-  Digest, Download, Image, ImageSize, Release, WantedBlocks, Advice, Answer, CheckIn, ControllerId,
-  Firmware, Message, Report, Route, Stamp, Watering, Waterings,
+  Block, BlockBytes, Digest, Download, Image, ImageSize, Release, WantedBlocks, Advice, Answer,
+  CheckIn, ControllerId, Firmware, Message, Report, Route, Stamp, Watering, Waterings,
 }
 
 data Malformed {}
@@ -21,6 +21,10 @@ pub fn encode(message: Message) -> List<u8> {
       out.push(2)
       put_sender(edit out, answer.id, answer.stamp)
       put_advice(edit out, answer.advice)
+    }
+    :block(block) => {
+      out.push(3)
+      put_block(edit out, block)
     }
   }
 
@@ -42,6 +46,7 @@ fn read_message(edit input: Cursor) -> Message {
       stamp = read_stamp(edit input)
       :answer(Answer { id, stamp, advice: read_advice(edit input) })
     }
+    3 => :block(read_block(edit input))
     else => fail Malformed {}
   }
 }
@@ -148,6 +153,25 @@ fn read_advice(edit input: Cursor) -> Advice {
     }
     else => fail Malformed {}
   }
+}
+
+// ## Blocks
+
+fn put_block(edit out: List<u8>, block: Block) {
+  out.put_be16(u16(block.id))
+  out.put_be32(block.version)
+  out.put_be16(block.number)
+  out.put_be16(u16(block.bytes.size))
+  out.extend(block.bytes)
+}
+
+fn read_block(edit input: Cursor) -> Block {
+  id = read_id(edit input)
+  version = input.be32()
+  number = input.be16()
+  size = input.be16()
+  bytes = BlockBytes.of(copy input.bytes(size)) else fail Malformed {}
+  Block { id, version, number, bytes }
 }
 
 // ## Parts of several messages
