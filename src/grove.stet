@@ -1,0 +1,158 @@
+// Decides who may restart. A restart cuts off everything behind a controller for a while, and for
+// good if the new firmware can't relay for it, so each branch is updated from its far end.
+must only panic explicitly
+
+import ./messages { ControllerId, Release, Report, Stamp, Watering }
+
+// A controller has this long to begin an approved restart, counted from when it sent its check-in.
+pub const approval_seconds: u16 = 5
+
+// What the server knows about a controller, from its latest check-in.
+pub data Controller {
+  stamp: Stamp,
+  report: Report,
+  heard_at: Moment,
+  // The restart that this check-in was approved for. Until the next one, the controller may be
+  // running either firmware.
+  approved: Release? = none,
+}
+
+// All that a decision is made from.
+pub data Grove {
+  release: Release,
+  controllers: Map<ControllerId, Controller>,
+  // Controllers that are known to exist, but have never called in. They could be behind anyone.
+  unheard: List<ControllerId> = [],
+}
+
+// How far a controller has got, leaving aside the others.
+pub type Progress =
+  | downloading(blocks_held: u16)
+  | watering(until: Moment)
+  | ready
+  | restarting
+  | updated
+
+pub fn Grove.progress(self, controller: Controller) -> Progress {
+  report = controller.report
+  if report.firmware.version >= @release.firmware.version { return :updated }
+  if controller.approved is not none { return :restarting }
+  match report.image {
+    :whole(digest) if digest == @release.digest => {
+      watering = watering_in_the_way(report) else return :ready
+      ends_in = Int(watering.starts_in) + watering.lasts
+      :watering(controller.heard_at + Duration.from_seconds(ends_in))
+    }
+    :partial(download) if download.digest == @release.digest => :downloading(download.blocks_held)
+    else => :downloading(0)
+  }
+}
+
+fn watering_in_the_way(report: Report) -> Watering? {
+  back_in = Int(approval_seconds) + report.restart_seconds
+  report.waterings.first_where(watering => watering.starts_in < back_in)
+}
+
+// Why one controller keeps another from restarting.
+pub type Cause = unheard | waiting
+pub data Hold { by: ControllerId, cause: Cause }
+
+// If several controllers hold this one up, it names the farthest, which has to go first.
+pub fn Grove.hold_on(self, id: ControllerId) -> Hold? {
+  if @unheard.first() is some(by) { return Hold { by, cause: :unheard } }
+  cut_off = @cut_off_by(id)
+  holders = @controllers.filter_map((other, controller) => {
+    if other == id or not cut_off.has(other) { return none }
+    (Hold { by: other, cause: try @objection(controller) }, controller.report.route.size)
+  })
+
+  (hold, _) = try holders.max_by(((_, depth)) => depth)
+  hold
+}
+
+// Returns why a controller's relays can't restart yet.
+fn Grove.objection(self, controller: Controller) -> Cause? {
+  if @progress(controller) is :updated { none } else { :waiting }
+}
+
+// Returns a controller and all that depend on it. A route is only as fresh as its last check-in, so
+// when a relay moves, those behind it are taken to depend on both its old way and its new one.
+fn Grove.cut_off_by(self, id: ControllerId) -> Set<ControllerId> {
+  claim result.has(id)
+  claim every other, controller in @controllers {
+    if controller.report.route.any(hop => result.has(hop)) { result.has(other) }
+  }
+
+  var cut_off = Set<ControllerId>()
+  cut_off.add(id)
+  loop {
+    invariant cut_off.has(id)
+
+    more = @controllers.filter_map((other, controller) => {
+      is_new = not cut_off.has(other) and controller.report.route.any(hop => cut_off.has(hop))
+      if is_new { other } else { none }
+    })
+
+    if more.is_empty() { return cut_off }
+    cut_off.extend(more)
+  }
+}
+
+pub fn Grove.may_restart(self, id: ControllerId) -> Bool {
+  // The controller has verified its whole image, and it won't be watering.
+  claim if result {
+    @controllers.get(id) is some(controller)
+      and controller.report.image == :whole(@release.digest)
+      and stays_dry(controller.report)
+  }
+
+  // It's never a downgrade, which could leave it too old for its own relays.
+  claim if result {
+    @controllers[id].report.firmware.version < @release.firmware.version
+  }
+
+  claim if result { @unheard.is_empty() }
+
+  // The new firmware can relay for everything behind it.
+  claim if result {
+    every other, behind in @controllers {
+      if other != id and is_behind(self, behind, id) {
+        @release.firmware.oldest_relayed <= behind.report.firmware.version
+      }
+    }
+  }
+
+  // Nothing behind it is still waiting for the update.
+  claim if result {
+    every other, behind in @controllers {
+      if other != id and is_behind(self, behind, id) { not is_waiting(self, behind) }
+    }
+  }
+
+  controller = @controllers.get(id) else return false
+  @progress(controller) is :ready and @hold_on(id) is none
+}
+
+// ## The terms of the claims
+
+// Whenever it takes up the approval, no second of its restart falls in a watering.
+pub spec fn stays_dry(report: Report) -> Bool {
+  every watering in report.waterings {
+    every begins in 0..=Int(approval_seconds) {
+      every second in begins..begins + report.restart_seconds {
+        not (watering.starts_in <= second < Int(watering.starts_in) + watering.lasts)
+      }
+    }
+  }
+}
+
+// The relay is on its route, or on the route of one of its own relays.
+spec fn is_behind(grove: Grove, controller: Controller, relay: ControllerId) -> Bool {
+  any hop in controller.report.route {
+    hop == relay or (grove.controllers.get(hop) is some(nearer) and nearer.report.route.has(relay))
+  }
+}
+
+spec fn is_waiting(grove: Grove, controller: Controller) -> Bool {
+  controller.report.firmware.version < grove.release.firmware.version
+}

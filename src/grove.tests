@@ -1,0 +1,89 @@
+import ./messages { Download, Firmware, Route }
+
+const old_firmware = Firmware { version: 1, oldest_relayed: 1 }
+
+// It can't relay for the old firmware.
+const release = Release {
+  firmware: Firmware { version: 2, oldest_relayed: 2 },
+  size: 1000,
+  digest: [7; 32],
+}
+
+const noon = Moment.from_seconds(1_800_000_000)
+
+fn ready(route: Route = []) -> Controller {
+  image: messages.Image = :whole(release.digest)
+  report = Report { firmware: old_firmware, restart_seconds: 20, route, image }
+  Controller { stamp: Stamp { boot: 1, sequence: 1 }, report, heard_at: noon }
+}
+
+fn updated(route: Route = []) -> Controller {
+  var controller = ready(route)
+  controller.report.firmware = release.firmware
+  controller
+}
+
+// The controllers are numbered from 1.
+fn grove_of(controllers: [Controller]) -> Grove {
+  var grove = Grove { release, controllers: Map() }
+  for i, controller in controllers { grove.controllers[i + 1] = controller }
+
+  grove
+}
+
+fn Grove.approvable(self) -> List<ControllerId> {
+  @controllers.keys().filter(id => @may_restart(id))
+}
+
+test "a branch restarts from its far ends, and doesn't wait for another branch" {
+  var grove = grove_of([ready(), ready([1]), ready([1, 2]), ready([1]), ready()])
+  expect grove.approvable() == [3, 4, 5]
+  expect grove.hold_on(1) == Hold { by: 3, cause: :waiting }
+
+  grove.controllers[3] = updated([1, 2])
+  grove.controllers[4] = updated([1])
+  expect grove.approvable() == [2, 5]
+
+  grove.controllers[2] = updated([1])
+  expect grove.approvable() == [1, 5]
+}
+
+test "an approved restart holds its relays until the controller is back" {
+  grove = grove_of([ready(), Controller { ..ready([1]), approved: release }])
+  expect grove.approvable().is_empty()
+}
+
+test "a controller that has never called in holds everyone" {
+  grove = Grove { ..grove_of([ready()]), unheard: [9] }
+  expect grove.hold_on(1) == Hold { by: 9, cause: :unheard }
+}
+
+test "a controller follows its relays when they move" {
+  // 4 last called by way of 3, which has since moved behind 2, which has since moved behind 1.
+  grove = grove_of([ready(), updated([1]), updated([2]), ready([3])])
+  expect grove.hold_on(1) == Hold { by: 4, cause: :waiting }
+}
+
+test "routes that contradict each other hold both controllers" {
+  expect grove_of([ready([2]), ready([1])]).approvable().is_empty()
+}
+
+test "only the release's whole image will do" {
+  var controller = ready()
+  controller.report.image = each(
+    :empty,
+    :whole([8; 32]),
+    :partial(Download { digest: release.digest, blocks_held: 2, wanted: [] }),
+  )
+  expect not grove_of([controller]).may_restart(1)
+}
+
+test "a restart has to be over before the next watering, however late it's begun" {
+  (starts_in, is_allowed) = each((0, false), (24, false), (25, true), (4_000_000_000, true))
+  var controller = ready()
+  controller.report.waterings = [
+    Watering { starts_in: 9_000, lasts: 60 },
+    Watering { starts_in: u32(starts_in), lasts: 1 },
+  ]
+  expect grove_of([controller]).may_restart(1) == is_allowed
+}
