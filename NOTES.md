@@ -23,3 +23,10 @@
 ## Other rules
 - A controller that runs the release's version or a later one is left alone. Nothing is downgraded.
 - Controllers behind a hop take turns at one block each. Among newcomers, the farthest goes first.
+- Nobody restarts until every listed controller, and every relay on a reported route, has called in
+  once. Until then it could be behind anyone. A controller that isn't listed is served and protected
+  from its first check-in.
+- When a relay changes its route, those behind it count as behind both its old relays and its new
+  ones, until they call in again.
+- A restart is approved only if it would end by the next watering even when begun 5 seconds late.
+  Watering by the controllers behind a relay doesn't hold it up, since they water on their own.

@@ -4,6 +4,7 @@ import settings
 import ./allowance { Allowance, Allowances, office }
 import ./build { Build }
 import ./messages { ControllerId, Firmware, max_image_size }
+import ./state { Rollout }
 
 data ReleaseFile { image: Path, version: u32, oldest_relayed: u32 }
   where oldest_relayed <= version, "oldest_relayed can't be above version"
@@ -17,7 +18,7 @@ data ConfigFile is Json {
   controllers: List<ControllerEntry>,
 }
 
-pub data Config { build: Build, allowances: Allowances }
+pub data Config { build: Build, allowances: Allowances, rollout: Rollout }
 
 pub fn read_config(path: Path) -> Config {
   file = settings.read_json<ConfigFile>(path)
@@ -28,7 +29,9 @@ pub fn read_config(path: Path) -> Config {
     if entry.allowance is some(own) { allowances.exceptions[entry.id] = own }
   }
 
-  Config { build: read_build(file.release), allowances }
+  offered = read_build(file.release)
+  rollout = Rollout { release: offered.release, listed: listed.keys() }
+  Config { build: offered, allowances, rollout }
 }
 
 fn read_build(release: ReleaseFile) -> Build {

@@ -89,7 +89,7 @@ test "the release is offered until a controller has all of it, and never to a ne
     expect check_in(1, 1) == :download(release)
     damaged = sha256.sha256(image[1..])
     expect check_in(1, 2, Report { ..old_report, image: :whole(damaged) }) == :download(release)
-    expect check_in(1, 3, Report { ..old_report, image: :whole(release.digest) }) == :wait
+    expect check_in(1, 3, ready()) == approval
     expect check_in(1, 4, Report { ..old_report, firmware: release.firmware }) == :up_to_date
     newer = Firmware { version: 3, oldest_relayed: 1 }
     expect check_in(1, 5, Report { ..old_report, firmware: newer }) == :up_to_date
@@ -198,5 +198,67 @@ test "no blocks are sent for another image, or from past the end of this one" {
     other = Download { digest: sha256.sha256("other"), blocks_held: 0, wanted: [0] }
     expect check_in(1, 2, Report { ..old_report, image: :partial(other) }) == :download(release)
     expect receive_blocks(1).is_empty()
+  })
+}
+
+// ## Restarts
+
+const approval: Advice = :restart(release.digest, 5)
+
+fn ready(route: Route = []) -> Report {
+  Report { ..old_report, route, image: :whole(release.digest) }
+}
+
+fn updated(route: Route = []) -> Report {
+  Report { ..old_report, route, firmware: release.firmware }
+}
+
+test "a relay restarts only once the controller behind it is back on the new firmware" {
+  with_server(controllers: `[{"id": 1}, {"id": 2}]`, () => {
+    expect check_in(1, 1, ready()) == :wait
+    expect check_in(2, 1, ready([1])) == approval
+    expect check_in(1, 2, ready()) == :wait
+    expect check_in(2, 1, updated([1]), boot: 2) == :up_to_date
+    expect check_in(1, 3, ready()) == approval
+  })
+}
+
+test "a relay that nobody listed is waited for too" {
+  with_server(() => {
+    expect check_in(3, 1, updated([1, 2])) == :up_to_date
+    expect check_in(1, 1, ready()) == :wait
+    expect check_in(2, 1, updated([1])) == :up_to_date
+    expect check_in(1, 2, ready()) == approval
+  })
+}
+
+test "an approval that wasn't used is decided afresh" {
+  with_server(() => {
+    expect check_in(1, 1, ready()) == approval
+    watering = Report { ..ready(), waterings: [messages.Watering { starts_in: 0, lasts: 60 }] }
+    expect check_in(1, 2, watering) == :wait
+    expect check_in(1, 3, ready()) == approval
+  })
+}
+
+test "when a whole branch calls in at once, only its far end is approved" {
+  with_server(controllers: `[{"id": 1}, {"id": 2}, {"id": 3}]`, () => {
+    routes: [Route] = [[], [1], [1, 2]]
+    simulate(only: [], () => {
+      first = tasks.map_index(3, i => check_in(i + 1, 1, ready(routes[i])))
+      expect first[0] == :wait and first[1] == :wait
+      second = tasks.map_index(3, i => check_in(i + 1, 2, ready(routes[i])))
+      expect second == [:wait, :wait, approval]
+    })
+  })
+}
+
+// This runs many times, with a crash, a power loss or a failing disk at each step of the move.
+test "whatever fails, a controller that was answered isn't forgotten by its new relay" {
+  with_server(() => {
+    expect check_in(1, 1) is not none and check_in(2, 1) is not none
+    moved = simulate(() => check_in(2, 2, Report { ..old_report, route: [1] }))
+    advice = check_in(1, 2, ready())
+    expect advice == :wait or (moved is none and advice == approval)
   })
 }

@@ -55,7 +55,12 @@ pub data Report {
 
 pub data CheckIn { id: ControllerId, stamp: Stamp, report: Report } where not report.route.has(id)
 
-pub type Advice = wait | outdated(boot: u32) | up_to_date | download(Release)
+pub type Advice =
+  | wait
+  | outdated(boot: u32)
+  | up_to_date
+  | download(Release)
+  | restart(digest: Digest, within_seconds: u16)
 
 pub data Answer { id: ControllerId, stamp: Stamp, advice: Advice }
 

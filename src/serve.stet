@@ -62,15 +62,16 @@ fn Server.handle_requests(self) {
 
 // The answer leaves only once the check-in is on disk. If there's none, the controller calls again.
 fn Server.handle_check_in(self, sender: net.Peer, check_in: CheckIn) {
-  release = @config.build.release
+  rollout = @config.rollout
   saved = database.change(
     rules.no_caller(),
-    (state, _) => state.check_in(check_in, release),
+    (state, tx) => state.check_in(check_in, rollout, tx.now),
   ) catch e {
     return Log.line("can't save a check-in from controller {check_in.id}: {e}")
   }
 
   advice = saved else return
+  if advice is :restart(_, _) { Log.line("controller {check_in.id} may restart") }
   wanted = if advice is :download(_) { @config.build.wanted_by(check_in.report.image) } else { [] }
   if advice is not :outdated(_) { Deliveries.ask(sender, check_in, wanted) }
   @send(sender, :answer(Answer { id: check_in.id, stamp: check_in.stamp, advice }))

@@ -1,9 +1,11 @@
 // What the server remembers, and how a check-in changes it.
 import server/saved_state
 import server/store
-import ./messages { Advice, CheckIn, ControllerId, Release, Report, Stamp }
+import ./grove { Controller, Grove, approval_seconds, stays_dry }
+import ./messages { Advice, CheckIn, ControllerId, Release }
 
-pub data Controller { stamp: Stamp, report: Report }
+// The operator's part of a decision.
+pub data Rollout { release: Release, listed: List<ControllerId> = [] }
 
 pub type State { pub readonly controllers: store.Table<ControllerId, Controller> = store.Table() }
 pub State is store.Tables
@@ -24,14 +26,68 @@ pub State is saved_state.Stored {
 }
 
 // Returns none for a second copy of a check-in, which gets no answer.
-pub fn State.check_in(edit self, check_in: CheckIn, release: Release) -> Advice? {
+pub fn State.check_in(edit self, check_in: CheckIn, rollout: Rollout, now: Moment) -> Advice? {
+  // A restart is approved only for a verified image, clear of every watering, and is recorded.
+  claim if result is some(:restart(digest, within_seconds)) {
+    digest == rollout.release.digest
+      and check_in.report.image == :whole(digest)
+      and within_seconds == approval_seconds
+      and stays_dry(check_in.report)
+      and @controllers.row(check_in.id)?.approved == rollout.release
+  }
+
+  // No approval takes away another controller's compatible route.
+  claim if result is some(:restart(_, _)) {
+    every id: ControllerId {
+      if id != check_in.id and has_compatible_route(old self, id) { has_compatible_route(self, id) }
+    }
+  }
+
+  // Nor is one given before every listed controller has said where it is.
+  claim if result is some(:restart(_, _)) {
+    every id in rollout.listed { @controllers.row(id) is not none }
+  }
+
   CheckIn { id, stamp, report } = check_in
   if @controllers.get(id) is some(known) {
     if stamp == known.stamp { return none }
     if stamp < known.stamp { return :outdated(known.stamp.boot) }
   }
 
-  @controllers.put(id, Controller { stamp, report })
+  // This ends any earlier approval, since a controller acts only on its latest check-in's answer.
+  controller = Controller { stamp, report, heard_at: now }
+  @controllers.put(id, controller)
+
+  release = rollout.release
   if report.firmware.version >= release.firmware.version { return :up_to_date }
-  if report.image == :whole(release.digest) { :wait } else { :download(release) }
+  if report.image != :whole(release.digest) { return :download(release) }
+  if not @grove(rollout).may_restart(id) { return :wait }
+  @controllers.put(id, Controller { ..controller, approved: release })
+  :restart(release.digest, approval_seconds)
+}
+
+pub fn State.grove(self, rollout: Rollout) -> Grove {
+  controllers = @controllers.all().to_map()
+  Grove { release: rollout.release, controllers, unheard: unheard(controllers, rollout) }
+}
+
+// A relay on someone's route exists, whether or not the operator listed it.
+fn unheard(controllers: Map<ControllerId, Controller>, rollout: Rollout) -> List<ControllerId> {
+  claim every id in rollout.listed { controllers.has(id) or result.has(id) }
+
+  var relays = Set<ControllerId>()
+  for _, controller in controllers { relays.extend(controller.report.route) }
+
+  (rollout.listed + relays.keys()).filter(id => not controllers.has(id))
+}
+
+// Each of its relays can relay for it, whether or not an approved restart has happened yet.
+spec fn has_compatible_route(state: State, id: ControllerId) -> Bool {
+  state.controllers.row(id) is some(controller) and every hop in controller.report.route {
+    if state.controllers.row(hop) is some(relay) {
+      version = controller.report.firmware.version
+      relay.report.firmware.oldest_relayed <= version
+        and if relay.approved is some(next) { next.firmware.oldest_relayed <= version }
+    }
+  }
 }

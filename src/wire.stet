@@ -138,6 +138,11 @@ fn put_advice(edit out: List<u8>, advice: Advice) {
       out.put_be32(u32(release.size))
       out.extend(release.digest)
     }
+    :restart(digest, within_seconds) => {
+      out.push(4)
+      out.extend(digest)
+      out.put_be16(within_seconds)
+    }
   }
 }
 
@@ -151,6 +156,7 @@ fn read_advice(edit input: Cursor) -> Advice {
       size = ImageSize.of(input.be32()) else fail Malformed {}
       :download(Release { firmware, size, digest: read_digest(edit input) })
     }
+    4 => :restart(read_digest(edit input), input.be16())
     else => fail Malformed {}
   }
 }
