@@ -7,19 +7,38 @@ import ./messages { ControllerId, Release, Report, Stamp, Watering }
 // A controller has this long to begin an approved restart, counted from when it sent its check-in.
 pub const approval_seconds: u16 = 5
 
+// A controller that's unheard for this long is no longer waited for.
+const silence = 10m
+
+// Controllers call in at least every 30 seconds, so a longer gap than this was an outage.
+const longest_gap = 1m
+
 // What the server knows about a controller, from its latest check-in.
 pub data Controller {
   stamp: Stamp,
   report: Report,
   heard_at: Moment,
+  in_touch_since: Moment,  // when its last outage ended
   // The restart that this check-in was approved for. Until the next one, the controller may be
   // running either firmware.
   approved: Release? = none,
 }
 
+pub fn Controller.new(stamp: Stamp, report: Report, now: Moment) -> Controller {
+  Controller { stamp, report, heard_at: now, in_touch_since: now }
+}
+
+// This ends any approval, since a controller acts only on the answer to its latest check-in.
+pub fn Controller.after_check_in(self, stamp: Stamp, report: Report, now: Moment) -> Controller {
+  var next = Controller(stamp, report, now)
+  if now - @heard_at <= longest_gap { next.in_touch_since = @in_touch_since }
+  next
+}
+
 // All that a decision is made from.
 pub data Grove {
   release: Release,
+  now: Moment,
   controllers: Map<ControllerId, Controller>,
   // Controllers that are known to exist, but have never called in. They could be behind anyone.
   unheard: List<ControllerId> = [],
@@ -32,10 +51,12 @@ pub type Progress =
   | ready
   | restarting
   | updated
+  | silent(since: Moment)
 
 pub fn Grove.progress(self, controller: Controller) -> Progress {
   report = controller.report
   if report.firmware.version >= @release.firmware.version { return :updated }
+  if @is_silent(controller) { return :silent(controller.heard_at) }
   if controller.approved is not none { return :restarting }
   match report.image {
     :whole(digest) if digest == @release.digest => {
@@ -48,16 +69,26 @@ pub fn Grove.progress(self, controller: Controller) -> Progress {
   }
 }
 
+// Once a relay is back from an outage, those behind it get the whole time again to call in. An
+// outage of the server's own counts as one for every relay.
+fn Grove.is_silent(self, controller: Controller) -> Bool {
+  @now - controller.heard_at >= silence and controller.report.route.all(hop => {
+    relay = @controllers.get(hop) else return true
+    @now - relay.in_touch_since >= silence
+  })
+}
+
 fn watering_in_the_way(report: Report) -> Watering? {
   back_in = Int(approval_seconds) + report.restart_seconds
   report.waterings.first_where(watering => watering.starts_in < back_in)
 }
 
 // Why one controller keeps another from restarting.
-pub type Cause = unheard | waiting
+pub type Cause = unheard | waiting | too_old
 pub data Hold { by: ControllerId, cause: Cause }
 
-// If several controllers hold this one up, it names the farthest, which has to go first.
+// If several controllers hold this one up, it names one that needs a visit, or else the farthest,
+// which has to go first.
 pub fn Grove.hold_on(self, id: ControllerId) -> Hold? {
   if @unheard.first() is some(by) { return Hold { by, cause: :unheard } }
   cut_off = @cut_off_by(id)
@@ -66,13 +97,20 @@ pub fn Grove.hold_on(self, id: ControllerId) -> Hold? {
     (Hold { by: other, cause: try @objection(controller) }, controller.report.route.size)
   })
 
-  (hold, _) = try holders.max_by(((_, depth)) => depth)
+  (hold, _) = try holders.max_by(((found, depth)) => (found.cause is :too_old, depth))
   hold
 }
 
 // Returns why a controller's relays can't restart yet.
 fn Grove.objection(self, controller: Controller) -> Cause? {
-  if @progress(controller) is :updated { none } else { :waiting }
+  match @progress(controller) {
+    :updated => none
+    :downloading(_) | :watering(_) | :ready | :restarting => :waiting
+    :silent(_) => {
+      is_relayed = @release.firmware.oldest_relayed <= controller.report.firmware.version
+      if is_relayed { none } else { :too_old }
+    }
+  }
 }
 
 // Returns a controller and all that depend on it. A route is only as fresh as its last check-in, so
@@ -155,4 +193,5 @@ spec fn is_behind(grove: Grove, controller: Controller, relay: ControllerId) -> 
 
 spec fn is_waiting(grove: Grove, controller: Controller) -> Bool {
   controller.report.firmware.version < grove.release.firmware.version
+    and grove.now - controller.heard_at < 10m
 }

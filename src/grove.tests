@@ -14,7 +14,10 @@ const noon = Moment.from_seconds(1_800_000_000)
 fn ready(route: Route = []) -> Controller {
   image: messages.Image = :whole(release.digest)
   report = Report { firmware: old_firmware, restart_seconds: 20, route, image }
-  Controller { stamp: Stamp { boot: 1, sequence: 1 }, report, heard_at: noon }
+  Controller {
+    ..Controller(Stamp { boot: 1, sequence: 1 }, report, noon),
+    in_touch_since: noon - 9h,
+  }
 }
 
 fn updated(route: Route = []) -> Controller {
@@ -25,7 +28,7 @@ fn updated(route: Route = []) -> Controller {
 
 // The controllers are numbered from 1.
 fn grove_of(controllers: [Controller]) -> Grove {
-  var grove = Grove { release, controllers: Map() }
+  var grove = Grove { release, now: noon, controllers: Map() }
   for i, controller in controllers { grove.controllers[i + 1] = controller }
 
   grove
@@ -86,4 +89,31 @@ test "a restart has to be over before the next watering, however late it's begun
     Watering { starts_in: u32(starts_in), lasts: 1 },
   ]
   expect grove_of([controller]).may_restart(1) == is_allowed
+}
+
+// A relay, and one behind it that last called so long ago. The release can relay for `oldest` on.
+fn with_quiet_one(ago: Duration, oldest: u32) -> Grove {
+  var grove = grove_of([ready(), Controller { ..ready([1]), heard_at: noon - ago }])
+  grove.release.firmware = Firmware { version: 2, oldest_relayed: oldest }
+  grove
+}
+
+test "a silent controller holds its relay only if the release can't relay for it" {
+  expect with_quiet_one(10m - 1ms, oldest: 1).hold_on(1) == Hold { by: 2, cause: :waiting }
+  expect with_quiet_one(10m, oldest: 1).may_restart(1)
+  expect with_quiet_one(each(10m, 99_999h), oldest: 2).hold_on(1) == Hold { by: 2, cause: :too_old }
+}
+
+test "setting the clock back makes nobody silent" {
+  expect with_quiet_one(-24h, oldest: 1).hold_on(1) == Hold { by: 2, cause: :waiting }
+}
+
+test "a controller that needs a visit is named before a farther one that's busy" {
+  grove = grove_of([
+    ready(),
+    Controller { ..ready([1]), heard_at: noon - 1h },
+    updated([1]),
+    ready([1, 3]),
+  ])
+  expect grove.hold_on(1) == Hold { by: 2, cause: :too_old }
 }

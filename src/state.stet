@@ -36,39 +36,51 @@ pub fn State.check_in(edit self, check_in: CheckIn, rollout: Rollout, now: Momen
       and @controllers.row(check_in.id)?.approved == rollout.release
   }
 
-  // No approval takes away another controller's compatible route.
+  // The release can relay for every controller whose route passes through this one.
   claim if result is some(:restart(_, _)) {
     every id: ControllerId {
-      if id != check_in.id and has_compatible_route(old self, id) { has_compatible_route(self, id) }
+      if @controllers.row(id) is some(other)
+          and other.report.route.has(check_in.id)
+          and id != check_in.id {
+        rollout.release.firmware.oldest_relayed <= other.report.firmware.version
+      }
     }
   }
 
-  // Nor is one given before every listed controller has said where it is.
+  // Every listed controller has said where it is.
   claim if result is some(:restart(_, _)) {
     every id in rollout.listed { @controllers.row(id) is not none }
   }
 
   CheckIn { id, stamp, report } = check_in
-  if @controllers.get(id) is some(known) {
-    if stamp == known.stamp { return none }
-    if stamp < known.stamp { return :outdated(known.stamp.boot) }
+  controller = match @controllers.get(id) {
+    none => Controller(stamp, report, now)
+    some(known) if stamp == known.stamp => return none
+    some(known) if stamp < known.stamp => return :outdated(known.stamp.boot)
+    some(known) => known.after_check_in(stamp, report, now)
   }
 
-  // This ends any earlier approval, since a controller acts only on its latest check-in's answer.
-  controller = Controller { stamp, report, heard_at: now }
   @controllers.put(id, controller)
 
   release = rollout.release
   if report.firmware.version >= release.firmware.version { return :up_to_date }
   if report.image != :whole(release.digest) { return :download(release) }
-  if not @grove(rollout).may_restart(id) { return :wait }
-  @controllers.put(id, Controller { ..controller, approved: release })
-  :restart(release.digest, approval_seconds)
+  if @try_approve(id, rollout, now) { :restart(release.digest, approval_seconds) } else { :wait }
 }
 
-pub fn State.grove(self, rollout: Rollout) -> Grove {
+fn State.try_approve(edit self, id: ControllerId, rollout: Rollout, now: Moment) -> Bool {
+  // No approval takes away another controller's compatible route.
+  claim every other: ControllerId {
+    if other != id and has_compatible_route(old self, other) { has_compatible_route(self, other) }
+  }
+
+  if not @grove(rollout, now).may_restart(id) { return false }
+  @controllers.update(id, controller => { controller.approved = rollout.release })
+}
+
+pub fn State.grove(self, rollout: Rollout, now: Moment) -> Grove {
   controllers = @controllers.all().to_map()
-  Grove { release: rollout.release, controllers, unheard: unheard(controllers, rollout) }
+  Grove { release: rollout.release, now, controllers, unheard: unheard(controllers, rollout) }
 }
 
 // A relay on someone's route exists, whether or not the operator listed it.
