@@ -33,3 +33,5 @@
 - A controller is silent after 10 minutes without a check-in. The 10 minutes start again when one of
   its relays calls in after a gap of over a minute, since the outage may have been the relay's or
   the server's.
+- A controller that comes back on older firmware from three approved restarts has given up. It's
+  offered nothing more until the release has a different image.

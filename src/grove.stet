@@ -2,7 +2,7 @@
 // good if the new firmware can't relay for it, so each branch is updated from its far end.
 must only panic explicitly
 
-import ./messages { ControllerId, Release, Report, Stamp, Watering }
+import ./messages { ControllerId, Digest, Release, Report, Stamp, Watering }
 
 // A controller has this long to begin an approved restart, counted from when it sent its check-in.
 pub const approval_seconds: u16 = 5
@@ -13,6 +13,14 @@ const silence = 10m
 // Controllers call in at least every 30 seconds, so a longer gap than this was an outage.
 const longest_gap = 1m
 
+// Each try cuts off everything behind the controller, so an image that won't boot isn't tried for
+// ever.
+const max_failed_restarts = 3
+pub type FailureCount = Int where 0 <= it <= max_failed_restarts
+
+// Approved restarts into one image from which a controller came back on older firmware.
+pub data Failures { digest: Digest, count: FailureCount }
+
 // What the server knows about a controller, from its latest check-in.
 pub data Controller {
   stamp: Stamp,
@@ -22,6 +30,7 @@ pub data Controller {
   // The restart that this check-in was approved for. Until the next one, the controller may be
   // running either firmware.
   approved: Release? = none,
+  failures: Failures? = none,
 }
 
 pub fn Controller.new(stamp: Stamp, report: Report, now: Moment) -> Controller {
@@ -32,7 +41,24 @@ pub fn Controller.new(stamp: Stamp, report: Report, now: Moment) -> Controller {
 pub fn Controller.after_check_in(self, stamp: Stamp, report: Report, now: Moment) -> Controller {
   var next = Controller(stamp, report, now)
   if now - @heard_at <= longest_gap { next.in_touch_since = @in_touch_since }
+  next.failures = @failures
+  if @approved is some(tried)
+      and stamp.boot > @stamp.boot
+      and report.firmware.version < tried.firmware.version {
+    count = FailureCount.of(@failures_with(tried) + 1)
+      else panic("a controller that has given up isn't approved")
+    next.failures = Failures { digest: tried.digest, count }
+  }
+
   next
+}
+
+fn Controller.failures_with(self, release: Release) -> FailureCount {
+  if @failures is some(failures) and failures.digest == release.digest { failures.count } else { 0 }
+}
+
+pub fn Controller.has_given_up(self, release: Release) -> Bool {
+  @failures_with(release) >= max_failed_restarts
 }
 
 // All that a decision is made from.
@@ -52,10 +78,12 @@ pub type Progress =
   | restarting
   | updated
   | silent(since: Moment)
+  | gave_up
 
 pub fn Grove.progress(self, controller: Controller) -> Progress {
   report = controller.report
   if report.firmware.version >= @release.firmware.version { return :updated }
+  if controller.has_given_up(@release) { return :gave_up }
   if @is_silent(controller) { return :silent(controller.heard_at) }
   if controller.approved is not none { return :restarting }
   match report.image {
@@ -106,7 +134,7 @@ fn Grove.objection(self, controller: Controller) -> Cause? {
   match @progress(controller) {
     :updated => none
     :downloading(_) | :watering(_) | :ready | :restarting => :waiting
-    :silent(_) => {
+    :silent(_) | :gave_up => {
       is_relayed = @release.firmware.oldest_relayed <= controller.report.firmware.version
       if is_relayed { none } else { :too_old }
     }
@@ -194,4 +222,7 @@ spec fn is_behind(grove: Grove, controller: Controller, relay: ControllerId) -> 
 spec fn is_waiting(grove: Grove, controller: Controller) -> Bool {
   controller.report.firmware.version < grove.release.firmware.version
     and grove.now - controller.heard_at < 10m
+    and not (controller.failures is some(failures)
+      and failures.digest == grove.release.digest
+      and failures.count >= 3)
 }

@@ -64,6 +64,7 @@ pub fn State.check_in(edit self, check_in: CheckIn, rollout: Rollout, now: Momen
 
   release = rollout.release
   if report.firmware.version >= release.firmware.version { return :up_to_date }
+  if controller.has_given_up(release) { return :wait }
   if report.image != :whole(release.digest) { return :download(release) }
   if @try_approve(id, rollout, now) { :restart(release.digest, approval_seconds) } else { :wait }
 }

@@ -42,6 +42,37 @@ test "after an outage, a relay waits ten minutes for the controller behind it" {
   expect office.hear(1) == approval
 }
 
+// Controller 2 is behind 1, and has come back on the old firmware after each of three approvals.
+fn after_three_failures(oldest_relayed: u32) -> Office {
+  var office = Office {}
+  office.rollout.release.firmware = Firmware { version: 2, oldest_relayed }
+  expect office.hear(2, [1]) == :wait
+  for _ in 0..3 {
+    expect office.hear(1) == :wait and office.hear(2, [1]) == approval
+    office.boot += 1
+  }
+
+  expect office.hear(2, [1]) == :wait
+  office
+}
+
+test "a controller that can't boot the release holds its relay only if it would be stranded" {
+  var compatible = after_three_failures(1), incompatible = after_three_failures(2)
+  expect compatible.hear(1) == approval
+  expect incompatible.hear(1) == :wait
+}
+
+test "a different image gets new tries" {
+  var office = after_three_failures(2)
+  office.rollout.release.digest = [8; 32]
+  expect office.hear(2, [1]) == :restart([8; 32], 5)
+}
+
+test "an approval that's lost isn't a failure" {
+  var office = Office {}
+  for _ in 0..9 { expect office.hear(1) == approval }
+}
+
 test "the store refuses a change that puts an earlier check-in back" {
   var office = Office {}
   _ = office.hear(1)
