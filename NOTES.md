@@ -35,3 +35,5 @@
   the server's.
 - A controller that comes back on older firmware from three approved restarts has given up. It's
   offered nothing more until the release has a different image.
+- A controller is forgotten only if the config retires it, and then at each start of the server. If
+  it calls in after that, it's treated as new.

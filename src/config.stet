@@ -16,6 +16,7 @@ data ConfigFile is Json {
   office_allowance: Allowance,
   allowance: Allowance,
   controllers: List<ControllerEntry>,
+  retired: List<ControllerId> = [],
 }
 
 pub data Config { build: Build, allowances: Allowances, rollout: Rollout }
@@ -29,8 +30,12 @@ pub fn read_config(path: Path) -> Config {
     if entry.allowance is some(own) { allowances.exceptions[entry.id] = own }
   }
 
+  if file.retired.first_where(id => listed.has(id)) is some(id) {
+    fail settings.invalid("retired", "has {id}, which is also in controllers")
+  }
+
   offered = read_build(file.release)
-  rollout = Rollout { release: offered.release, listed: listed.keys() }
+  rollout = Rollout { release: offered.release, listed: listed.keys(), retired: file.retired }
   Config { build: offered, allowances, rollout }
 }
 

@@ -6,6 +6,7 @@ import serving
 import settings
 import system
 import tasks
+import server/rules
 import server/saved_state
 import ./config { Config }
 import ./link
@@ -37,6 +38,8 @@ fn run_server(options: ServeOptions) {
   loaded = load_config()
   data: Path = options.data?.path() else "data"
   with saved_state.Store = database.open_in(data) {
+    retired = loaded.rollout.retired
+    database.change(rules.no_caller(), (state, _) => state.forget(retired))
     _serving = serving.begin()
     socket = net.listen_udp(options.listen.host, options.listen.port)
     server = Server { socket, key, config: loaded }

@@ -3,7 +3,7 @@ import sha256
 import sim
 import tasks
 import server/scenarios {
-  checkpoint, power_loss, run_command, send_sigterm, start, udp_connect_to, write_bytes,
+  checkpoint, power_loss, run_command, send_sigterm, start, udp_connect_to, write_bytes, write_file,
 }
 import ./messages {
   Advice, Block, CheckIn, Download, Route, ControllerId, Firmware, Message, Release, Report, Stamp,
@@ -104,6 +104,7 @@ test "the server won't start with a bad config" {
     (config_text(`[{"id": 1, "colour": 1}]`), "isn't allowed here"),
     (config_text(`[{"id": 1, "allowance": 0}]`), "allowance"),
     (config_text(`[{"id": 1}, {"id": 1}]`), "twice"),
+    (config_text(`[{"id": 1}], "retired": [1]`), "also in controllers"),
   )
 
   files: [(Str, [u8])] = [("grove.json", text), ("image.bin", image), ("empty.bin", [])]
@@ -228,6 +229,20 @@ test "a relay that nobody listed is waited for too" {
     expect check_in(3, 1, updated([1, 2])) == :up_to_date
     expect check_in(1, 1, ready()) == :wait
     expect check_in(2, 1, updated([1])) == :up_to_date
+    expect check_in(1, 2, ready()) == approval
+  })
+}
+
+test "retiring a dead relay frees its branch, but those behind it are still protected" {
+  with_server(() => {
+    expect check_in(2, 1, Report { ..old_report, route: [1] }) is not none
+    expect check_in(3, 1, Report { ..old_report, route: [1, 2] }) is not none
+
+    send_sigterm()
+    write_file("grove.json", config_text(`[], "retired": [2]`))
+    start([])
+    expect check_in(1, 1, ready()) == :wait
+    expect check_in(3, 1, updated([1, 2]), boot: 2) == :up_to_date
     expect check_in(1, 2, ready()) == approval
   })
 }

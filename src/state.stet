@@ -5,7 +5,11 @@ import ./grove { Controller, Grove, approval_seconds, stays_dry }
 import ./messages { Advice, CheckIn, ControllerId, Release }
 
 // The operator's part of a decision.
-pub data Rollout { release: Release, listed: List<ControllerId> = [] }
+pub data Rollout {
+  release: Release,
+  listed: List<ControllerId> = [],
+  retired: List<ControllerId> = [],
+}
 
 pub type State { pub readonly controllers: store.Table<ControllerId, Controller> = store.Table() }
 pub State is store.Tables
@@ -79,19 +83,24 @@ fn State.try_approve(edit self, id: ControllerId, rollout: Rollout, now: Moment)
   @controllers.update(id, controller => { controller.approved = rollout.release })
 }
 
+pub fn State.forget(edit self, retired: [ControllerId]) {
+  for id in retired { @controllers.remove(id) }
+}
+
 pub fn State.grove(self, rollout: Rollout, now: Moment) -> Grove {
   controllers = @controllers.all().to_map()
   Grove { release: rollout.release, now, controllers, unheard: unheard(controllers, rollout) }
 }
 
-// A relay on someone's route exists, whether or not the operator listed it.
+// A relay on someone's route exists, whether or not the operator listed it, unless it was retired.
 fn unheard(controllers: Map<ControllerId, Controller>, rollout: Rollout) -> List<ControllerId> {
   claim every id in rollout.listed { controllers.has(id) or result.has(id) }
 
   var relays = Set<ControllerId>()
   for _, controller in controllers { relays.extend(controller.report.route) }
 
-  (rollout.listed + relays.keys()).filter(id => not controllers.has(id))
+  expected = rollout.listed + relays.keys().filter(id => not rollout.retired.has(id))
+  expected.filter(id => not controllers.has(id))
 }
 
 // Each of its relays can relay for it, whether or not an approved restart has happened yet.
