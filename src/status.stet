@@ -1,0 +1,101 @@
+// The operator's report: how far each controller has got, and who is holding up each branch.
+import ./grove { Grove, Hold, Progress }
+import ./messages { ControllerId, Release, max_controllers }
+
+// A branch is named after its first controller, the one that reaches the office directly.
+pub data Standing {
+  branch: ControllerId,
+  relays: Size,
+  version: u32,
+  progress: Progress,
+  hold: Hold?,
+}
+
+// A controller that has never called in has no standing.
+pub data Line { id: ControllerId, standing: Standing? }
+
+// Returns the lines of the first `count` controllers whose ids are above `after`.
+pub fn lines_after(grove: Grove, after: u16, count: Size) -> List<Line> {
+  var lines = List<Line>()
+  for id in Int(after) + 1..=max_controllers {
+    if lines.size == count { break }
+    standing = standing_of(grove, id)
+    if standing is not none or grove.unheard.has(id) { lines.push(Line { id, standing }) }
+  }
+
+  lines
+}
+
+fn standing_of(grove: Grove, id: ControllerId) -> Standing? {
+  controller = try grove.controllers.get(id)
+  report = controller.report
+  progress = grove.progress(controller)
+  Standing {
+    branch: report.route.first() else id,
+    relays: report.route.size,
+    version: report.firmware.version,
+    progress,
+    hold: if progress is :updated | :restarting { none } else { grove.hold_on(id) },
+  }
+}
+
+type Member { id: ControllerId, standing: Standing }
+
+// Each branch lists its controllers in a safe order of restarts, which is farthest first.
+pub fn render(release: Release, lines: [Line]) -> Text {
+  members = lines.filter_map(line => Member { id: line.id, standing: try line.standing })
+  updated = members.count(member => member.standing.progress is :updated)
+  var out = "Version {release.firmware.version}: {updated} of {lines.size} controllers updated\n"
+  for line in lines {
+    if line.standing is none { out.add("Controller {line.id} has never called in\n") }
+  }
+
+  in_order = members.sorted_by(member => (member.standing.branch, -member.standing.relays))
+  for branch, in_branch in in_order.group_by(member => member.standing.branch) {
+    out.add("\nBranch {branch}: {summary(release, in_branch, members)}\n")
+    for member in in_branch { out.add("{describe_member(release, member)}\n") }
+  }
+
+  out
+}
+
+fn summary(release: Release, branch: [Member], everyone: [Member]) -> Text {
+  Hold { by, cause } = holder_of(branch) else return "updated"
+  holder = everyone.first_where(member => member.id == by)
+    else return "held up by {by}, which has never called in"
+  text = "held up by {by}, which {describe(release, holder.standing.progress)}"
+  if cause is not :too_old { return text }
+  "{text}, and whose version {holder.standing.version} the release can't relay for"
+}
+
+// A controller that needs a visit comes first. Otherwise it's whoever the branch's last restart is
+// waiting for, which may be that controller itself.
+fn holder_of(branch: [Member]) -> Hold? {
+  holds = branch.filter_map(member => member.standing.hold)
+  if holds.first_where(hold => hold.cause is :too_old) is some(hold) { return hold }
+  last = try branch.last_where(member => member.standing.progress is not :updated)
+  last.standing.hold else Hold { by: last.id, cause: :waiting }
+}
+
+fn describe_member(release: Release, member: Member) -> Text {
+  Standing { version, progress, hold, .. } = member.standing
+  text = "{"{member.id}".pad_start(6)} on version {version} {describe(release, progress)}"
+  if hold is some(Hold { by, .. }) { "{text}, and restarts after {by}" } else { text }
+}
+
+fn describe(release: Release, progress: Progress) -> Text {
+  match progress {
+    :downloading(blocks_held) => "has {blocks_held} of {release.block_count()} blocks"
+    :watering(until) => "has a watering that ends at {to_the_second(until)}"
+    :ready => "has verified its image"
+    :restarting => "is restarting"
+    :updated => "is up to date"
+    :silent(since) => "has been silent since {to_the_second(since)}"
+    :gave_up => "can't boot the release"
+  }
+}
+
+fn to_the_second(moment: Moment) -> Text {
+  (whole, _) = "{moment}".cut('.')
+  "{whole}Z"
+}
