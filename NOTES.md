@@ -37,3 +37,4 @@
   offered nothing more until the release has a different image.
 - A controller is forgotten only if the config retires it, and then at each start of the server. If
   it calls in after that, it's treated as new.
+- The report is fetched a few controllers at a time, so its lines may be moments apart.

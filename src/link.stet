@@ -1,5 +1,6 @@
 // Seals datagrams with the grove's key. A sender's address can be forged, and without the seal
 // anyone could approve a restart, or have a controller taken for updated.
+import error
 import net
 import settings
 import sha256
@@ -47,4 +48,10 @@ pub fn Key.receive(self, socket: net.Socket) -> Received? {
       :closed | :canceled | :timed_out | :malformed => return none
     }
   }
+}
+
+pub fn connect(server: settings.Peer) -> net.Socket {
+  :ok(socket) =
+    Udp.connect(server.host, server.port) else fail error.other("can't reach the server")
+  socket
 }

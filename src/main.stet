@@ -12,10 +12,12 @@ import ./config { Config }
 import ./link
 import ./serve { Server }
 import ./state { database }
+import ./status_client
 
 // Updates controllers that relay for one another. GROVE_KEY holds the key that they share.
 type Command =
-  | serve(ServeOptions)  // run the firmware server
+  | serve(ServeOptions)    // run the firmware server
+  | status(StatusOptions)  // print who is holding up each branch
 
 Command is cli.Cli
 
@@ -25,9 +27,13 @@ data ServeOptions {
   data: cli.File?,      // the folder for what the server remembers (data by default)
 }
 
+data StatusOptions {
+  server: settings.Peer,  // where the server listens
+}
+
 fn load_config() -> Config {
   settings.load(() => {
-    :serve(options) = cli.given<Command>()
+    :serve(options) = cli.given<Command>() else panic("only serve has a config")
     config.read_config(options.config.path())
   })
 }
@@ -63,5 +69,9 @@ fn run_server(options: ServeOptions) {
 fn main() {
   match cli.read<Command>("valley") {
     :serve(options) => run_server(options)
+    :status(options) => {
+      key = link.key_from_env()
+      Console.print(status_client.fetch_report(link.connect(options.server), key).trim_end())
+    }
   }
 }

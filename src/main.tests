@@ -8,6 +8,7 @@ import server/scenarios {
 import ./messages {
   Advice, Block, CheckIn, Download, Route, ControllerId, Firmware, Message, Release, Report, Stamp,
 }
+import ./status { lines_per_page }
 import ./wire
 
 with scenarios
@@ -275,5 +276,32 @@ test "whatever fails, a controller that was answered isn't forgotten by its new 
     moved = simulate(() => check_in(2, 2, Report { ..old_report, route: [1] }))
     advice = check_in(1, 2, ready())
     expect advice == :wait or (moved is none and advice == approval)
+  })
+}
+
+// ## The report
+
+const status_command = "status --server 127.0.0.1:8090"
+
+test "status prints every controller, however many pages that takes" {
+  with_server(() => {
+    count = each(lines_per_page, 2 * lines_per_page + 1)
+    expect check_in(1, 1) is not none
+    var expected = "Version 2: {count - 1} of {count} controllers updated\n\n"
+    expected.add("Branch 1: held up by 1, which has 0 of 21 blocks\n")
+    for id in 2..=count {
+      expect check_in(id, 1, updated([1])) == :up_to_date
+      expected.add("{"{id}".pad_start(6)} on version 2 is up to date\n")
+    }
+
+    expected.add("     1 on version 1 has 0 of 21 blocks\n")
+    expect run_command(status_command).stdout == expected
+  })
+}
+
+test "status says so if the server doesn't answer" {
+  with_server(() => {
+    ended = run_command("GROVE_KEY=the-key-of-another-grove {status_command}")
+    expect ended.exit_code == 1 and ended.stderr.contains("didn't answer")
   })
 }

@@ -1,4 +1,5 @@
 // What controllers and the server say to each other. PROTOCOL.md gives the meaning of each field.
+import ./status { Page }
 
 pub const max_controllers = 1_000
 pub const max_hops = 32
@@ -67,4 +68,9 @@ pub data Answer { id: ControllerId, stamp: Stamp, advice: Advice }
 pub type BlockBytes = List<u8> where 1 <= it.size <= block_size
 pub data Block { id: ControllerId, version: u32, number: u16, bytes: BlockBytes }
 
-pub type Message = check_in(CheckIn) | answer(Answer) | block(Block)
+pub type Message =
+  | check_in(CheckIn)
+  | answer(Answer)
+  | block(Block)
+  | status_request(after: u16)
+  | status_page(Page)

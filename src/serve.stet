@@ -8,6 +8,7 @@ import ./downloads { Queue }
 import ./link { Key, Received }
 import ./messages { Answer, CheckIn, ControllerId, Message }
 import ./state { database }
+import ./status
 
 const max_requests_at_once = 256
 const round_gap = 1s
@@ -54,8 +55,12 @@ fn Server.handle_requests(self) {
     () => if @key.receive(@socket) is some(received) { :ok(received) } else { :done },
     received => match received.message {
       :check_in(check_in) => @handle_check_in(received.sender, check_in)
+      :status_request(after) => {
+        grove = database.state().grove(@config.rollout, Clock.now())
+        @send(received.sender, :status_page(status.page_after(grove, after)))
+      }
       // Two servers that replied to each other's replies would never stop.
-      :answer(_) | :block(_) => {}
+      :answer(_) | :block(_) | :status_page(_) => {}
     },
   )
 }

@@ -1,4 +1,5 @@
 // The operator's report: how far each controller has got, and who is holding up each branch.
+import bytes { Bytes }
 import ./grove { Grove, Hold, Progress }
 import ./messages { ControllerId, Release, max_controllers }
 
@@ -14,8 +15,19 @@ pub data Standing {
 // A controller that has never called in has no standing.
 pub data Line { id: ControllerId, standing: Standing? }
 
+// This many always fit in a datagram.
+pub const lines_per_page = 8
+
+// The lines that follow the id `after`. A page that isn't full is the last.
+pub data Page is Bytes { release: Release, after: u16, lines: PageLines }
+pub type PageLines = List<Line> where it.size <= lines_per_page
+
+pub fn page_after(grove: Grove, after: u16) -> Page {
+  Page { release: grove.release, after, lines: lines_after(grove, after, lines_per_page) }
+}
+
 // Returns the lines of the first `count` controllers whose ids are above `after`.
-pub fn lines_after(grove: Grove, after: u16, count: Size) -> List<Line> {
+fn lines_after(grove: Grove, after: u16, count: Size) -> List<Line> {
   var lines = List<Line>()
   for id in Int(after) + 1..=max_controllers {
     if lines.size == count { break }

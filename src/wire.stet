@@ -1,11 +1,13 @@
 // Writes and reads messages, laid out as PROTOCOL.md says.
 must only panic explicitly
 
+import bytes
 import cursor { Cursor }
 import ./messages {
   Block, BlockBytes, Digest, Download, Image, ImageSize, Release, WantedBlocks, Advice, Answer,
   CheckIn, ControllerId, Firmware, Message, Report, Route, Stamp, Watering, Waterings,
 }
+import ./status { Page }
 
 data Malformed {}
 
@@ -26,14 +28,22 @@ pub fn encode(message: Message) -> List<u8> {
       out.push(3)
       put_block(edit out, block)
     }
+    :status_request(after) => {
+      out.push(4)
+      out.put_be16(after)
+    }
+    :status_page(page) => {
+      out.push(5)
+      bytes.encode_to(page, edit out)
+    }
   }
 
   out
 }
 
 // Returns none unless the bytes are exactly one valid message.
-pub fn decode(bytes: [u8]) -> Message? {
-  var input = cursor.new(bytes)
+pub fn decode(encoded: [u8]) -> Message? {
+  var input = cursor.new(encoded)
   message = read_message(edit input) catch _ { return none }
   if input.is_at_end() { message } else { none }
 }
@@ -47,6 +57,8 @@ fn read_message(edit input: Cursor) -> Message {
       :answer(Answer { id, stamp, advice: read_advice(edit input) })
     }
     3 => :block(read_block(edit input))
+    4 => :status_request(input.be16())
+    5 => :status_page(bytes.try_decode<Page>(input.bytes(input.remaining())) else fail Malformed {})
     else => fail Malformed {}
   }
 }
@@ -176,8 +188,8 @@ fn read_block(edit input: Cursor) -> Block {
   version = input.be32()
   number = input.be16()
   size = input.be16()
-  bytes = BlockBytes.of(copy input.bytes(size)) else fail Malformed {}
-  Block { id, version, number, bytes }
+  contents = BlockBytes.of(copy input.bytes(size)) else fail Malformed {}
+  Block { id, version, number, bytes: contents }
 }
 
 // ## Parts of several messages

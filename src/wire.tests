@@ -1,3 +1,6 @@
+import ./grove
+import ./link
+
 const check_in_bytes: List<u8> = concat([
   [1, 0, 7],                     // a check-in from 7
   [0, 0, 0, 2, 0, 0, 0, 9],      // boot 2, sequence 9
@@ -9,9 +12,9 @@ const check_in_bytes: List<u8> = concat([
 ])
 
 fn decode_with(at: Size, byte: u8) -> Message? {
-  var bytes = copy check_in_bytes
-  bytes[at] = byte
-  decode(bytes)
+  var encoded = copy check_in_bytes
+  encoded[at] = byte
+  decode(encoded)
 }
 
 test "a check-in is laid out as documented" {
@@ -37,8 +40,27 @@ test "a check-in that makes no sense is refused" {
 }
 
 test "a message reads back, but not with a byte more or less" (message: Message) {
-  bytes = encode(message)
-  expect decode(bytes) == message
-  expect decode(bytes[..bytes.size - 1]) is none
-  expect decode(concat([bytes, [0]])) is none
+  encoded = encode(message)
+  expect decode(encoded) == message
+  expect decode(encoded[..encoded.size - 1]) is none
+  expect decode(concat([encoded, [0]])) is none
+}
+
+test "the largest page fits in a datagram with its seal" {
+  standing = status.Standing {
+    branch: 1000,
+    relays: 32,
+    version: u32.max_value(),
+    progress: each(:watering(Moment.from_seconds(9_999_999_999) + 1us), :downloading(65535)),
+    hold: grove.Hold { by: 1000, cause: :too_old },
+  }
+
+  firmware = Firmware { version: u32.max_value(), oldest_relayed: u32.max_value() }
+  page = Page {
+    release: Release { firmware, size: messages.max_image_size, digest: [255; 32] },
+    after: 1000,
+    lines: List.filled(status.lines_per_page, status.Line { id: 1000, standing }),
+  }
+
+  expect encode(:status_page(page)).size + 32 <= link.max_datagram_size
 }

@@ -1,0 +1,36 @@
+// Fetches the report from a running server.
+import error
+import net
+import tasks
+import ./link { Key }
+import ./status { Line, Page, lines_per_page }
+
+const max_attempts = 5
+const reply_timeout = 1s
+
+pub fn fetch_report(socket: net.Socket, key: Key) -> Text {
+  var lines = List<Line>()
+  loop {
+    page = fetch_page(socket, key, u16(lines.last()?.id else 0))
+    lines.extend(page.lines)
+    if page.lines.size < lines_per_page { return status.render(page.release, lines) }
+  }
+}
+
+fn fetch_page(socket: net.Socket, key: Key, after: u16) -> Page {
+  for _ in 0..max_attempts {
+    _ = Udp.write(socket, key.seal(:status_request(after)))
+    reply = tasks.limit_waits(reply_timeout, () => receive_page(socket, key, after))
+    if reply is some(page) { return page }
+  }
+
+  fail error.other("the server didn't answer, so check its address and GROVE_KEY")
+}
+
+// Skips late copies of earlier pages.
+fn receive_page(socket: net.Socket, key: Key, after: u16) -> Page? {
+  loop {
+    received = try key.receive(socket)
+    if received.message is :status_page(page) and page.after == after { return page }
+  }
+}
