@@ -35,7 +35,7 @@ The check-in's id, boot and sequence, and then a u8 and its fields:
 | 0 | wait | | There's nothing to do for now |
 | 1 | outdated | boot: u32 | The server has seen a later check-in, as when a controller's board was replaced. Go on with a higher boot than this |
 | 2 | up to date | | It runs the release, or something newer |
-| 3 | download | version: u32, oldest relayed: u32, size: u32, SHA-256: 32 bytes | Carry on with a partial image that has this digest. Discard any other image, and start on this one |
+| 3 | download | version: u32, oldest relayed: u32, size: u32, SHA-256: 32 bytes | Carry on if this is the image in flash. Discard any other, or a whole one whose SHA-256 is wrong, and start again |
 | 4 | restart | SHA-256: 32 bytes, seconds: u16 | Restart into the image with this digest, but only within that many seconds of *sending* the check-in, and not if its waterings have changed since |
 
 A controller that sends another check-in has given up any approval that it had. So a late or

@@ -1,0 +1,35 @@
+// A simulated controller's spare flash, which keeps its blocks through a restart or a power cut.
+import sha256
+import ../messages { Block, Digest, Download, Image, Release, max_wanted_blocks }
+
+pub type Flash {
+  pub readonly release: Release,
+  blocks: Map<u16, List<u8>> = Map(),
+  // Worked out from the blocks, once they're all here.
+  pub readonly digest: Digest? = none,
+}
+
+pub fn Flash.new(release: Release) -> Flash { Flash { release } }
+
+pub fn Flash.store(edit self, block: Block) {
+  is_ours = block.version == @release.firmware.version and block.number < @release.block_count()
+  if not is_ours or @blocks.has(block.number) { return }
+  @blocks[block.number] = block.bytes
+  if @blocks.size < @release.block_count() { return }
+
+  var hash = sha256.Sha256.new()
+  for number in 0..@blocks.size { hash.add(@blocks[u16(number)]) }
+
+  @digest = hash.digest()
+}
+
+pub fn Flash.image(self) -> Image {
+  if @digest is some(computed) { return :whole(computed) }
+  var wanted = List<u16>()
+  for number in 0..u16(@release.block_count()) {
+    if wanted.size == max_wanted_blocks { break }
+    if not @blocks.has(number) { wanted.push(number) }
+  }
+
+  :partial(Download { digest: @release.digest, blocks_held: u16(@blocks.size), wanted })
+}
