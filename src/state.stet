@@ -14,6 +14,8 @@ pub data Rollout {
 pub type State { pub readonly controllers: store.Table<ControllerId, Controller> = store.Table() }
 pub State is store.Tables
 
+pub fn State.new() -> State { State {} }
+
 pub const database = saved_state.Database<State>.new()
 
 pub State is saved_state.Stored {

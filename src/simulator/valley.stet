@@ -1,0 +1,39 @@
+// Simulated controllers and the radio between them. A datagram gets through only if every relay on
+// its way is up, and can relay for the controller's version.
+import ../messages { CheckIn, ControllerId, Message }
+import ./device { Device, Setup }
+
+pub type Valley { pub readonly devices: Map<ControllerId, Device> }
+
+pub fn Valley.new(setups: [Setup]) -> Valley {
+  Valley { devices: Map.of(setups, setup => (setup.id, Device(setup))) }
+}
+
+// Moves on to `now`, and returns the check-ins that reach the office.
+pub fn Valley.advance(edit self, now: Duration) -> List<CheckIn> {
+  var sent = List<CheckIn>()
+  for _, edit each in @devices {
+    if each.advance(now) is some(check_in) { sent.push(check_in) }
+  }
+
+  sent.filter(check_in => @is_reachable(check_in.id))
+}
+
+pub fn Valley.deliver(edit self, message: Message, now: Duration) {
+  match message {
+    :answer(answer) => if @is_reachable(answer.id) { @devices[answer.id].take_answer(answer, now) }
+    :block(block) => if @is_reachable(block.id) { @devices[block.id].take_block(block, now) }
+    :check_in(_) | :status_request(_) | :status_page(_) => {}
+  }
+}
+
+fn Valley.is_reachable(self, id: ControllerId) -> Bool {
+  target = @devices.get(id) else return false
+  target.setup.route.all(hop => {
+    @devices.get(hop) is some(relay)
+      and relay.is_up
+      and relay.firmware.oldest_relayed <= target.firmware.version
+  })
+}
+
+pub fn Valley.is_up_to_date(self) -> Bool { @devices.all((_, each) => each.is_up_to_date) }
