@@ -11,13 +11,15 @@ import server/saved_state
 import ./config { Config }
 import ./link
 import ./serve { Server }
+import ./simulator/run { Percent }
 import ./state { database }
 import ./status_client
 
 // Updates controllers that relay for one another. GROVE_KEY holds the key that they share.
 type Command =
-  | serve(ServeOptions)    // run the firmware server
-  | status(StatusOptions)  // print who is holding up each branch
+  | serve(ServeOptions)        // run the firmware server
+  | status(StatusOptions)      // print who is holding up each branch
+  | simulate(SimulateOptions)  // run simulated controllers until they are all up to date
 
 Command is cli.Cli
 
@@ -29,6 +31,12 @@ data ServeOptions {
 
 data StatusOptions {
   server: settings.Peer,  // where the server listens
+}
+
+data SimulateOptions {
+  server: settings.Peer,  // where the server listens
+  controllers: cli.File,  // the JSON file that describes them
+  loss: Percent = 0,      // the percentage of datagrams that their radios lose
 }
 
 fn load_config() -> Config {
@@ -64,14 +72,27 @@ fn run_server(options: ServeOptions) {
   }
 }
 
+fn print_status(options: StatusOptions) {
+  key = link.key_from_env()
+  Console.print(status_client.fetch_report(link.connect(options.server), key).trim_end())
+}
+
+fn run_simulator(options: SimulateOptions) {
+  key = link.key_from_env()
+  setups = settings.load(() => {
+    :simulate(given) = cli.given<Command>() else panic("only simulate has controllers")
+    run.read_setups(given.controllers.path())
+  })
+
+  run.simulate_valley(setups, link.connect(options.server), key, options.loss)
+}
+
 // The exit code is 2 for a bad setting, 3 if the data is in use, 4 if it's damaged, and 1 for any
 // other failure.
 fn main() {
   match cli.read<Command>("valley") {
     :serve(options) => run_server(options)
-    :status(options) => {
-      key = link.key_from_env()
-      Console.print(status_client.fetch_report(link.connect(options.server), key).trim_end())
-    }
+    :status(options) => print_status(options)
+    :simulate(options) => run_simulator(options)
   }
 }

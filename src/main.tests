@@ -3,7 +3,8 @@ import sha256
 import sim
 import tasks
 import server/scenarios {
-  checkpoint, power_loss, run_command, send_sigterm, start, udp_connect_to, write_bytes, write_file,
+  checkpoint, power_loss, run_command, send_sigterm, start, start_command, udp_connect_to, wait,
+  write_bytes, write_file,
 }
 import ./messages {
   Advice, Block, CheckIn, Download, Route, ControllerId, Firmware, Message, Release, Report, Stamp,
@@ -34,7 +35,7 @@ fn config_text(controllers: Str = "[]") -> Text {
 fn with_server(controllers: Str = "[]", scene: fn()) {
   scenarios.run(
     main,
-    settings: ["GROVE_KEY={key}", "serve", "--listen", "127.0.0.1:8090", "--config", "grove.json"],
+    settings: ["GROVE_KEY={key}", "serve", "--listen", "0.0.0.0:8090", "--config", "grove.json"],
     files: [("grove.json", config_text(controllers)), ("image.bin", image)],
     scene,
   )
@@ -303,5 +304,50 @@ test "status says so if the server doesn't answer" {
   with_server(() => {
     ended = run_command("GROVE_KEY=the-key-of-another-grove {status_command}")
     expect ended.exit_code == 1 and ended.stderr.contains("didn't answer")
+  })
+}
+
+// ## With the simulator
+
+// It has a machine of its own, so that the server's outages don't stop it.
+fn start_simulator(controllers: Str, options: Str = "") -> scenarios.HostProcess {
+  machine = scenarios.host("valley")
+  machine.write_file("valley.json", `{"controllers": ` + controllers + "}")
+  arguments = "simulate --server server:8090 --controllers valley.json {options}"
+  machine.start_command("GROVE_KEY=\"{key}\" {arguments}")
+}
+
+test "a branch is updated from its far end, through lost datagrams and power cuts at both ends" {
+  with_server(controllers: `[{"id": 1, "allowance": 10}, {"id": 2}, {"id": 3}]`, () => {
+    simulator = start_simulator(
+      `[{"id": 1}, {"id": 2, "route": [1], "power_cuts": [{"starts_at": 3, "lasts": 4}]}, `
+        + `{"id": 3, "route": [1, 2], "waterings": [{"starts_at": 0, "lasts": 60}]}]`,
+      "--loss 10",
+    )
+
+    wait(4s)
+    power_loss()
+    start([])
+    wait(50s)
+    expect run_command(status_command).stdout
+      .contains("Branch 1: held up by 3, which has a watering")
+
+    expect simulator.wait_for_exit(2m) == 0
+    restarts = simulator.stdout().lines().filter(line => line.ends_with("will boot version 2"))
+    expect restarts.map(line => line.words().get(2) else "") == ["3", "2", "1"]
+    expect run_command(status_command).stdout.contains("Branch 1: updated")
+  })
+}
+
+test "the simulator refuses a valley that makes no sense" {
+  (controllers, complaint) = each(
+    (`[{"id": 1}, {"id": 1}]`, "twice"),
+    (`[{"id": 2, "route": [1]}]`, "lacks 1"),
+    (`[{"id": 1, "route": [1]}]`, "its own route"),
+  )
+
+  with_server(() => {
+    simulator = start_simulator(controllers)
+    expect simulator.wait_for_exit(1s) == 2 and simulator.stderr().contains(complaint)
   })
 }

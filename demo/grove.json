@@ -1,0 +1,13 @@
+{
+  "release": { "image": "tmp/firmware.bin", "version": 2, "oldest_relayed": 2 },
+  "office_allowance": 80,
+  "allowance": 60,
+  "controllers": [
+    { "id": 1, "allowance": 40 },
+    { "id": 2 },
+    { "id": 3 },
+    { "id": 4 },
+    { "id": 5 },
+    { "id": 6 }
+  ]
+}
