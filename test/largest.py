@@ -1,0 +1,103 @@
+#!/usr/bin/env python3
+"""Runs the built server at its limits, with a client that's written from PROTOCOL.md alone.
+
+There are 1,000 controllers, routes of 32 relays and an image of 16 MiB.
+"""
+import hashlib, hmac, json, os, socket, struct, subprocess, time
+
+PROGRAM, ADDRESS = os.environ["PROGRAM"], "127.0.0.1:" + os.environ["PORT"]
+KEY = os.environ["GROVE_KEY"] = "a key for the largest grove"
+WAIT, UP_TO_DATE, DOWNLOAD, RESTART = 0, 2, 3, 4
+TRUNK = list(range(1, 33))  # Every other controller is behind all of these.
+ALLOWANCE = 40
+
+image = os.urandom(16 << 20)
+digest = hashlib.sha256(image).digest()
+with open("image.bin", "wb") as file:
+    file.write(image)
+with open("grove.json", "w") as file:
+    json.dump({
+        "release": {"image": "image.bin", "version": 2, "oldest_relayed": 2},
+        "office_allowance": 100_000,
+        "allowance": 100_000,
+        "controllers": [{"id": 1, "allowance": ALLOWANCE}] + [{"id": i} for i in range(2, 1001)],
+    }, file)
+
+radio = socket.socket(socket.AF_INET, socket.SOCK_DGRAM)
+radio.connect(("127.0.0.1", int(os.environ["PORT"])))
+radio.settimeout(20)
+sequence = 0
+
+
+def start_server():
+    command = [PROGRAM, "serve", "--listen", ADDRESS, "--config", "grove.json", "--data", "data"]
+    server = subprocess.Popen(command, stdout=subprocess.PIPE)
+    assert server.stdout.readline().startswith(b"listening")
+    return server
+
+
+def seal(body):
+    return hmac.digest(KEY.encode(), body, "sha256")
+
+
+def receive():
+    datagram = radio.recv(2000)
+    assert datagram[-32:] == seal(datagram[:-32])
+    return datagram[:-32]
+
+
+def counted(layout, items):
+    return bytes([len(items)]) + b"".join(struct.pack(layout, *item) for item in items)
+
+
+def check_in(controller, version=1, flash=b"\x02" + digest):
+    """Returns the advice's number and its fields."""
+    global sequence
+    sequence += 1
+    sender = struct.pack(">HII", controller, 1, sequence)
+    route = counted(">H", [(hop,) for hop in TRUNK[:controller - 1]])
+    waterings = counted(">II", [(3600 * hour, 600) for hour in range(1, 9)])
+    body = b"\x01" + sender + struct.pack(">IIH", version, 1, 30) + route + waterings + flash
+    radio.send(body + seal(body))
+    answer = receive()
+    assert answer[:11] == b"\x02" + sender
+    return answer[11], answer[12:]
+
+
+def status():
+    return subprocess.check_output([PROGRAM, "status", "--server", ADDRESS], text=True)
+
+
+server = start_server()
+try:
+    for controller in range(1, 1000):
+        assert check_in(controller) == (WAIT, b"")
+
+    # The last 128 blocks take four rounds to get through controller 1.
+    wanted = range(32768 - 128, 32768)
+    partial = b"\x01" + digest + struct.pack(">H", wanted[0]) + counted(">H", [(n,) for n in wanted])
+    asked_at = time.monotonic()
+    assert check_in(1000, flash=partial) == (DOWNLOAD, struct.pack(">III", 2, 2, len(image)) + digest)
+    for count, number in enumerate(wanted):
+        header = b"\x03" + struct.pack(">HIHH", 1000, 2, number, 512)
+        assert receive() == header + image[number * 512:][:512]
+        assert time.monotonic() - asked_at >= count // ALLOWANCE
+
+    server.kill()
+    server.wait()
+    server = start_server()
+    report = status()
+    assert "Branch 1: held up by" in report and report.count("restarts after") == len(TRUNK)
+    assert "  1000 on version 1 has 32640 of 32768 blocks\n" in report
+
+    for controller in range(1000, 0, -1):
+        if controller > 1:
+            assert check_in(min(controller - 1, TRUNK[-1])) == (WAIT, b"")
+        assert check_in(controller) == (RESTART, digest + struct.pack(">H", 5))
+        assert check_in(controller, version=2, flash=b"\x00") == (UP_TO_DATE, b"")
+
+    assert status().startswith("Version 2: 1000 of 1000 controllers updated\n\nBranch 1: updated\n")
+    server.terminate()
+    assert server.wait(10) == 0
+finally:
+    server.kill()
