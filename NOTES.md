@@ -27,7 +27,7 @@
   once. Until then it could be behind anyone. A controller that isn't listed is served and protected
   from its first check-in.
 - When a relay changes its route, those behind it count as behind both its old relays and its new
-  ones, until they call in again.
+  ones, and get no more blocks, until they call in again.
 - A restart is approved only if it would end by the next watering even when begun 5 seconds late.
   Watering by the controllers behind a relay doesn't hold it up, since they water on their own.
 - A controller is silent after 10 minutes without a check-in. The 10 minutes start again when one of

@@ -24,8 +24,8 @@ before it, under the grove's key. One with a bad seal or a malformed message get
 | 1 | partial | The 32-byte digest that was offered, a u16 count of the blocks that it has, and a list of at most 128 u16 numbers of blocks that it wants next |
 | 2 | whole | The SHA-256 that it has computed from the whole image in its flash |
 
-A controller checks in at least every 30 seconds, and acts only on the answer to its latest
-check-in. A second copy of a check-in gets no answer.
+A controller checks in at least every 30 seconds, and at once if its route changes. It acts only on
+the answer to its latest check-in. A second copy of a check-in gets no answer.
 
 ## Answer (kind 2, from the server)
 The check-in's id, boot and sequence, and then a u8 and its fields:

@@ -19,12 +19,21 @@ pub fn Queue.ask(edit self, id: ControllerId, stamp: Stamp, route: Route, wanted
   if @requests.get(id) is some(earlier) {
     if stamp <= earlier.stamp { return }
     last_turn = earlier.last_turn
+    if route != earlier.route { @drop_requests_behind(id) }
   }
 
   var blocks = Deque<u16>()
   for number in wanted { blocks.push_back(number) }
 
   @requests[id] = Request { stamp, route, wanted: blocks, last_turn }
+}
+
+// When a relay moves, blocks for those behind it would pass hops that they aren't counted against.
+// So they have to ask again, with their new routes.
+fn Queue.drop_requests_behind(edit self, relay: ControllerId) {
+  for _, edit request in @requests {
+    if request.route.has(relay) { request.wanted = Deque() }
+  }
 }
 
 // Shares out one round. Controllers take turns at one block each, until each has all that it asked

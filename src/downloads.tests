@@ -37,6 +37,18 @@ test "only the latest request counts, and each of its blocks is granted once" {
   expect queue.share(limited(1, 1)).is_empty()
 }
 
+test "when a relay moves, those behind it have to ask again" {
+  var queue = Queue()
+  queue.ask(2, first, [1], [])
+  queue.ask(3, first, [1, 2], blocks(2))
+  queue.ask(4, first, [1], blocks(2))
+  queue.ask(2, second, [5], [])
+  expect recipients(queue.share(limited(5, 1))) == [4, 4]
+
+  queue.ask(3, second, [5, 2], blocks(2))
+  expect recipients(queue.share(limited(5, 1))) == [3]
+}
+
 type Few = Int where 1 <= it <= 6
 
 test "no hop is overloaded, and nobody is left short unless a hop on its way is full" (
