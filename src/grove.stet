@@ -177,6 +177,7 @@ pub fn Grove.may_restart(self, id: ControllerId) -> Bool {
     @controllers[id].report.firmware.version < @release.firmware.version
   }
 
+  // No controller is unaccounted for.
   claim if result { @unheard.is_empty() }
 
   // The new firmware can relay for everything behind it.
@@ -195,6 +196,15 @@ pub fn Grove.may_restart(self, id: ControllerId) -> Bool {
     }
   }
 
+  // It isn't refused for nothing: if it's ready, and the last one left, it goes.
+  claim if @controllers.get(id) is some(last)
+      and is_plainly_ready(self, last)
+      and @unheard.is_empty() {
+    result or any other, rest in @controllers {
+      other != id and rest.report.firmware.version < @release.firmware.version
+    }
+  }
+
   controller = @controllers.get(id) else return false
   @progress(controller) is :ready and @hold_on(id) is none
 }
@@ -210,6 +220,15 @@ pub spec fn stays_dry(report: Report) -> Bool {
       }
     }
   }
+}
+
+spec fn is_plainly_ready(grove: Grove, controller: Controller) -> Bool {
+  is_waiting(grove, controller)
+    and controller.approved is none
+    and controller.report.image == :whole(grove.release.digest)
+    and every watering in controller.report.waterings {
+      watering.starts_in >= Int(controller.report.restart_seconds) + 5
+    }
 }
 
 // The relay is on its route, or on the route of one of its own relays.
