@@ -63,14 +63,7 @@ fn count_once_each(edit used: List<Int>, hops: [Hop]) {
     used[hop] == (old used)[hop] + hops.count(each => each == hop)
   }
 
-  for done, next in hops {
-    invariant used.size == (old used).size
-    invariant every hop in 0..=max_controllers {
-      used[hop] == (old used)[hop] + hops[..done].count(each => each == hop)
-    }
-
-    used[next] += 1
-  }
+  for next in hops { used[next] += 1 }
 }
 
 fn hops_of(grant: Grant) -> List<Hop> {

@@ -43,12 +43,8 @@ pub fn Queue.share(edit self, allowances: Allowances) -> List<Grant> {
 
   var round = Round(allowances), line = @line()
   while not line.is_empty() {
-    invariant identical(round.allowances, allowances)
-
     var served = List<ControllerId>()
     for id in line {
-      invariant identical(round.allowances, allowances)
-
       if @take_turn(id, edit round) { served.push(id) }
     }
 

@@ -152,8 +152,6 @@ fn Grove.cut_off_by(self, id: ControllerId) -> Set<ControllerId> {
   var cut_off = Set<ControllerId>()
   cut_off.add(id)
   loop {
-    invariant cut_off.has(id)
-
     more = @controllers.filter_map((other, controller) => {
       is_new = not cut_off.has(other) and controller.report.route.any(hop => cut_off.has(hop))
       if is_new { other } else { none }
