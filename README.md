@@ -67,8 +67,9 @@ These hold for what controllers last reported. The server can't know of a change
 - In each round, the blocks granted through a hop don't exceed its allowance.
 
 ## What's only tested
-- That rounds are at least a second apart, that only granted blocks are sent, and that controllers
-  take fair turns.
+- That each grant carries its controller's route, that only granted blocks are sent, that rounds
+  are at least a second apart, and that controllers take fair turns.
+- That the server gives the rule for restarts the right times, so that it sees who is still waiting.
 - That downloads resume, and that a check-in is on disk before it's answered, through crashes, power
   failures and a failing disk.
 - Following relays that have moved, and the counting of silence and failed restarts.
