@@ -10,13 +10,28 @@ pub fn Build.of(firmware: Firmware, take bytes: List<u8>) -> Build? {
   Build { release: Release { firmware, size, digest: sha256.sha256(bytes) }, bytes }
 }
 
-// Returns the blocks of this build that a controller is asking for.
+// Returns the blocks of this build that a controller is asking for, in the order that it asked.
 pub fn Build.wanted_by(self, image: Image) -> List<u16> {
-  claim every number in result { number < @release.block_count() }
+  // Each is there once, however often it was listed, and no other block is.
+  claim every number: u16 {
+    result.count_of(number) == if asks_for(image, @release, number) { 1 } else { 0 }
+  }
 
   :partial(download) = image else return []
   if download.digest != @release.digest { return [] }
-  download.wanted.filter(number => number < @release.block_count())
+  var wanted = List<u16>()
+  for number in download.wanted {
+    if number < @release.block_count() { wanted.push_unique(number) }
+  }
+
+  wanted
+}
+
+spec fn asks_for(image: Image, release: Release, number: u16) -> Bool {
+  image is :partial(download)
+    and download.digest == release.digest
+    and download.wanted.has(number)
+    and Int(number) * 512 < release.size
 }
 
 pub fn Build.block_for(self, id: ControllerId, number: u16) -> Block {

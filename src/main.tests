@@ -193,6 +193,13 @@ test "a download resumes with the missing blocks after the server is restarted" 
   })
 }
 
+test "a block that's listed several times is sent once" {
+  with_server(() => {
+    expect check_in(1, 1, asking([1, 1, 7, 1, 0, 7])) == :download(release)
+    expect receive_blocks(1).map(((_, block)) => block.number) == [1, 7, 0]
+  })
+}
+
 test "no blocks are sent for another image, or from past the end of this one" {
   with_server(() => {
     expect check_in(1, 1, asking([21, 65535])) == :download(release)
