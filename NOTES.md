@@ -29,7 +29,8 @@
 - When a relay changes its route, those behind it count as behind both its old relays and its new
   ones, and get no more blocks, until they call in again.
 - A restart is approved only if it would end by the next watering even when begun 5 seconds late.
-  Watering by the controllers behind a relay doesn't hold it up, since they water on their own.
+  One that's reported to take 0 seconds counts as taking 1. Watering by the controllers behind a
+  relay doesn't hold it up, since they water on their own.
 - A controller is silent after 10 minutes without a check-in. The 10 minutes start again when one of
   its relays calls in after a gap of over a minute, since the outage may have been the relay's or
   the server's.

@@ -106,9 +106,15 @@ fn Grove.is_silent(self, controller: Controller) -> Bool {
   })
 }
 
+// A restart that's said to take no time counts as a second, or it could begin as a watering does.
 fn watering_in_the_way(report: Report) -> Watering? {
-  back_in = Int(approval_seconds) + report.restart_seconds
-  report.waterings.first_where(watering => watering.starts_in < back_in)
+  claim (result is none) == stays_dry(report)
+
+  back_in = Int(approval_seconds) + max(report.restart_seconds, 1)
+  watering = try report.waterings.first_where(watering => watering.starts_in < back_in)
+  prove is_watering(report, watering.starts_in)
+  prove not is_dry_from(report, min(watering.starts_in, 5))
+  watering
 }
 
 // Why one controller keeps another from restarting.
@@ -209,14 +215,19 @@ pub fn Grove.may_restart(self, id: ControllerId) -> Bool {
 
 // ## The terms of the claims
 
-// Whenever it takes up the approval, no second of its restart falls in a watering.
+// Whenever it takes up the approval, it isn't watering then, or in any second of its restart.
 pub spec fn stays_dry(report: Report) -> Bool {
-  every watering in report.waterings {
-    every begins in 0..=Int(approval_seconds) {
-      every second in begins..begins + report.restart_seconds {
-        not (watering.starts_in <= second < Int(watering.starts_in) + watering.lasts)
-      }
-    }
+  every begins in 0..=5 { is_dry_from(report, begins) }
+}
+
+spec fn is_dry_from(report: Report, begins: Int) -> Bool {
+  not is_watering(report, begins)
+    and every second in begins..begins + report.restart_seconds { not is_watering(report, second) }
+}
+
+spec fn is_watering(report: Report, second: Int) -> Bool {
+  any watering in report.waterings {
+    watering.starts_in <= second < Int(watering.starts_in) + watering.lasts
   }
 }
 
@@ -224,9 +235,7 @@ spec fn is_plainly_ready(grove: Grove, controller: Controller) -> Bool {
   is_waiting(grove, controller)
     and controller.approved is none
     and controller.report.image == :whole(grove.release.digest)
-    and every watering in controller.report.waterings {
-      watering.starts_in >= Int(controller.report.restart_seconds) + 5
-    }
+    and stays_dry(controller.report)
 }
 
 // The relay is on its route, or on the route of one of its own relays.

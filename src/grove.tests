@@ -91,6 +91,14 @@ test "a restart has to be over before the next watering, however late it's begun
   expect grove_of([controller]).may_restart(1) == is_allowed
 }
 
+test "a restart that takes no time still can't begin in a watering" {
+  (starts_in, is_allowed) = each((0, false), (5, false), (6, true))
+  var controller = ready()
+  controller.report.restart_seconds = 0
+  controller.report.waterings = [Watering { starts_in: u32(starts_in), lasts: 60 }]
+  expect grove_of([controller]).may_restart(1) == is_allowed
+}
+
 // A relay, and one behind it that last called so long ago. The release can relay for `oldest` on.
 fn with_quiet_one(ago: Duration, oldest: u32) -> Grove {
   var grove = grove_of([ready(), Controller { ..ready([1]), heard_at: noon - ago }])

@@ -37,7 +37,7 @@ pub fn State.check_in(edit self, check_in: CheckIn, rollout: Rollout, now: Momen
   claim if result is some(:restart(digest, within_seconds)) {
     digest == rollout.release.digest
       and check_in.report.image == :whole(digest)
-      and within_seconds == approval_seconds
+      and within_seconds == 5
       and stays_dry(check_in.report)
       and @controllers.row(check_in.id)?.approved == rollout.release
   }

@@ -57,7 +57,8 @@ fn Radio.arrivals(edit self, now: Duration) -> List<Message> {
 fn expect_no_harm(valley: Valley, setup: Setup, now: Duration) {
   back_at = now + Duration.from_seconds(setup.restart_seconds)
   for watering in setup.waterings {
-    expect back_at <= Duration.from_seconds(watering.starts_at)
+    starts_at = Duration.from_seconds(watering.starts_at)
+    expect (now < starts_at and back_at <= starts_at)
       or Duration.from_seconds(watering.starts_at + watering.lasts) <= now
   }
 
