@@ -3,6 +3,7 @@
 must only panic explicitly
 
 import ./messages { ControllerId, Digest, Release, Report, Stamp, Watering }
+import ./routes { Controllers, cut_off_by, is_behind }
 
 // A controller has this long to begin an approved restart, counted from when it sent its check-in.
 pub const approval_seconds: u16 = 5
@@ -65,7 +66,7 @@ pub fn Controller.has_given_up(self, release: Release) -> Bool {
 pub data Grove {
   release: Release,
   now: Moment,
-  controllers: Map<ControllerId, Controller>,
+  controllers: Controllers,
   // Controllers that are known to exist, but have never called in. They could be behind anyone.
   unheard: List<ControllerId> = [],
 }
@@ -125,7 +126,7 @@ pub data Hold { by: ControllerId, cause: Cause }
 // which has to go first.
 pub fn Grove.hold_on(self, id: ControllerId) -> Hold? {
   if @unheard.first() is some(by) { return Hold { by, cause: :unheard } }
-  cut_off = @cut_off_by(id)
+  cut_off = cut_off_by(@controllers, id)
   holders = @controllers.filter_map((other, controller) => {
     if other == id or not cut_off.has(other) { return none }
     (Hold { by: other, cause: try @objection(controller) }, controller.report.route.size)
@@ -144,27 +145,6 @@ fn Grove.objection(self, controller: Controller) -> Cause? {
       is_relayed = @release.firmware.oldest_relayed <= controller.report.firmware.version
       if is_relayed { none } else { :too_old }
     }
-  }
-}
-
-// Returns a controller and all that depend on it. A route is only as fresh as its last check-in, so
-// when a relay moves, those behind it are taken to depend on both its old way and its new one.
-fn Grove.cut_off_by(self, id: ControllerId) -> Set<ControllerId> {
-  claim result.has(id)
-  claim every other, controller in @controllers {
-    if controller.report.route.any(hop => result.has(hop)) { result.has(other) }
-  }
-
-  var cut_off = Set<ControllerId>()
-  cut_off.add(id)
-  loop {
-    more = @controllers.filter_map((other, controller) => {
-      is_new = not cut_off.has(other) and controller.report.route.any(hop => cut_off.has(hop))
-      if is_new { other } else { none }
-    })
-
-    if more.is_empty() { return cut_off }
-    cut_off.extend(more)
   }
 }
 
@@ -187,7 +167,7 @@ pub fn Grove.may_restart(self, id: ControllerId) -> Bool {
   // The new firmware can relay for everything behind it.
   claim if result {
     every other, behind in @controllers {
-      if other != id and is_behind(self, behind, id) {
+      if other != id and is_behind(@controllers, other, id) {
         @release.firmware.oldest_relayed <= behind.report.firmware.version
       }
     }
@@ -196,7 +176,7 @@ pub fn Grove.may_restart(self, id: ControllerId) -> Bool {
   // Nothing behind it is still waiting for the update.
   claim if result {
     every other, behind in @controllers {
-      if other != id and is_behind(self, behind, id) { not is_waiting(self, behind) }
+      if other != id and is_behind(@controllers, other, id) { not is_waiting(self, behind) }
     }
   }
 
@@ -236,13 +216,6 @@ spec fn is_plainly_ready(grove: Grove, controller: Controller) -> Bool {
     and controller.approved is none
     and controller.report.image == :whole(grove.release.digest)
     and stays_dry(controller.report)
-}
-
-// The relay is on its route, or on the route of one of its own relays.
-spec fn is_behind(grove: Grove, controller: Controller, relay: ControllerId) -> Bool {
-  any hop in controller.report.route {
-    hop == relay or (grove.controllers.get(hop) is some(nearer) and nearer.report.route.has(relay))
-  }
 }
 
 spec fn is_waiting(grove: Grove, controller: Controller) -> Bool {

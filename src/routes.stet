@@ -1,0 +1,66 @@
+// Works out who is behind whom, from the routes that controllers last reported.
+//
+// A route is only as fresh as its last check-in. So a controller counts as behind each relay on its
+// route, and behind whatever those relays count as behind. After a relay moves, that's both its old
+// way and its new one.
+must only panic explicitly
+
+part proofs/routes
+
+import ./grove { Controller }
+import ./messages { ControllerId }
+
+pub type Controllers = Map<ControllerId, Controller>
+
+// Returns a controller and all that are behind it.
+pub fn cut_off_by(known: Controllers, id: ControllerId) -> Set<ControllerId> {
+  claim every other: ControllerId {
+    result.has(other) == (other == id or is_behind(known, other, id))
+  }
+
+  var cut_off = Set<ControllerId>()
+  cut_off.add(id)
+  loop {
+    invariant cut_off.has(id)
+    invariant every other in cut_off { other == id or is_behind(known, other, id) }
+
+    more = known.filter_map((other, controller) => {
+      is_new = not cut_off.has(other) and controller.report.route.any(hop => cut_off.has(hop))
+      if is_new { other } else { none }
+    })
+
+    if more.is_empty() {
+      proof has_all_behind(known, id, cut_off)
+      return cut_off
+    }
+
+    prove every other in more { is_behind(known, other, id) } by { one_farther(known, other, id) }
+    cut_off.extend(more)
+  }
+}
+
+// ## The terms of the claims
+
+// Some chain of reported routes leads from the controller to the relay.
+pub spec fn is_behind(known: Controllers, id: ControllerId, relay: ControllerId) -> Bool {
+  opaque
+
+  claim if route_of(known, id).has(relay) { result }
+
+  prove if route_of(known, id).has(relay) { leads_to(known, id, relay, Chain { links: 1 }.links) }
+
+  any chain: Chain { leads_to(known, id, relay, chain.links) }
+}
+
+spec data Chain { links: Int }
+
+spec fn leads_to(known: Controllers, id: ControllerId, relay: ControllerId, links: Int) -> Bool {
+  decreases links
+
+  links > 0
+    and any hop in route_of(known, id) { hop == relay or leads_to(known, hop, relay, links - 1) }
+}
+
+pub spec fn route_of(known: Controllers, id: ControllerId) -> [ControllerId] {
+  if known.get(id) is some(controller) { controller.report.route } else { [] }
+}
