@@ -27,7 +27,8 @@
   once. Until then it could be behind anyone. A controller that isn't listed is served and protected
   from its first check-in.
 - When a relay changes its route, those behind it count as behind both its old relays and its new
-  ones, and get no more blocks, until they call in again.
+  ones, for restarts and for allowances, for as long as they give the old route. They get no more
+  blocks until they call in again.
 - A restart is approved only if it would end by the next watering even when begun 5 seconds late.
   One that's reported to take 0 seconds counts as taking 1. Watering by the controllers behind a
   relay doesn't hold it up, since they water on their own.

@@ -1,7 +1,8 @@
 // Counts one round's blocks against the allowance of each hop that they pass.
 must only panic explicitly
 
-import ./messages { ControllerId, Route, max_controllers }
+import ./messages { ControllerId, max_controllers }
+import ./routes { Controllers, is_behind, way_to }
 
 // A radio that blocks pass through: a controller's, or the office's.
 pub type Hop = Int where 0 <= it <= max_controllers
@@ -15,41 +16,49 @@ pub data Allowances { usual: Allowance, exceptions: Map<Hop, Allowance> = Map() 
 pub fn Allowances.of_hop(self, hop: Hop) -> Allowance { @exceptions.get(hop) else @usual }
 
 // Permission to send one block.
-pub data Grant { to: ControllerId, route: Route, block: u16 }
+pub data Grant { to: ControllerId, block: u16 }
 
-pub spec fn passes(grant: Grant, hop: Int) -> Bool {
-  hop == office or hop == grant.to or grant.route.has(hop)
+// A block is taken to pass every relay that the rule for restarts counts its controller as behind.
+pub spec fn passes(known: Controllers, to: ControllerId, hop: Hop) -> Bool {
+  hop == office or hop == to or is_behind(known, to, hop)
 }
 
-pub spec fn load(grants: [Grant], hop: Int) -> Int { grants.count(grant => passes(grant, hop)) }
+pub spec fn load(known: Controllers, grants: [Grant], hop: Hop) -> Int {
+  grants.count(grant => passes(known, grant.to, hop))
+}
 
 pub type Round {
+  pub readonly known: Controllers,
   pub readonly allowances: Allowances,
   pub readonly grants: List<Grant> = [],
   used: List<Int> = List.filled(max_controllers + 1, 0),
+  hops: Map<ControllerId, List<Hop>> = Map(),  // worked out at each controller's first block
 }
   claim @used.size == max_controllers + 1
-  claim every hop in 0..=max_controllers { @used[hop] == load(@grants, hop) }
+  claim every to, hops in @hops { lists_hops(@known, to, hops) }
+  claim every hop: Hop { @used[hop] == load(@known, @grants, hop) }
   // Blocks granted through a hop never exceed its allowance.
-  claim every hop in 0..=max_controllers { load(@grants, hop) <= @allowances.of_hop(hop) }
+  claim every hop: Hop { load(@known, @grants, hop) <= @allowances.of_hop(hop) }
 
-pub fn Round.new(allowances: Allowances) -> Round {
-  claim result.grants.is_empty() and identical(result.allowances, allowances)
+pub fn Round.new(known: Controllers, allowances: Allowances) -> Round {
+  claim result.grants.is_empty()
+  claim identical(result.known, known) and identical(result.allowances, allowances)
 
-  Round { allowances }
+  Round { known, allowances }
 }
 
 // Returns whether the block was granted.
 pub fn Round.try_grant(edit self, grant: Grant) -> Bool {
   // A block is refused only if a hop on its way is full.
-  claim result == every hop in 0..=max_controllers {
-    if passes(grant, hop) { load(old @grants, hop) < @allowances.of_hop(hop) }
+  claim result == every hop: Hop {
+    if passes(@known, grant.to, hop) { load(@known, old @grants, hop) < @allowances.of_hop(hop) }
   }
 
   claim @grants == if result { old @grants + [grant] } else { old @grants }
-  claim identical(@allowances, old @allowances)
+  claim identical(@known, old @known) and identical(@allowances, old @allowances)
 
-  hops = hops_of(grant)
+  if not @hops.has(grant.to) { @hops[grant.to] = hops_to(@known, grant.to) }
+  hops = @hops[grant.to]
   if hops.any(hop => @used[hop] >= @allowances.of_hop(hop)) { return false }
   count_once_each(edit @used, hops)
   @grants.push(grant)
@@ -66,13 +75,17 @@ fn count_once_each(edit used: List<Int>, hops: [Hop]) {
   for next in hops { used[next] += 1 }
 }
 
-fn hops_of(grant: Grant) -> List<Hop> {
-  claim every hop in 0..=max_controllers {
-    result.count(each => each == hop) == if passes(grant, hop) { 1 } else { 0 }
-  }
+fn hops_to(known: Controllers, to: ControllerId) -> List<Hop> {
+  claim lists_hops(known, to, result)
 
-  var hops: List<Hop> = [office, grant.to]
-  for relay in grant.route { hops.push_unique(relay) }
+  var hops: List<Hop> = [office]
+  for hop in way_to(known, to) { hops.push(hop) }
 
   hops
+}
+
+spec fn lists_hops(known: Controllers, to: ControllerId, hops: [Hop]) -> Bool {
+  every hop: Hop {
+    hops.count(each => each == hop) == if passes(known, to, hop) { 1 } else { 0 }
+  }
 }

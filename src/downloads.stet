@@ -4,8 +4,9 @@
 // whichever end was interrupted.
 must only panic explicitly
 
-import ./allowance { Allowances, Grant, Round, load }
-import ./messages { ControllerId, Route, Stamp, max_controllers }
+import ./allowance { Allowances, Grant, Hop, Round, load }
+import ./messages { ControllerId, Route, Stamp }
+import ./routes { Controllers }
 
 type Request { stamp: Stamp, route: Route, wanted: Deque<u16>, last_turn: Int }
 
@@ -28,8 +29,7 @@ pub fn Queue.ask(edit self, id: ControllerId, stamp: Stamp, route: Route, wanted
   @requests[id] = Request { stamp, route, wanted: blocks, last_turn }
 }
 
-// When a relay moves, blocks for those behind it would pass hops that they aren't counted against.
-// So they have to ask again, with their new routes.
+// When a relay moves, those behind it have to ask again, with their new routes.
 fn Queue.drop_requests_behind(edit self, relay: ControllerId) {
   for _, edit request in @requests {
     if request.route.has(relay) { request.wanted = Deque() }
@@ -38,10 +38,10 @@ fn Queue.drop_requests_behind(edit self, relay: ControllerId) {
 
 // Shares out one round. Controllers take turns at one block each, until each has all that it asked
 // for or a hop on its way is full.
-pub fn Queue.share(edit self, allowances: Allowances) -> List<Grant> {
-  claim every hop in 0..=max_controllers { load(result, hop) <= allowances.of_hop(hop) }
+pub fn Queue.share(edit self, known: Controllers, allowances: Allowances) -> List<Grant> {
+  claim every hop: Hop { load(known, result, hop) <= allowances.of_hop(hop) }
 
-  var round = Round(allowances), line = @line()
+  var round = Round(known, allowances), line = @line()
   while not line.is_empty() {
     var served = List<ControllerId>()
     for id in line {
@@ -64,11 +64,12 @@ fn Queue.line(self) -> List<ControllerId> {
 
 // Returns whether the controller got a block.
 fn Queue.take_turn(edit self, id: ControllerId, edit round: Round) -> Bool {
+  claim identical(round.known, (old round).known)
   claim identical(round.allowances, (old round).allowances)
 
   edit request = @requests.get(id) else panic("everyone in line has a request")
   block = request.wanted.first() else return false
-  if not round.try_grant(Grant { to: id, route: request.route, block }) { return false }
+  if not round.try_grant(Grant { to: id, block }) { return false }
   _ = request.wanted.pop_front()
   @turns_taken += 1
   request.last_turn = @turns_taken

@@ -211,6 +211,28 @@ test "no blocks are sent for another image, or from past the end of this one" {
   })
 }
 
+// ## Relays that move
+
+const narrow_hop = `[{"id": 4, "allowance": 2}]`
+
+fn via(route: Route) -> Report { Report { ..old_report, route } }
+
+test "blocks count against a relay's new hop, though the controller still gives the old one" {
+  with_server(controllers: narrow_hop, () => {
+    sim.set_max_delay(0s)
+    expect check_in(2, 1, via([1])) is not none and check_in(2, 2, via([4])) is not none
+    if each(false, true) {
+      power_loss()
+      start([])
+    }
+
+    expect check_in(3, 1, asking(all_blocks, [1, 2])) == :download(release)
+    times = receive_blocks(3).map(((at, _)) => at)
+    expect times.size == 21
+    for i in 2..times.size { expect times[i] - times[i - 2] >= 1000 }
+  })
+}
+
 // ## Restarts
 
 const approval: Advice = :restart(release.digest, 5)

@@ -39,6 +39,42 @@ pub fn cut_off_by(known: Controllers, id: ControllerId) -> Set<ControllerId> {
   }
 }
 
+// Returns a controller and all that it's behind.
+pub fn way_to(known: Controllers, id: ControllerId) -> Set<ControllerId> {
+  claim every hop: ControllerId { result.has(hop) == (hop == id or is_behind(known, id, hop)) }
+
+  var way = Set<ControllerId>(), pending: List<ControllerId> = [id]
+  way.add(id)
+  while pending.pop() is some(next) {
+    invariant way.has(id) and every hop in pending { way.has(hop) }
+    invariant every hop in way { hop == id or is_behind(known, id, hop) }
+    invariant every hop in way { pending.has(hop) or has_route_of(known, way, hop) }
+
+    relay = known.get(next) else continue
+    spec way_before = way
+    spec pending_before = pending
+    for at, hop in relay.report.route {
+      invariant every each: ControllerId {
+        way.has(each) == (way_before.has(each) or relay.report.route[..at].has(each))
+      }
+
+      invariant every each: ControllerId {
+        pending.has(each)
+          == (pending_before.has(each) or (way.has(each) and not way_before.has(each)))
+      }
+
+      if way.add(hop) { pending.push(hop) }
+    }
+
+    prove every hop in relay.report.route { is_behind(known, id, hop) } by {
+      if next != id { one_nearer(known, id, next, hop) }
+    }
+  }
+
+  proof has_all_ahead(known, id, way)
+  way
+}
+
 // ## The terms of the claims
 
 // Some chain of reported routes leads from the controller to the relay.

@@ -7,6 +7,7 @@ import ./config { Config }
 import ./downloads { Queue }
 import ./link { Key, Received }
 import ./messages { Answer, CheckIn, ControllerId, Message }
+import ./routes { Controllers }
 import ./state { database }
 import ./status
 
@@ -23,8 +24,12 @@ fn Dispatcher.ask(edit self, sender: net.Peer, check_in: CheckIn, wanted: [u16])
   @queue.ask(check_in.id, check_in.stamp, check_in.report.route, wanted)
 }
 
-fn Dispatcher.next_round(edit self, allowances: Allowances) -> List<(net.Peer, Grant)> {
-  @queue.share(allowances).map(grant => {
+fn Dispatcher.next_round(
+  edit self,
+  known: Controllers,
+  allowances: Allowances,
+) -> List<(net.Peer, Grant)> {
+  @queue.share(known, allowances).map(grant => {
     (@addresses.get(grant.to) else panic("whoever asked has an address"), grant)
   })
 }
@@ -42,7 +47,7 @@ pub fn Server.run(self) {
 // So no second holds blocks of two rounds, even if sending is slow or the server is restarted.
 fn Server.deliver_rounds(self) {
   while tasks.sleep(round_gap) is :woke {
-    for (address, grant) in Deliveries.next_round(@config.allowances) {
+    for (address, grant) in Deliveries.next_round(database.state().known(), @config.allowances) {
       @send(address, :block(@config.build.block_for(grant.to, grant.block)))
     }
   }

@@ -3,6 +3,7 @@ import server/saved_state
 import server/store
 import ./grove { Controller, Grove, approval_seconds, stays_dry }
 import ./messages { Advice, CheckIn, ControllerId, Release }
+import ./routes { Controllers }
 
 // The operator's part of a decision.
 pub data Rollout {
@@ -89,13 +90,20 @@ pub fn State.forget(edit self, retired: [ControllerId]) {
   for id in retired { @controllers.remove(id) }
 }
 
+// Restarts and rounds of blocks are both decided from this.
+pub fn State.known(self) -> Controllers {
+  claim every id: ControllerId { result.get(id) == @controllers.row(id) }
+
+  @controllers.all().to_map()
+}
+
 pub fn State.grove(self, rollout: Rollout, now: Moment) -> Grove {
-  controllers = @controllers.all().to_map()
+  controllers = @known()
   Grove { release: rollout.release, now, controllers, unheard: unheard(controllers, rollout) }
 }
 
 // A relay on someone's route exists, whether or not the operator listed it, unless it was retired.
-fn unheard(controllers: Map<ControllerId, Controller>, rollout: Rollout) -> List<ControllerId> {
+fn unheard(controllers: Controllers, rollout: Rollout) -> List<ControllerId> {
   claim every id in rollout.listed { controllers.has(id) or result.has(id) }
 
   var relays = Set<ControllerId>()

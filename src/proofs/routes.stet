@@ -58,3 +58,73 @@ proof fn has_chain_start(
     has_chain_start(known, hop, relay, links - 1, found)
   }
 }
+
+proof fn one_nearer(known: Controllers, id: ControllerId, relay: ControllerId, next: ControllerId) {
+  require is_behind(known, id, relay), route_of(known, relay).has(next)
+  claim is_behind(known, id, next)
+
+  prove every chain: Chain {
+    if leads_to(known, id, relay, chain.links) { is_behind(known, id, next) }
+  } by {
+    chain_goes_on(known, id, relay, next, chain.links)
+  }
+}
+
+proof fn chain_goes_on(
+  known: Controllers,
+  id: ControllerId,
+  relay: ControllerId,
+  next: ControllerId,
+  links: Int,
+) {
+  require leads_to(known, id, relay, links), route_of(known, relay).has(next)
+  claim is_behind(known, id, next)
+  decreases links
+
+  prove every hop in route_of(known, id) {
+    if leads_to(known, hop, relay, links - 1) { is_behind(known, hop, next) }
+  } by {
+    chain_goes_on(known, hop, relay, next, links - 1)
+  }
+
+  one_farther(known, id, next)
+}
+
+// A set that takes in the route of each of its members misses no relay.
+proof fn has_all_ahead(known: Controllers, id: ControllerId, found: Set<ControllerId>) {
+  require found.has(id), every each in found { has_route_of(known, found, each) }
+  claim every relay: ControllerId {
+    if is_behind(known, id, relay) { found.has(relay) }
+  }
+
+  prove every relay: ControllerId {
+    every chain: Chain {
+      if leads_to(known, id, relay, chain.links) { found.has(relay) }
+    }
+  } by {
+    has_chain_end(known, id, relay, chain.links, found)
+  }
+}
+
+spec fn has_route_of(known: Controllers, found: Set<ControllerId>, id: ControllerId) -> Bool {
+  every hop in route_of(known, id) { found.has(hop) }
+}
+
+proof fn has_chain_end(
+  known: Controllers,
+  id: ControllerId,
+  relay: ControllerId,
+  links: Int,
+  found: Set<ControllerId>,
+) {
+  require found.has(id), every each in found { has_route_of(known, found, each) }
+  require leads_to(known, id, relay, links)
+  claim found.has(relay)
+  decreases links
+
+  prove every hop in route_of(known, id) {
+    if leads_to(known, hop, relay, links - 1) { found.has(relay) }
+  } by {
+    has_chain_end(known, hop, relay, links - 1, found)
+  }
+}
