@@ -5,34 +5,33 @@
 must only panic explicitly
 
 import ./allowance { Allowances, Grant, Hop, Round, load }
-import ./messages { ControllerId, Route, Stamp }
+import ./messages { ControllerId, Stamp }
 import ./routes { Controllers }
 
-type Request { stamp: Stamp, route: Route, wanted: Deque<u16>, last_turn: Int }
+type Request { stamp: Stamp, wanted: Deque<u16>, last_turn: Int }
 
 pub type Queue { requests: Map<ControllerId, Request> = Map(), turns_taken: Int = 0 }
 
 pub fn Queue.new() -> Queue { Queue {} }
 
 // Replaces what a controller asked for before. Asking again doesn't change its place in line.
-pub fn Queue.ask(edit self, id: ControllerId, stamp: Stamp, route: Route, wanted: [u16]) {
+pub fn Queue.ask(edit self, id: ControllerId, stamp: Stamp, wanted: [u16]) {
   var last_turn = 0
   if @requests.get(id) is some(earlier) {
     if stamp <= earlier.stamp { return }
     last_turn = earlier.last_turn
-    if route != earlier.route { @drop_requests_behind(id) }
   }
 
   var blocks = Deque<u16>()
   for number in wanted { blocks.push_back(number) }
 
-  @requests[id] = Request { stamp, route, wanted: blocks, last_turn }
+  @requests[id] = Request { stamp, wanted: blocks, last_turn }
 }
 
-// When a relay moves, those behind it have to ask again, with their new routes.
-fn Queue.drop_requests_behind(edit self, relay: ControllerId) {
-  for _, edit request in @requests {
-    if request.route.has(relay) { request.wanted = Deque() }
+// These controllers get no more blocks until they ask again. They keep their places in line.
+pub fn Queue.drop_requests(edit self, ids: Set<ControllerId>) {
+  for id in ids {
+    if edit @requests.get(id) is some(request) { request.wanted = Deque() }
   }
 }
 
@@ -41,7 +40,7 @@ fn Queue.drop_requests_behind(edit self, relay: ControllerId) {
 pub fn Queue.share(edit self, known: Controllers, allowances: Allowances) -> List<Grant> {
   claim every hop: Hop { load(known, result, hop) <= allowances.of_hop(hop) }
 
-  var round = Round(known, allowances), line = @line()
+  var round = Round(known, allowances), line = @line(known)
   while not line.is_empty() {
     var served = List<ControllerId>()
     for id in line {
@@ -56,9 +55,9 @@ pub fn Queue.share(edit self, known: Controllers, allowances: Allowances) -> Lis
 
 // Whoever has waited longest is first. Among newcomers it's the farthest, which has to restart
 // before its relays can.
-fn Queue.line(self) -> List<ControllerId> {
+fn Queue.line(self, known: Controllers) -> List<ControllerId> {
   @requests.entry_list()
-    .sorted_by(entry => (entry.value.last_turn, -entry.value.route.size))
+    .sorted_by(entry => (entry.value.last_turn, -(known.get(entry.key)?.report.route.size else 0)))
     .map(entry => entry.key)
 }
 

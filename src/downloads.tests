@@ -9,51 +9,46 @@ fn limited(hop: allowance.Hop, to: allowance.Allowance) -> Allowances {
   Allowances { usual: 100, exceptions: Map.of_pairs([(hop, to)]) }
 }
 
-// The server knows just the routes that came with the requests.
-fn Queue.share_as_asked(edit self, allowances: Allowances) -> List<Grant> {
-  @share(at_routes(@requests.map((id, request) => (id, request.route))), allowances)
-}
-
 fn recipients(grants: [Grant]) -> List<ControllerId> { grants.map(grant => grant.to) }
 
 test "controllers behind one hop take turns from round to round, the farthest first" {
+  known = at_routes([(1, []), (2, [1]), (3, [1, 2])])
   var queue = Queue()
-  queue.ask(1, first, [], blocks(9))
-  queue.ask(2, first, [1], blocks(9))
-  queue.ask(3, first, [1, 2], blocks(9))
-  expect recipients(queue.share_as_asked(limited(1, 4))) == [3, 2, 1, 3]
+  for id in 1..=3 { queue.ask(id, first, blocks(9)) }
 
-  queue.ask(3, second, [1, 2], blocks(9))
-  expect recipients(queue.share_as_asked(limited(1, 4))) == [2, 1, 3, 2]
+  expect recipients(queue.share(known, limited(1, 4))) == [3, 2, 1, 3]
+
+  queue.ask(3, second, blocks(9))
+  expect recipients(queue.share(known, limited(1, 4))) == [2, 1, 3, 2]
 }
 
 test "what one controller can't use goes to the others" {
   var queue = Queue()
-  queue.ask(2, first, [1], blocks(9))
-  queue.ask(3, first, [1], blocks(9))
-  grants = queue.share_as_asked(Allowances { usual: 6, exceptions: Map.of_pairs([(2, 1)]) })
-  expect recipients(grants) == [2, 3, 3, 3, 3, 3]
+  queue.ask(2, first, blocks(9))
+  queue.ask(3, first, blocks(9))
+  allowances = Allowances { usual: 6, exceptions: Map.of_pairs([(2, 1)]) }
+  expect recipients(queue.share(at_routes([(2, [1]), (3, [1])]), allowances)) == [2, 3, 3, 3, 3, 3]
 }
 
 test "only the latest request counts, and each of its blocks is granted once" {
+  known = at_routes([(2, [5])])
   var queue = Queue()
-  queue.ask(2, second, [5], [7, 3])
-  queue.ask(2, first, [1], blocks(9))
-  expect queue.share_as_asked(limited(1, 1))
-    == [Grant { to: 2, block: 7 }, Grant { to: 2, block: 3 }]
-  expect queue.share_as_asked(limited(1, 1)).is_empty()
+  queue.ask(2, second, [7, 3])
+  queue.ask(2, first, blocks(9))
+  expect queue.share(known, limited(1, 1)) == [Grant { to: 2, block: 7 }, Grant { to: 2, block: 3 }]
+  expect queue.share(known, limited(1, 1)).is_empty()
 }
 
-test "when a relay moves, those behind it have to ask again" {
+test "a controller whose request is dropped has to ask again" {
+  known = at_routes([(2, [5]), (3, [5, 2]), (4, [1])])
   var queue = Queue()
-  queue.ask(2, first, [1], [])
-  queue.ask(3, first, [1, 2], blocks(2))
-  queue.ask(4, first, [1], blocks(2))
-  queue.ask(2, second, [5], [])
-  expect recipients(queue.share_as_asked(limited(5, 1))) == [4, 4]
+  queue.ask(3, first, blocks(2))
+  queue.ask(4, first, blocks(2))
+  queue.drop_requests(Set.of([2, 3]))
+  expect recipients(queue.share(known, limited(5, 1))) == [4, 4]
 
-  queue.ask(3, second, [5, 2], blocks(2))
-  expect recipients(queue.share_as_asked(limited(5, 1))) == [3]
+  queue.ask(3, second, blocks(2))
+  expect recipients(queue.share(known, limited(5, 1))) == [3]
 }
 
 type Few = Int where 1 <= it <= 6
@@ -65,8 +60,10 @@ test "no hop is overloaded, and nobody is left short unless a hop on its way is 
   var queue = Queue(), allowances = Allowances { usual: 1 }
   for hop, limit in limits { allowances.exceptions[hop] = limit }
 
+  var reported = List<(ControllerId, messages.Route)>()
   for id, (relays, count) in asks {
-    queue.ask(id, first, relays.keys().filter(hop => hop != id).map(hop => hop), blocks(u16(count)))
+    reported.push((id, relays.keys().filter(hop => hop != id).map(hop => hop)))
+    queue.ask(id, first, blocks(u16(count)))
   }
 
   // The routes may contradict each other, so follow every chain of them.
@@ -84,7 +81,7 @@ test "no hop is overloaded, and nobody is left short unless a hop on its way is 
   }
 
   var carried = [0; 7]
-  grants = queue.share_as_asked(allowances)
+  grants = queue.share(at_routes(reported), allowances)
   for grant in grants {
     for hop in 0..7 {
       if passed[grant.to][hop] { carried[hop] += 1 }

@@ -233,6 +233,43 @@ test "blocks count against a relay's new hop, though the controller still gives 
   })
 }
 
+test "once a relay has moved, those behind it get no blocks until they call in again" {
+  with_server(controllers: narrow_hop, () => {
+    expect check_in(2, 1, via([1])) is not none
+    if each(false, true) {
+      power_loss()
+      start([])
+    }
+
+    expect check_in(3, 1, asking(all_blocks, [1, 2])) == :download(release)
+    expect check_in(5, 1, asking([0], [1])) == :download(release)
+    expect check_in(2, 2, via([4])) is not none
+    expect receive_blocks(3).is_empty() and receive_blocks(5).size == 1
+
+    expect check_in(3, 2, asking([0, 1, 2], [4, 2])) == :download(release)
+    expect receive_blocks(3).size == 3
+  })
+}
+
+test "a move stops the blocks behind it even if it can't be saved" {
+  with_server(controllers: narrow_hop, () => {
+    expect check_in(2, 1, via([1])) is not none
+    expect check_in(3, 1, asking(all_blocks, [1, 2])) == :download(release)
+    scenarios.set_disk_fault(each(:full, :slow(5s)))
+    expect check_in(2, 2, via([4])) is none
+    expect receive_blocks(3).is_empty()
+  })
+}
+
+test "a late check-in from before a move stops no blocks" {
+  with_server(() => {
+    expect check_in(2, 2, via([4])) is not none
+    expect check_in(3, 1, asking(all_blocks, [4, 2])) == :download(release)
+    expect check_in(2, 1, via([1])) == :outdated(1)
+    expect receive_blocks(3).size == 21
+  })
+}
+
 // ## Restarts
 
 const approval: Advice = :restart(release.digest, 5)

@@ -17,12 +17,14 @@ const round_gap = 1s
 // The download queue, and where each controller last called from.
 type Dispatcher { queue: Queue = Queue(), addresses: Map<ControllerId, net.Peer> = Map() }
 
-shared port Deliveries = Dispatcher { ask, next_round }
+shared port Deliveries = Dispatcher { ask, drop_requests, next_round }
 
 fn Dispatcher.ask(edit self, sender: net.Peer, check_in: CheckIn, wanted: [u16]) {
   @addresses[check_in.id] = sender
-  @queue.ask(check_in.id, check_in.stamp, check_in.report.route, wanted)
+  @queue.ask(check_in.id, check_in.stamp, wanted)
 }
+
+fn Dispatcher.drop_requests(edit self, ids: Set<ControllerId>) { @queue.drop_requests(ids) }
 
 fn Dispatcher.next_round(
   edit self,
@@ -72,6 +74,9 @@ fn Server.handle_requests(self) {
 
 // The answer leaves only once the check-in is on disk. If there's none, the controller calls again.
 fn Server.handle_check_in(self, sender: net.Peer, check_in: CheckIn) {
+  // This comes first, so that a move stops blocks even if the disk is slow or full.
+  Deliveries.drop_requests(database.state().moved_by(check_in))
+
   rollout = @config.rollout
   saved = database.change(
     rules.no_caller(),

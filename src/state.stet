@@ -3,7 +3,7 @@ import server/saved_state
 import server/store
 import ./grove { Controller, Grove, approval_seconds, stays_dry }
 import ./messages { Advice, CheckIn, ControllerId, Release }
-import ./routes { Controllers }
+import ./routes { Controllers, cut_off_by, is_behind }
 
 // The operator's part of a decision.
 pub data Rollout {
@@ -84,6 +84,21 @@ fn State.try_approve(edit self, id: ControllerId, rollout: Rollout, now: Moment)
 
   if not @grove(rollout, now).may_restart(id) { return false }
   @controllers.update(id, controller => { controller.approved = rollout.release })
+}
+
+// If a check-in tells of a new route, returns its controller and all that are behind it.
+pub fn State.moved_by(self, check_in: CheckIn) -> Set<ControllerId> {
+  claim every id: ControllerId {
+    result.has(id)
+      == (@controllers.row(check_in.id) is some(was)
+        and was.stamp < check_in.stamp
+        and was.report.route != check_in.report.route
+        and (id == check_in.id or is_behind(@known(), id, check_in.id)))
+  }
+
+  was = @controllers.get(check_in.id) else return Set()
+  if check_in.stamp <= was.stamp or check_in.report.route == was.report.route { return Set() }
+  cut_off_by(@known(), check_in.id)
 }
 
 pub fn State.forget(edit self, retired: [ControllerId]) {
