@@ -3,7 +3,7 @@
 must only panic explicitly
 
 import ./messages { ControllerId, Digest, Release, Report, Stamp, Watering }
-import ./routes { Controllers, cut_off_by, is_behind }
+import ./routes { Controllers, cut_off_by, is_behind, way_to }
 
 // A controller has this long to begin an approved restart, counted from when it sent its check-in.
 pub const approval_seconds: u16 = 5
@@ -81,11 +81,14 @@ pub type Progress =
   | silent(since: Moment)
   | gave_up
 
-pub fn Grove.progress(self, controller: Controller) -> Progress {
+pub fn Grove.progress(self, id: ControllerId) -> Progress {
+  require @controllers.has(id)
+
+  controller = @controllers[id]
   report = controller.report
   if report.firmware.version >= @release.firmware.version { return :updated }
   if controller.has_given_up(@release) { return :gave_up }
-  if @is_silent(controller) { return :silent(controller.heard_at) }
+  if @is_silent(id) { return :silent(controller.heard_at) }
   if controller.approved is not none { return :restarting }
   match report.image {
     :whole(digest) if digest == @release.digest => {
@@ -100,10 +103,13 @@ pub fn Grove.progress(self, controller: Controller) -> Progress {
 
 // Once a relay is back from an outage, those behind it get the whole time again to call in. An
 // outage of the server's own counts as one for every relay.
-fn Grove.is_silent(self, controller: Controller) -> Bool {
-  @now - controller.heard_at >= silence and controller.report.route.all(hop => {
+fn Grove.is_silent(self, id: ControllerId) -> Bool {
+  require @controllers.has(id)
+  claim result == not is_in_touch(self, id)
+
+  @now - @controllers[id].heard_at >= silence and way_to(@controllers, id).all(hop => {
     relay = @controllers.get(hop) else return true
-    @now - relay.in_touch_since >= silence
+    hop == id or @now - relay.in_touch_since >= silence
   })
 }
 
@@ -129,7 +135,7 @@ pub fn Grove.hold_on(self, id: ControllerId) -> Hold? {
   cut_off = cut_off_by(@controllers, id)
   holders = @controllers.filter_map((other, controller) => {
     if other == id or not cut_off.has(other) { return none }
-    (Hold { by: other, cause: try @objection(controller) }, controller.report.route.size)
+    (Hold { by: other, cause: try @objection(other) }, controller.report.route.size)
   })
 
   (hold, _) = try holders.max_by(((found, depth)) => (found.cause is :too_old, depth))
@@ -137,12 +143,14 @@ pub fn Grove.hold_on(self, id: ControllerId) -> Hold? {
 }
 
 // Returns why a controller's relays can't restart yet.
-fn Grove.objection(self, controller: Controller) -> Cause? {
-  match @progress(controller) {
+fn Grove.objection(self, id: ControllerId) -> Cause? {
+  require @controllers.has(id)
+
+  match @progress(id) {
     :updated => none
     :downloading(_) | :watering(_) | :ready | :restarting => :waiting
     :silent(_) | :gave_up => {
-      is_relayed = @release.firmware.oldest_relayed <= controller.report.firmware.version
+      is_relayed = @release.firmware.oldest_relayed <= @controllers[id].report.firmware.version
       if is_relayed { none } else { :too_old }
     }
   }
@@ -175,22 +183,19 @@ pub fn Grove.may_restart(self, id: ControllerId) -> Bool {
 
   // Nothing behind it is still waiting for the update.
   claim if result {
-    every other, behind in @controllers {
-      if other != id and is_behind(@controllers, other, id) { not is_waiting(self, behind) }
+    every other, _ in @controllers {
+      if other != id and is_behind(@controllers, other, id) { not is_waiting(self, other) }
     }
   }
 
   // It isn't refused for nothing: if it's ready, and the last one left, it goes.
-  claim if @controllers.get(id) is some(last)
-      and is_plainly_ready(self, last)
-      and @unheard.is_empty() {
+  claim if is_ready(self, id) and @unheard.is_empty() {
     result or any other, rest in @controllers {
       other != id and rest.report.firmware.version < @release.firmware.version
     }
   }
 
-  controller = @controllers.get(id) else return false
-  @progress(controller) is :ready and @hold_on(id) is none
+  @controllers.has(id) and @progress(id) is :ready and @hold_on(id) is none
 }
 
 // ## The terms of the claims
@@ -211,17 +216,28 @@ spec fn is_watering(report: Report, second: Int) -> Bool {
   }
 }
 
-spec fn is_plainly_ready(grove: Grove, controller: Controller) -> Bool {
-  is_waiting(grove, controller)
+spec fn is_ready(grove: Grove, id: ControllerId) -> Bool {
+  is_waiting(grove, id)
+    and grove.controllers.get(id) is some(controller)
     and controller.approved is none
     and controller.report.image == :whole(grove.release.digest)
     and stays_dry(controller.report)
 }
 
-spec fn is_waiting(grove: Grove, controller: Controller) -> Bool {
-  controller.report.firmware.version < grove.release.firmware.version
-    and grove.now - controller.heard_at < 10m
+// It needs the update, is still calling in, and hasn't failed to boot the image three times.
+spec fn is_waiting(grove: Grove, id: ControllerId) -> Bool {
+  grove.controllers.get(id) is some(controller)
+    and controller.report.firmware.version < grove.release.firmware.version
+    and is_in_touch(grove, id)
     and not (controller.failures is some(failures)
       and failures.digest == grove.release.digest
       and failures.count >= 3)
+}
+
+// In the last ten minutes it has called in, or one of its relays has come back from an outage.
+spec fn is_in_touch(grove: Grove, id: ControllerId) -> Bool {
+  (grove.controllers.get(id) is some(controller) and grove.now - controller.heard_at < 10m)
+    or any hop, relay in grove.controllers {
+      hop != id and is_behind(grove.controllers, id, hop) and grove.now - relay.in_touch_since < 10m
+    }
 }

@@ -20,11 +20,16 @@ type Office {
   sequence: u32 = 0,
 }
 
-// Checks in a controller that's on the old firmware, and has verified the release.
-fn Office.hear(edit self, id: ControllerId, route: Route = []) -> Advice? {
+// Checks in a controller that has verified the release.
+fn Office.hear(
+  edit self,
+  id: ControllerId,
+  route: Route = [],
+  firmware: Firmware = old_firmware,
+) -> Advice? {
   @sequence += 1
   image: messages.Image = :whole(@rollout.release.digest)
-  report = Report { firmware: old_firmware, restart_seconds: 20, route, image }
+  report = Report { firmware, restart_seconds: 20, route, image }
   stamp = Stamp { boot: @boot, sequence: @sequence }
   @state.check_in(CheckIn { id, stamp, report }, @rollout, @now)
 }
@@ -32,6 +37,22 @@ fn Office.hear(edit self, id: ControllerId, route: Route = []) -> Advice? {
 test "after an outage, a relay waits ten minutes for the controller behind it" {
   var office = Office {}
   expect office.hear(2, [1]) == :wait and office.hear(1) == :wait
+
+  office.now += 24h
+  for _ in 0..20 {
+    expect office.hear(1) == :wait
+    office.now += 30s
+  }
+
+  expect office.hear(1) == approval
+}
+
+test "after an outage, a relay also waits for one that's behind it only by way of a move" {
+  // 3 last called by way of 2, which has since moved behind 1.
+  var office = Office {}
+  expect office.hear(3, [2]) == :wait
+  expect office.hear(2, [1], release.firmware) == :up_to_date
+  expect office.hear(1) == :wait
 
   office.now += 24h
   for _ in 0..20 {

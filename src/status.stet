@@ -41,7 +41,7 @@ fn lines_after(grove: Grove, after: u16, count: Size) -> List<Line> {
 fn standing_of(grove: Grove, id: ControllerId) -> Standing? {
   controller = try grove.controllers.get(id)
   report = controller.report
-  progress = grove.progress(controller)
+  progress = grove.progress(id)
   Standing {
     branch: report.route.first() else id,
     relays: report.route.size,
