@@ -2,8 +2,10 @@
 // good if the new firmware can't relay for it, so each branch is updated from its far end.
 must only panic explicitly
 
+part proofs/grove
+
 import ./messages { ControllerId, Digest, Release, Report, Stamp, Watering }
-import ./routes { Controllers, cut_off_by, is_behind, way_to }
+import ./routes { Controllers, cut_off_by, is_behind, is_tree, route_of, way_to }
 
 // A controller has this long to begin an approved restart, counted from when it sent its check-in.
 pub const approval_seconds: u16 = 5
@@ -131,6 +133,17 @@ pub data Hold { by: ControllerId, cause: Cause }
 // If several controllers hold this one up, it names one that needs a visit, or else the farthest,
 // which has to go first.
 pub fn Grove.hold_on(self, id: ControllerId) -> Hold? {
+  claim (result is none) == is_clear(self, id)
+
+  // Whoever it names really is in the way, and for that reason.
+  claim if result is some(Hold { by, cause }) {
+    match cause {
+      :unheard => @unheard.has(by)
+      :waiting => holds_up(self, by, id) and is_waiting(self, by)
+      :too_old => holds_up(self, by, id) and is_too_old(self, by)
+    }
+  }
+
   if @unheard.first() is some(by) { return Hold { by, cause: :unheard } }
   cut_off = cut_off_by(@controllers, id)
   holders = @controllers.filter_map((other, controller) => {
@@ -145,6 +158,14 @@ pub fn Grove.hold_on(self, id: ControllerId) -> Hold? {
 // Returns why a controller's relays can't restart yet.
 fn Grove.objection(self, id: ControllerId) -> Cause? {
   require @controllers.has(id)
+  claim result
+    == if is_waiting(self, id) {
+      some(:waiting)
+    } else if is_too_old(self, id) {
+      some(:too_old)
+    } else {
+      none
+    }
 
   match @progress(id) {
     :updated => none
@@ -188,12 +209,8 @@ pub fn Grove.may_restart(self, id: ControllerId) -> Bool {
     }
   }
 
-  // It isn't refused for nothing: if it's ready, and the last one left, it goes.
-  claim if is_ready(self, id) and @unheard.is_empty() {
-    result or any other, rest in @controllers {
-      other != id and rest.report.firmware.version < @release.firmware.version
-    }
-  }
+  // It's refused for no other reason, whatever the rest of the grove is doing.
+  claim result == (is_ready(self, id) and is_clear(self, id))
 
   @controllers.has(id) and @progress(id) is :ready and @hold_on(id) is none
 }
@@ -214,6 +231,24 @@ spec fn is_watering(report: Report, second: Int) -> Bool {
   any watering in report.waterings {
     watering.starts_in <= second < Int(watering.starts_in) + watering.lasts
   }
+}
+
+// Every controller is accounted for, and none holds this one up.
+spec fn is_clear(grove: Grove, id: ControllerId) -> Bool {
+  grove.unheard.is_empty()
+    and every other, _ in grove.controllers { not holds_up(grove, other, id) }
+}
+
+spec fn holds_up(grove: Grove, other: ControllerId, id: ControllerId) -> Bool {
+  other != id
+    and is_behind(grove.controllers, other, id)
+    and (is_waiting(grove, other) or is_too_old(grove, other))
+}
+
+// The release can't relay for it.
+spec fn is_too_old(grove: Grove, id: ControllerId) -> Bool {
+  grove.controllers.get(id) is some(controller)
+    and controller.report.firmware.version < grove.release.firmware.oldest_relayed
 }
 
 spec fn is_ready(grove: Grove, id: ControllerId) -> Bool {

@@ -51,6 +51,11 @@ test "a branch restarts from its far ends, and doesn't wait for another branch" 
   expect grove.approvable() == [1, 5]
 }
 
+test "a relay goes once its own branch is done, however far behind another branch is" {
+  busy = Controller { ..ready([3]), heard_at: noon - each(0s, 1h) }
+  expect grove_of([ready(), updated([1]), ready(), busy]).may_restart(1)
+}
+
 test "an approved restart holds its relays until the controller is back" {
   grove = grove_of([ready(), Controller { ..ready([1]), approved: release }])
   expect grove.approvable().is_empty()

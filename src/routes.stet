@@ -67,7 +67,7 @@ pub fn way_to(known: Controllers, id: ControllerId) -> Set<ControllerId> {
     }
 
     prove every hop in relay.report.route { is_behind(known, id, hop) } by {
-      if next != id { one_nearer(known, id, next, hop) }
+      if next != id { behind_carries_over(known, id, next, hop) }
     }
   }
 
@@ -99,4 +99,11 @@ spec fn leads_to(known: Controllers, id: ControllerId, relay: ControllerId, link
 
 pub spec fn route_of(known: Controllers, id: ControllerId) -> [ControllerId] {
   if known.get(id) is some(controller) { controller.report.route } else { [] }
+}
+
+// The routes agree on which way the office lies: each relay's is shorter than those that it's on.
+pub spec fn is_tree(known: Controllers) -> Bool {
+  every id: ControllerId {
+    every hop in route_of(known, id) { route_of(known, hop).size < route_of(known, id).size }
+  }
 }

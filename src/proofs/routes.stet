@@ -59,8 +59,13 @@ proof fn has_chain_start(
   }
 }
 
-proof fn one_nearer(known: Controllers, id: ControllerId, relay: ControllerId, next: ControllerId) {
-  require is_behind(known, id, relay), route_of(known, relay).has(next)
+pub proof fn behind_carries_over(
+  known: Controllers,
+  id: ControllerId,
+  relay: ControllerId,
+  next: ControllerId,
+) {
+  require is_behind(known, id, relay), is_behind(known, relay, next)
   claim is_behind(known, id, next)
 
   prove every chain: Chain {
@@ -77,7 +82,7 @@ proof fn chain_goes_on(
   next: ControllerId,
   links: Int,
 ) {
-  require leads_to(known, id, relay, links), route_of(known, relay).has(next)
+  require leads_to(known, id, relay, links), is_behind(known, relay, next)
   claim is_behind(known, id, next)
   decreases links
 
@@ -126,5 +131,32 @@ proof fn has_chain_end(
     if leads_to(known, hop, relay, links - 1) { found.has(relay) }
   } by {
     has_chain_end(known, hop, relay, links - 1, found)
+  }
+}
+
+pub proof fn behind_is_farther(known: Controllers, id: ControllerId, relay: ControllerId) {
+  require is_tree(known), is_behind(known, id, relay)
+  claim route_of(known, relay).size < route_of(known, id).size
+
+  prove every chain: Chain {
+    if leads_to(known, id, relay, chain.links) {
+      route_of(known, relay).size < route_of(known, id).size
+    }
+  } by {
+    chain_leads_inward(known, id, relay, chain.links)
+  }
+}
+
+proof fn chain_leads_inward(known: Controllers, id: ControllerId, relay: ControllerId, links: Int) {
+  require is_tree(known), leads_to(known, id, relay, links)
+  claim route_of(known, relay).size < route_of(known, id).size
+  decreases links
+
+  prove every hop in route_of(known, id) {
+    if leads_to(known, hop, relay, links - 1) {
+      route_of(known, relay).size < route_of(known, hop).size
+    }
+  } by {
+    chain_leads_inward(known, hop, relay, links - 1)
   }
 }
