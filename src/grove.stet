@@ -234,7 +234,7 @@ spec fn is_watering(report: Report, second: Int) -> Bool {
 }
 
 // Every controller is accounted for, and none holds this one up.
-spec fn is_clear(grove: Grove, id: ControllerId) -> Bool {
+pub spec fn is_clear(grove: Grove, id: ControllerId) -> Bool {
   grove.unheard.is_empty()
     and every other, _ in grove.controllers { not holds_up(grove, other, id) }
 }
@@ -251,7 +251,7 @@ spec fn is_too_old(grove: Grove, id: ControllerId) -> Bool {
     and controller.report.firmware.version < grove.release.firmware.oldest_relayed
 }
 
-spec fn is_ready(grove: Grove, id: ControllerId) -> Bool {
+pub spec fn is_ready(grove: Grove, id: ControllerId) -> Bool {
   is_waiting(grove, id)
     and grove.controllers.get(id) is some(controller)
     and controller.approved is none
@@ -260,13 +260,16 @@ spec fn is_ready(grove: Grove, id: ControllerId) -> Bool {
 }
 
 // It needs the update, is still calling in, and hasn't failed to boot the image three times.
-spec fn is_waiting(grove: Grove, id: ControllerId) -> Bool {
+pub spec fn is_waiting(grove: Grove, id: ControllerId) -> Bool {
   grove.controllers.get(id) is some(controller)
     and controller.report.firmware.version < grove.release.firmware.version
     and is_in_touch(grove, id)
-    and not (controller.failures is some(failures)
-      and failures.digest == grove.release.digest
-      and failures.count >= 3)
+    and failed_boots(controller, grove.release) < 3
+}
+
+pub spec fn failed_boots(controller: Controller, release: Release) -> Int {
+  failures = controller.failures else return 0
+  if failures.digest == release.digest { failures.count } else { 0 }
 }
 
 // In the last ten minutes it has called in, or one of its relays has come back from an outage.

@@ -1,7 +1,10 @@
 // What the server remembers, and how a check-in changes it.
 import server/saved_state
 import server/store
-import ./grove { Controller, Grove, approval_seconds, stays_dry }
+import ./grove {
+  Controller, Grove, approval_seconds, failed_boots, is_clear, is_ready, is_same_but_approval,
+  stays_dry,
+}
 import ./messages { Advice, CheckIn, ControllerId, Release }
 import ./routes { Controllers, cut_off_by, is_behind }
 
@@ -54,9 +57,28 @@ pub fn State.check_in(edit self, check_in: CheckIn, rollout: Rollout, now: Momen
     }
   }
 
-  // Every listed controller has said where it is.
+  // Every listed controller, and every relay that isn't retired, has said where it is.
+  claim if result is some(:restart(_, _)) { has_heard_all(self, rollout) }
+
+  // No controller that names it as a relay, and is calling in, is left without its update.
   claim if result is some(:restart(_, _)) {
-    every id in rollout.listed { @controllers.row(id) is not none }
+    has_none_waiting(self, check_in.id, rollout.release, now)
+  }
+
+  // Nor is any that's behind it through a chain of routes left waiting, or too old.
+  claim if @grove(rollout, now) returns after {
+    if result is some(:restart(_, _)) { is_clear(after, check_in.id) }
+  }
+
+  // A controller that's ready, and that nothing holds up, is told to restart.
+  claim if @grove(rollout, now) returns after {
+    if is_news(old self, check_in)
+        and needs(after.controllers[check_in.id], rollout.release)
+        and check_in.report.image == :whole(rollout.release.digest)
+        and stays_dry(check_in.report)
+        and is_clear(after, check_in.id) {
+      result == :restart(rollout.release.digest, 5)
+    }
   }
 
   CheckIn { id, stamp, report } = check_in
@@ -82,8 +104,30 @@ fn State.try_approve(edit self, id: ControllerId, rollout: Rollout, now: Moment)
     if other != id and has_compatible_route(old self, other) { has_compatible_route(self, other) }
   }
 
-  if not @grove(rollout, now).may_restart(id) { return false }
-  @controllers.update(id, controller => { controller.approved = rollout.release })
+  claim if @grove(rollout, now) returns after {
+    if result { is_clear(after, id) }
+  }
+
+  claim if (old self).grove(rollout, now) returns before {
+    result == (is_ready(before, id) and is_clear(before, id))
+  }
+
+  claim if result { has_none_waiting(self, id, rollout.release, now) }
+  claim if not result { identical(self, old self) }
+  claim if result { @controllers.row(id)?.approved == rollout.release }
+  claim is_same_but_approval((old @controllers).row(id), @controllers.row(id))
+  claim every other: ControllerId {
+    other == id or @controllers.row(other) == (old @controllers).row(other)
+  }
+
+  found = @grove(rollout, now)
+  if not found.may_restart(id) { return false }
+  is_recorded = @controllers.update(id, controller => { controller.approved = rollout.release })
+  proof {
+    if @grove(rollout, now) returns after { grove.approval_changes_no_hold(found, after, id) }
+  }
+
+  is_recorded
 }
 
 // If a check-in tells of a new route, returns its controller and all that are behind it.
@@ -113,19 +157,82 @@ pub fn State.known(self) -> Controllers {
 }
 
 pub fn State.grove(self, rollout: Rollout, now: Moment) -> Grove {
+  claim result.release == rollout.release and result.now == now
+  claim every id: ControllerId { result.controllers.get(id) == @controllers.row(id) }
+  claim result.unheard.is_empty() == has_heard_all(self, rollout)
+
   controllers = @known()
-  Grove { release: rollout.release, now, controllers, unheard: unheard(controllers, rollout) }
+  missing = unheard(controllers, rollout)
+  prove if missing.first() is some(first) {
+    missing.has(first) and not has_heard_all(self, rollout)
+  }
+
+  Grove { release: rollout.release, now, controllers, unheard: missing }
 }
 
 // A relay on someone's route exists, whether or not the operator listed it, unless it was retired.
 fn unheard(controllers: Controllers, rollout: Rollout) -> List<ControllerId> {
-  claim every id in rollout.listed { controllers.has(id) or result.has(id) }
+  claim every id: ControllerId {
+    result.has(id)
+      == (not controllers.has(id)
+        and (rollout.listed.has(id) or (is_relay(controllers, id) and not rollout.retired.has(id))))
+  }
 
-  var relays = Set<ControllerId>()
-  for _, controller in controllers { relays.extend(controller.report.route) }
-
+  relays = relays_of(controllers)
   expected = rollout.listed + relays.keys().filter(id => not rollout.retired.has(id))
   expected.filter(id => not controllers.has(id))
+}
+
+fn relays_of(controllers: Controllers) -> Set<ControllerId> {
+  claim every id: ControllerId { result.has(id) == is_relay(controllers, id) }
+
+  var relays = Set<ControllerId>()
+  for _, controller in controllers {
+    invariant every id in relays { is_relay(controllers, id) }
+    invariant every id, done in controllers {
+      _rest.has(id) or every hop in done.report.route { relays.has(hop) }
+    }
+
+    relays.extend(controller.report.route)
+  }
+
+  relays
+}
+
+// ## The terms of the claims
+
+// The server has had neither this check-in nor a later one.
+spec fn is_news(state: State, check_in: CheckIn) -> Bool {
+  if state.controllers.row(check_in.id) is some(was) { was.stamp < check_in.stamp }
+}
+
+// It runs something older, and hasn't given up on the release.
+spec fn needs(controller: Controller, release: Release) -> Bool {
+  controller.report.firmware.version < release.firmware.version
+    and failed_boots(controller, release) < 3
+}
+
+spec fn has_none_waiting(state: State, relay: ControllerId, release: Release, now: Moment) -> Bool {
+  every id: ControllerId {
+    if state.controllers.row(id) is some(other) and id != relay and other.report.route.has(relay) {
+      now - other.heard_at >= 10m or not needs(other, release)
+    }
+  }
+}
+
+spec fn is_relay(controllers: Controllers, id: ControllerId) -> Bool {
+  any _, controller in controllers { controller.report.route.has(id) }
+}
+
+spec fn has_heard_all(state: State, rollout: Rollout) -> Bool {
+  (every id in rollout.listed { state.controllers.row(id) is not none })
+    and every id: ControllerId {
+      if state.controllers.row(id) is some(controller) {
+        every hop in controller.report.route {
+          rollout.retired.has(hop) or state.controllers.row(hop) is not none
+        }
+      }
+    }
 }
 
 // Each of its relays can relay for it, whether or not an approved restart has happened yet.

@@ -44,3 +44,24 @@ proof fn has_first_behind(grove: Grove, id: ControllerId, next: ControllerId) {
     has_first_behind(grove, id, other)
   }
 }
+
+// Recording an approval doesn't change who holds up whom.
+pub proof fn approval_changes_no_hold(before: Grove, after: Grove, id: ControllerId) {
+  require after.release == before.release, after.now == before.now
+  require after.unheard.is_empty(), is_clear(before, id)
+  require every each: ControllerId {
+    is_same_but_approval(before.controllers.get(each), after.controllers.get(each))
+  }
+
+  claim is_clear(after, id)
+
+  routes.same_routes(before.controllers, after.controllers)
+  prove every other: ControllerId {
+    if is_in_touch(after, other) { is_in_touch(before, other) }
+  }
+}
+
+pub spec fn is_same_but_approval(before: Controller?, after: Controller?) -> Bool {
+  was = before else return after is none
+  after is some(now) and now == Controller { ..was, approved: now.approved }
+}
