@@ -31,7 +31,8 @@ pub State is saved_state.Stored {
       }
     })
 
-    tx.guard_rule("a check-in never replaces a later one", moves_forward)
+    kept_moves_forward = tx.keeps_rule("a check-in never replaces a later one", moves_forward)
+    proved require kept_moves_forward
   }
 }
 
@@ -79,6 +80,30 @@ pub fn State.check_in(edit self, check_in: CheckIn, rollout: Rollout, now: Momen
         and is_clear(after, check_in.id) {
       result == :restart(rollout.release.digest, 5)
     }
+  }
+
+  // One that lacks any of the image is offered the same release again, so its download goes on.
+  claim if is_news(old self, check_in)
+      and @controllers.row(check_in.id) is some(caller)
+      and needs(caller, rollout.release)
+      and check_in.report.image != :whole(rollout.release.digest) {
+    result == :download(rollout.release)
+  }
+
+  // A new check-in is recorded and answered. A late one changes nothing.
+  claim if is_news(old self, check_in) {
+    result is some(advice)
+      and advice is not :outdated(_)
+      and @controllers.row(check_in.id) is some(caller)
+      and is_record_of(caller, check_in, (old @controllers).row(check_in.id), now)
+      and (caller.approved is not none) == (advice is :restart(_, _))
+  } else {
+    identical(self, old self) and result is none | some(:outdated(_))
+  }
+
+  // What's known about the others is left alone.
+  claim every other: ControllerId {
+    other == check_in.id or @controllers.row(other) == (old @controllers).row(other)
   }
 
   CheckIn { id, stamp, report } = check_in
@@ -146,6 +171,10 @@ pub fn State.moved_by(self, check_in: CheckIn) -> Set<ControllerId> {
 }
 
 pub fn State.forget(edit self, retired: [ControllerId]) {
+  claim every id: ControllerId {
+    @controllers.row(id) == if retired.has(id) { none } else { (old @controllers).row(id) }
+  }
+
   for id in retired { @controllers.remove(id) }
 }
 
@@ -204,6 +233,30 @@ fn relays_of(controllers: Controllers) -> Set<ControllerId> {
 // The server has had neither this check-in nor a later one.
 spec fn is_news(state: State, check_in: CheckIn) -> Bool {
   if state.controllers.row(check_in.id) is some(was) { was.stamp < check_in.stamp }
+}
+
+// It holds what the controller said. A gap of over a minute was an outage, and a failure is counted
+// only when a controller that was approved has booted older firmware.
+spec fn is_record_of(
+  record: Controller,
+  check_in: CheckIn,
+  earlier: Controller?,
+  now: Moment,
+) -> Bool {
+  if record.stamp != check_in.stamp or record.report != check_in.report or record.heard_at != now {
+    return false
+  }
+
+  was = earlier else return record.in_touch_since == now and record.failures is none
+  outage_ended = if now - was.heard_at > 1m { now } else { was.in_touch_since }
+  if record.in_touch_since != outage_ended { return false }
+  tried = was.approved else return record.failures == was.failures
+  if record.stamp.boot > was.stamp.boot
+      and record.report.firmware.version < tried.firmware.version {
+    failed_boots(record, tried) == failed_boots(was, tried) + 1
+  } else {
+    record.failures == was.failures
+  }
 }
 
 // It runs something older, and hasn't given up on the release.
