@@ -36,6 +36,8 @@ spec fn asks_for(image: Image, release: Release, number: u16) -> Bool {
 
 pub fn Build.block_for(self, id: ControllerId, number: u16) -> Block {
   require number < @release.block_count()
+  claim result.id == id and result.number == number and result.version == @release.firmware.version
+  claim result.bytes == @bytes[Int(number) * 512..min((Int(number) + 1) * 512, @bytes.size)]
 
   bytes = @bytes[Int(number) * block_size..].first_items(block_size)
   Block { id, version: @release.firmware.version, number, bytes }

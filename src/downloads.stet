@@ -4,7 +4,7 @@
 // whichever end was interrupted.
 must only panic explicitly
 
-import ./allowance { Allowances, Grant, Hop, Round, load }
+import ./allowance { Allowances, Grant, Hop, Round, load, passes }
 import ./messages { ControllerId, Stamp }
 import ./routes { Controllers }
 
@@ -12,25 +12,45 @@ type Request { stamp: Stamp, wanted: Deque<u16>, last_turn: Int }
 
 pub type Queue { requests: Map<ControllerId, Request> = Map(), turns_taken: Int = 0 }
 
-pub fn Queue.new() -> Queue { Queue {} }
+pub fn Queue.new() -> Queue {
+  claim every grant: Grant { owed(result, grant) == 0 }
+
+  Queue {}
+}
 
 // Replaces what a controller asked for before. Asking again doesn't change its place in line.
 pub fn Queue.ask(edit self, id: ControllerId, stamp: Stamp, wanted: [u16]) {
+  spec is_latest = if (old @requests).get(id) is some(earlier) { earlier.stamp < stamp }
+  claim every grant: Grant {
+    owed(self, grant)
+      == if is_latest and grant.to == id {
+        wanted.count_of(grant.block)
+      } else {
+        owed(old self, grant)
+      }
+  }
+
   var last_turn = 0
   if @requests.get(id) is some(earlier) {
     if stamp <= earlier.stamp { return }
     last_turn = earlier.last_turn
   }
 
-  var blocks = Deque<u16>()
-  for number in wanted { blocks.push_back(number) }
-
-  @requests[id] = Request { stamp, wanted: blocks, last_turn }
+  @requests[id] = Request { stamp, wanted: Deque.of(wanted), last_turn }
 }
 
 // These controllers get no more blocks until they ask again. They keep their places in line.
 pub fn Queue.drop_requests(edit self, ids: Set<ControllerId>) {
+  claim every grant: Grant {
+    owed(self, grant) == if ids.has(grant.to) { 0 } else { owed(old self, grant) }
+  }
+
   for id in ids {
+    invariant every grant: Grant {
+      owed(self, grant)
+        == if ids.has(grant.to) and not _rest.has(grant.to) { 0 } else { owed(old self, grant) }
+    }
+
     if edit @requests.get(id) is some(request) { request.wanted = Deque() }
   }
 }
@@ -40,10 +60,36 @@ pub fn Queue.drop_requests(edit self, ids: Set<ControllerId>) {
 pub fn Queue.share(edit self, known: Controllers, allowances: Allowances) -> List<Grant> {
   claim every hop: Hop { load(known, result, hop) <= allowances.of_hop(hop) }
 
+  // A block is granted only if it's owed, and is owed until it's granted.
+  claim every grant: Grant {
+    result.count_of(grant) + owed(self, grant) == owed(old self, grant)
+  }
+
+  // It's left for later only if a hop on its way is full.
+  claim every grant: Grant {
+    owed(self, grant) == 0 or is_full(known, allowances, result, grant.to)
+  }
+
   var round = Round(known, allowances), line = @line(known)
   while not line.is_empty() {
+    invariant identical(round.known, known) and identical(round.allowances, allowances)
+    invariant every grant: Grant {
+      round.grants.count_of(grant) + owed(self, grant) == owed(old self, grant)
+    }
+
+    invariant every id: ControllerId { line.has(id) or is_done(self, round, id) }
+
     var served = List<ControllerId>()
-    for id in line {
+    for at, id in line {
+      invariant identical(round.known, known) and identical(round.allowances, allowances)
+      invariant every grant: Grant {
+        round.grants.count_of(grant) + owed(self, grant) == owed(old self, grant)
+      }
+
+      invariant every each: ControllerId {
+        served.has(each) or line[at..].has(each) or is_done(self, round, each)
+      }
+
       if @take_turn(id, edit round) { served.push(id) }
     }
 
@@ -56,6 +102,8 @@ pub fn Queue.share(edit self, known: Controllers, allowances: Allowances) -> Lis
 // Whoever has waited longest is first. Among newcomers it's the farthest, which has to restart
 // before its relays can.
 fn Queue.line(self, known: Controllers) -> List<ControllerId> {
+  claim every id, _ in @requests { result.has(id) }
+
   @requests.entry_list()
     .sorted_by(entry => (entry.value.last_turn, -(known.get(entry.key)?.report.route.size else 0)))
     .map(entry => entry.key)
@@ -65,6 +113,15 @@ fn Queue.line(self, known: Controllers) -> List<ControllerId> {
 fn Queue.take_turn(edit self, id: ControllerId, edit round: Round) -> Bool {
   claim identical(round.known, (old round).known)
   claim identical(round.allowances, (old round).allowances)
+  claim every grant: Grant {
+    round.grants.count_of(grant) + owed(self, grant)
+      == (old round).grants.count_of(grant) + owed(old self, grant)
+  }
+
+  claim result or is_done(self, round, id)
+  claim every other: ControllerId {
+    if is_done(old self, old round, other) { is_done(self, round, other) }
+  }
 
   edit request = @requests.get(id) else panic("everyone in line has a request")
   block = request.wanted.first() else return false
@@ -73,4 +130,30 @@ fn Queue.take_turn(edit self, id: ControllerId, edit round: Round) -> Bool {
   @turns_taken += 1
   request.last_turn = @turns_taken
   true
+}
+
+// ## The terms of the claims
+
+// How many times that block is still to be sent to that controller.
+spec fn owed(queue: Queue, grant: Grant) -> Int {
+  request = queue.requests.get(grant.to) else return 0
+  request.wanted.count(block => block == grant.block)
+}
+
+spec fn is_full(
+  known: Controllers,
+  allowances: Allowances,
+  grants: [Grant],
+  to: ControllerId,
+) -> Bool {
+  any hop: Hop {
+    passes(known, to, hop) and load(known, grants, hop) >= allowances.of_hop(hop)
+  }
+}
+
+// It can get nothing more in this round.
+spec fn is_done(queue: Queue, round: Round, id: ControllerId) -> Bool {
+  if queue.requests.get(id) is some(request) {
+    request.wanted.is_empty() or is_full(round.known, round.allowances, round.grants, id)
+  }
 }

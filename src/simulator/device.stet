@@ -51,6 +51,8 @@ pub fn Device.new(setup: Setup) -> Device {
 
 // Moves on to `now`, and returns a check-in if one is due.
 pub fn Device.advance(edit self, now: Duration) -> CheckIn? {
+  claim identical(@flash, old @flash)  // A power cut loses no block.
+
   was_up = @is_up
   @is_up = now >= @restart_ends and not @setup.power_cuts.any(cut => cut.start() <= now < cut.end())
   if @is_up and not was_up {

@@ -24,6 +24,18 @@ pub fn Flash.store(edit self, block: Block) {
 }
 
 pub fn Flash.image(self) -> Image {
+  // A download goes on from the blocks that it has: it asks for none that it holds, and for as many
+  // of the others as a check-in can list.
+  claim if result is :partial(download) {
+    every number in download.wanted { not @blocks.has(number) }
+  }
+
+  claim if result is :partial(download) {
+    download.wanted.size == 128 or every number in 0..@release.block_count() {
+      @blocks.has(u16(number)) or download.wanted.has(u16(number))
+    }
+  }
+
   if @digest is some(computed) { return :whole(computed) }
   var wanted = List<u16>()
   for number in 0..u16(@release.block_count()) {
