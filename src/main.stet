@@ -12,7 +12,7 @@ import ./config { Config }
 import ./link
 import ./serve { Server }
 import ./simulator/run { Percent }
-import ./state { database }
+import ./state { State, database }
 import ./status_client
 
 // Updates controllers that relay for one another. GROVE_KEY holds the key that they share.
@@ -47,6 +47,11 @@ fn load_config() -> Config {
 }
 
 fn run_server(options: ServeOptions) {
+  // A controller is forgotten only if the config retires it.
+  claim before State.forget(_, ids) {
+    any load_config returned given { ids == given.rollout.retired }
+  }
+
   system.private_file_modes()
   key = link.key_from_env()
   loaded = load_config()

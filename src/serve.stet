@@ -2,13 +2,14 @@
 import net
 import tasks
 import server/rules
-import ./allowance { Allowances, Grant }
+import server/saved_state
+import ./allowance { Allowances, Grant, Hop, load }
 import ./config { Config }
 import ./downloads { Queue }
 import ./link { Key, Received }
-import ./messages { Answer, CheckIn, ControllerId, Message }
+import ./messages { Advice, Answer, CheckIn, ControllerId, Message }
 import ./routes { Controllers }
-import ./state { database }
+import ./state { State, database }
 import ./status
 
 const max_requests_at_once = 256
@@ -31,6 +32,10 @@ fn Dispatcher.next_round(
   known: Controllers,
   allowances: Allowances,
 ) -> List<(net.Peer, Grant)> {
+  claim every hop: Hop {
+    load(known, result.map(((_, grant)) => grant), hop) <= allowances.of_hop(hop)
+  }
+
   @queue.share(known, allowances).map(grant => {
     (@addresses.get(grant.to) else panic("whoever asked has an address"), grant)
   })
@@ -40,6 +45,17 @@ pub data Server { socket: net.Socket, key: Key, config: Config }
 
 // Returns when it's canceled, or if the socket fails.
 pub fn Server.run(self) {
+  // Nothing gets around the claims on these.
+  claim never uses Udp except [Key.receive, Server.send]
+  claim never uses Server.send except [
+    Server.send_round,
+    Server.handle_check_in,
+    Server.send_status,
+  ]
+  claim never uses Server.send_round except [Server.deliver_rounds]
+  claim Server.deliver_rounds.calls.size <= 1
+  claim never uses saved_state.Database.change except [Server.handle_check_in]
+
   with Deliveries = Dispatcher {} {
     tasks.cancel_when(() => @handle_requests(), () => @deliver_rounds())
   }
@@ -48,10 +64,51 @@ pub fn Server.run(self) {
 // The gap runs from the end of one round to the start of the next, and also comes before the first.
 // So no second holds blocks of two rounds, even if sending is slow or the server is restarted.
 fn Server.deliver_rounds(self) {
-  while tasks.sleep(round_gap) is :woke {
-    for (address, grant) in Deliveries.next_round(database.state().known(), @config.allowances) {
-      @send(address, :block(@config.build.block_for(grant.to, grant.block)))
-    }
+  // Waiting, reading the state and sending a round take strict turns.
+  claim before Timer.sleep(gap) {
+    gap >= 1s and Timer.sleep.calls.size == Server.send_round.calls.size
+  }
+
+  claim before State.known(state) {
+    last Timer.sleep returned :woke
+      and Timer.sleep.calls.size == State.known.calls.size + 1
+      and Timer.sleep.calls.size == saved_state.Database.state.calls.size
+      and last saved_state.Database<State>.state returned saved
+      and identical(state, saved.value)
+  }
+
+  // A round is made from the routes that were just read, and the configured allowances.
+  claim before Deliveries.next_round(known, allowances) {
+    State.known.calls.size == Deliveries.next_round.calls.size + 1
+      and identical(allowances, @config.allowances)
+      and last State.known returned saved
+      and identical(known, saved)
+  }
+
+  claim before Server.send_round(_, round) {
+    Deliveries.next_round.calls.size == Server.send_round.calls.size + 1
+      and last Deliveries.next_round returned granted
+      and identical(round, granted)
+  }
+
+  while Timer.sleep(round_gap) is :woke {
+    @send_round(Deliveries.next_round(database.state().known(), @config.allowances))
+  }
+}
+
+fn Server.send_round(self, round: [(net.Peer, Grant)]) {
+  // Each block that's sent uses up one grant, which is for that block and that controller.
+  claim before Server.send(_, _, message) {
+    round.get(Server.send.calls.size) is some((_, grant))
+      and message is :block(block)
+      and block.id == grant.to
+      and block.number == grant.block
+  }
+
+  claim Server.send.calls.size == round.size
+
+  for (address, grant) in round {
+    @send(address, :block(@config.build.block_for(grant.to, grant.block)))
   }
 }
 
@@ -62,10 +119,7 @@ fn Server.handle_requests(self) {
     () => if @key.receive(@socket) is some(received) { :ok(received) } else { :done },
     received => match received.message {
       :check_in(check_in) => @handle_check_in(received.sender, check_in)
-      :status_request(after) => {
-        grove = database.state().grove(@config.rollout, Clock.now())
-        @send(received.sender, :status_page(status.page_after(grove, after)))
-      }
+      :status_request(after) => @send_status(received.sender, after)
       // Two servers that replied to each other's replies would never stop.
       :answer(_) | :block(_) | :status_page(_) => {}
     },
@@ -74,6 +128,19 @@ fn Server.handle_requests(self) {
 
 // The answer leaves only once the check-in is on disk. If there's none, the controller calls again.
 fn Server.handle_check_in(self, sender: net.Peer, check_in: CheckIn) {
+  // It sends nothing but the advice that the saved change gave.
+  claim before Server.send(_, _, message) {
+    message is :answer(answer)
+      and answer.id == check_in.id
+      and answer.stamp == check_in.stamp
+      and any saved_state.Database<State>.change<Advice?>(_, _, _) returned saved {
+        saved == answer.advice
+      }
+      and any State.check_in(_, heard, given, _) returned advice {
+        heard == check_in and given == @config.rollout and advice == answer.advice
+      }
+  }
+
   // This comes first, so that a move stops blocks even if the disk is slow or full.
   Deliveries.drop_requests(database.state().moved_by(check_in))
 
@@ -90,6 +157,13 @@ fn Server.handle_check_in(self, sender: net.Peer, check_in: CheckIn) {
   wanted = if advice is :download(_) { @config.build.wanted_by(check_in.report.image) } else { [] }
   if advice is not :outdated(_) { Deliveries.ask(sender, check_in, wanted) }
   @send(sender, :answer(Answer { id: check_in.id, stamp: check_in.stamp, advice }))
+}
+
+fn Server.send_status(self, to: net.Peer, after: u16) {
+  claim before Server.send(_, _, message) { message is :status_page(_) }
+
+  grove = database.state().grove(@config.rollout, Clock.now())
+  @send(to, :status_page(status.page_after(grove, after)))
 }
 
 // A datagram that can't be sent is as if it were lost, which the protocol allows for.
