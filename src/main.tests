@@ -41,6 +41,12 @@ fn with_server(controllers: Str = "[]", scene: fn()) {
   )
 }
 
+fn restart_with(config: Str) {
+  send_sigterm()
+  write_file("grove.json", config)
+  start([])
+}
+
 fn sealed(message: Message, with_key: Str = key) -> List<u8> {
   bytes = wire.encode(message)
   concat([bytes, sha256.hmac_bytes(with_key, bytes)])
@@ -180,6 +186,46 @@ test "controllers that download at once share their hop's allowance in every sec
   })
 }
 
+test "each kind of allowance in the config sets the pace" {
+  config = each(
+    config_text().replace(`"office_allowance": 50`, `"office_allowance": 3`),
+    config_text().replace(`"allowance": 30`, `"allowance": 3`),
+    config_text(`[{"id": 1, "allowance": 3}]`).replace(`"allowance": 30`, `"allowance": 1`),
+  )
+
+  with_server(() => {
+    sim.set_max_delay(0s)
+    restart_with(config)
+    expect check_in(1, 1, asking(all_blocks)) == :download(release)
+    times = receive_blocks(1).map(((at, _)) => at)
+    expect times.size == 21 and times[20] - times[0] < 7000
+    for i in 3..times.size { expect times[i] - times[i - 3] >= 1000 }
+  })
+}
+
+test "a check-in that wants no blocks takes back those that were still to come" {
+  with_server(() => {
+    expect check_in(1, 1, asking(all_blocks)) == :download(release)
+    expect check_in(1, 2, each(ready(), Report { ..asking([0]), firmware: release.firmware }))
+      is some(:restart(_, _) | :up_to_date)
+    expect receive_blocks(1).is_empty()
+  })
+}
+
+test "blocks go to the address of the latest check-in, and not to that of a replayed one" {
+  with_server(() => {
+    [earlier, later] = [1, 2].map(sequence => {
+      stamp = Stamp { boot: 1, sequence: u32(sequence) }
+      sealed(:check_in(CheckIn { id: 1, stamp, report: asking([0]) }))
+    }) else panic("there are two")
+
+    // Each number here stands for an address.
+    expect exchange(7, earlier) is some(:answer(_)) and exchange(8, later) is some(:answer(_))
+    expect exchange(9, earlier) is some(:answer(_)) and exchange(9, later) is none
+    expect [7, 8, 9].map(address => receive_blocks(address).size) == [0, 1, 0]
+  })
+}
+
 test "a download resumes with the missing blocks after the server is restarted" {
   with_server(() => {
     expect check_in(1, 1, asking(all_blocks)) == :download(release)
@@ -306,9 +352,7 @@ test "retiring a dead relay frees its branch, but those behind it are still prot
     expect check_in(2, 1, Report { ..old_report, route: [1] }) is not none
     expect check_in(3, 1, Report { ..old_report, route: [1, 2] }) is not none
 
-    send_sigterm()
-    write_file("grove.json", config_text(`[], "retired": [2]`))
-    start([])
+    restart_with(config_text(`[], "retired": [2]`))
     expect check_in(1, 1, ready()) == :wait
     expect check_in(3, 1, updated([1, 2]), boot: 2) == :up_to_date
     expect check_in(1, 2, ready()) == approval
@@ -343,6 +387,37 @@ test "whatever fails, a controller that was answered isn't forgotten by its new 
     moved = simulate(() => check_in(2, 2, Report { ..old_report, route: [1] }))
     advice = check_in(1, 2, ready())
     expect advice == :wait or (moved is none and advice == approval)
+  })
+}
+
+test "a relay waits ten minutes for a silent controller, not counting the server's own outage" {
+  with_server(() => {
+    restart_with(config_text().replace(`"oldest_relayed": 2`, `"oldest_relayed": 1`))
+    expect check_in(2, 1, via([1])) is not none and check_in(1, 1, ready()) == :wait
+    power_loss()
+    scenarios.move_clock(24h)
+    start([])
+    for sequence in 2..22 {
+      expect check_in(1, u32(sequence), ready()) == :wait
+      scenarios.move_clock(30s)
+    }
+
+    expect run_command(status_command).stdout.contains("2 on version 1 has been silent since")
+    expect check_in(1, 22, ready()) == approval
+  })
+}
+
+test "approvals and failed restarts are remembered through power failures" {
+  with_server(() => {
+    for boot in 1..=3 {
+      expect check_in(1, 1, ready(), boot: u32(boot)) == approval
+      power_loss()
+      start([])
+    }
+
+    expect check_in(1, 1, ready(), boot: 4) == :wait
+    expect check_in(1, 2, asking([0]), boot: 4) == :wait and receive_blocks(1).is_empty()
+    expect run_command(status_command).stdout.contains("held up by 1, which can't boot the release")
   })
 }
 
