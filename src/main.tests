@@ -307,6 +307,21 @@ test "a move stops the blocks behind it even if it can't be saved" {
   })
 }
 
+test "whichever comes first of a move and a request behind it, the new hop isn't overloaded" {
+  with_server(controllers: narrow_hop, () => {
+    sim.set_max_delay(0s)
+    expect check_in(2, 1, via([1])) is not none
+    reports = [via([4]), asking(all_blocks, [1, 2])]
+    simulate(only: [], () => {
+      expect tasks.map_index(2, i => check_in(i + 2, 2, reports[i])).all(it => it is not none)
+    })
+
+    times = receive_blocks(3).map(((at, _)) => at)
+    expect times.is_empty() or times.size == 21
+    for i in 2..times.size { expect times[i] - times[i - 2] >= 1000 }
+  })
+}
+
 test "a late check-in from before a move stops no blocks" {
   with_server(() => {
     expect check_in(2, 2, via([4])) is not none
@@ -418,6 +433,52 @@ test "approvals and failed restarts are remembered through power failures" {
     expect check_in(1, 1, ready(), boot: 4) == :wait
     expect check_in(1, 2, asking([0]), boot: 4) == :wait and receive_blocks(1).is_empty()
     expect run_command(status_command).stdout.contains("held up by 1, which can't boot the release")
+  })
+}
+
+// ## Against a model
+
+type Few = Int where 1 <= it <= 4
+type Stage = downloading | verified | done
+type Step = call(Few, Set<Few>, Stage) | cut_power
+type Steps = List<Step> where it.size <= 16
+type Model = Map<ControllerId, (Route, Stage)>
+
+// Routes may contradict each other, so this follows every chain of up to `links` of them.
+fn depends_on(model: Model, id: ControllerId, relay: ControllerId, links: Int = 4) -> Bool {
+  (route, _) = model.get(id) else return false
+  links > 0 and route.any(hop => hop == relay or depends_on(model, hop, relay, links - 1))
+}
+
+fn may_go(model: Model, id: ControllerId) -> Bool {
+  model.all((other, (route, stage)) => {
+    route.all(hop => model.has(hop))
+      and (other == id or stage is :done or not depends_on(model, other, id))
+  })
+}
+
+test "the server agrees with a plain model, as controllers move and the power fails" (
+  steps: Steps,
+) {
+  with_server(() => {
+    var model: Model = Map()
+    for sequence, step in steps {
+      :call(id, relays, stage) = step else {
+        power_loss()
+        start([])
+        continue
+      }
+
+      route: Route = relays.keys().filter(hop => hop != id).map(hop => hop)
+      model[id] = (route, stage)
+      (report, expected): (Report, Advice) = match stage {
+        :downloading => (via(route), :download(release))
+        :verified => (ready(route), if may_go(model, id) { approval } else { :wait })
+        :done => (updated(route), :up_to_date)
+      }
+
+      expect check_in(id, u32(sequence), report) == expected
+    }
   })
 }
 
