@@ -39,6 +39,64 @@ test "a check-in that makes no sense is refused" {
   expect decode_with(34, 0) is none  // The watering takes no time.
 }
 
+// A check-in from 1,000 with lists of these sizes, none of which repeats an item.
+fn with_lists(relays: u8, waterings: u8, wanted: u8) -> Message? {
+  var encoded = concat([[1, 3, 232], check_in_bytes[3..21], [relays]])
+  for hop in 0..relays { encoded.put_be16(hop + 1) }
+
+  encoded.push(waterings)
+  for hour in 0..waterings { encoded.extend([0, 0, hour, 0, 0, 0, 0, 60]) }
+
+  encoded.extend(concat([[1], digest, [0, 0, wanted]]))
+  for number in 0..wanted { encoded.put_be16(number) }
+
+  decode(encoded)
+}
+
+test "a list that's too long is refused, and not cut short" {
+  expect with_lists(32, 8, 128) is some(:check_in(largest))
+    and largest.report.route.size == 32
+    and largest.report.waterings.size == 8
+    and encode(:check_in(largest)).size + 32 <= link.max_datagram_size
+  expect with_lists(33, 8, 128) is none
+  expect with_lists(32, 9, 128) is none
+  expect with_lists(32, 8, 129) is none
+}
+
+test "only the documented kinds of message and of image are read" {
+  expect decode_with(0, each(0, 6)) is none
+  expect decode(concat([check_in_bytes[..35], [3], digest])) is none
+}
+
+const digest: Digest = [7; 32]
+
+test "each kind of image is laid out as documented" {
+  (image, fields): (Image, List<u8>) = each(
+    (:whole(digest), concat([[2], digest])),
+    (
+      :partial(Download { digest, blocks_held: 258, wanted: [3, 256] }),
+      concat([[1], digest, [1, 2], [2, 0, 3, 1, 0]]),
+    ),
+  )
+
+  expect decode(concat([check_in_bytes[..35], fields])) is some(:check_in(check_in))
+    and check_in.report.image == image
+}
+
+test "each answer is laid out as documented" {
+  release = Release { firmware: Firmware { version: 3, oldest_relayed: 1 }, size: 513, digest }
+  (advice, fields): (Advice, List<u8>) = each(
+    (:wait, [0]),
+    (:outdated(258), [1, 0, 0, 1, 2]),
+    (:up_to_date, [2]),
+    (:download(release), concat([[3], [0, 0, 0, 3, 0, 0, 0, 1], [0, 0, 2, 1], digest])),
+    (:restart(digest, 5), concat([[4], digest, [0, 5]])),
+  )
+
+  answer = Answer { id: 7, stamp: Stamp { boot: 2, sequence: 9 }, advice }
+  expect encode(:answer(answer)) == concat([[2, 0, 7], [0, 0, 0, 2, 0, 0, 0, 9], fields])
+}
+
 test "a message reads back, but not with a byte more or less" (message: Message) {
   encoded = encode(message)
   expect decode(encoded) == message
