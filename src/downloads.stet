@@ -72,7 +72,6 @@ pub fn Queue.share(edit self, known: Controllers, allowances: Allowances) -> Lis
 
   var round = Round(known, allowances), line = @line(known)
   while not line.is_empty() {
-    invariant identical(round.known, known) and identical(round.allowances, allowances)
     invariant every grant: Grant {
       round.grants.count_of(grant) + owed(self, grant) == owed(old self, grant)
     }
@@ -81,11 +80,6 @@ pub fn Queue.share(edit self, known: Controllers, allowances: Allowances) -> Lis
 
     var served = List<ControllerId>()
     for at, id in line {
-      invariant identical(round.known, known) and identical(round.allowances, allowances)
-      invariant every grant: Grant {
-        round.grants.count_of(grant) + owed(self, grant) == owed(old self, grant)
-      }
-
       invariant every each: ControllerId {
         served.has(each) or line[at..].has(each) or is_done(self, round, each)
       }

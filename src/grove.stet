@@ -122,7 +122,6 @@ fn watering_in_the_way(report: Report) -> Watering? {
   back_in = Int(approval_seconds) + max(report.restart_seconds, 1)
   watering = try report.waterings.first_where(watering => watering.starts_in < back_in)
   prove is_watering(report, watering.starts_in)
-  prove not is_dry_from(report, min(watering.starts_in, 5))
   watering
 }
 

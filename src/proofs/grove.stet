@@ -40,7 +40,6 @@ proof fn has_first_behind(grove: Grove, id: ControllerId, next: ControllerId) {
       routes.behind_carries_over(grove.controllers, other, next, id)
     }
 
-    routes.behind_is_farther(grove.controllers, other, id)
     has_first_behind(grove, id, other)
   }
 }
@@ -56,9 +55,6 @@ pub proof fn approval_changes_no_hold(before: Grove, after: Grove, id: Controlle
   claim is_clear(after, id)
 
   routes.same_routes(before.controllers, after.controllers)
-  prove every other: ControllerId {
-    if is_in_touch(after, other) { is_in_touch(before, other) }
-  }
 }
 
 pub spec fn is_same_but_approval(before: Controller?, after: Controller?) -> Bool {

@@ -169,35 +169,4 @@ pub proof fn same_routes(one: Controllers, other: Controllers) {
       if is_behind(other, id, relay) { is_behind(one, id, relay) }
     }
   }
-
-  prove every id: ControllerId {
-    every relay: ControllerId {
-      every chain: Chain {
-        if leads_to(other, id, relay, chain.links) { is_behind(one, id, relay) }
-      }
-    }
-  } by {
-    same_chain(one, other, id, relay, chain.links)
-  }
-}
-
-proof fn same_chain(
-  one: Controllers,
-  other: Controllers,
-  id: ControllerId,
-  relay: ControllerId,
-  links: Int,
-) {
-  require every each: ControllerId { route_of(one, each) == route_of(other, each) }
-  require leads_to(other, id, relay, links)
-  claim is_behind(one, id, relay)
-  decreases links
-
-  prove every hop in route_of(other, id) {
-    if leads_to(other, hop, relay, links - 1) { is_behind(one, hop, relay) }
-  } by {
-    same_chain(one, other, hop, relay, links - 1)
-  }
-
-  one_farther(one, id, relay)
 }
