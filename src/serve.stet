@@ -168,5 +168,7 @@ fn Server.send_status(self, to: net.Peer, after: u16) {
 
 // A datagram that can't be sent is as if it were lost, which the protocol allows for.
 fn Server.send(self, to: net.Peer, message: Message) {
+  claim Udp.reply.calls.size == 1
+
   _ = Udp.reply(@socket, to, @key.seal(message))
 }

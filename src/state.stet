@@ -129,15 +129,18 @@ fn State.try_approve(edit self, id: ControllerId, rollout: Rollout, now: Moment)
     if other != id and has_compatible_route(old self, other) { has_compatible_route(self, other) }
   }
 
-  claim if @grove(rollout, now) returns after {
-    if result { is_clear(after, id) }
-  }
-
+  // It follows the rule for restarts, and what that found is still so afterward.
   claim if (old self).grove(rollout, now) returns before {
     result == (is_ready(before, id) and is_clear(before, id))
   }
 
+  claim if @grove(rollout, now) returns after {
+    if result { is_clear(after, id) }
+  }
+
   claim if result { has_none_waiting(self, id, rollout.release, now) }
+
+  // It records the approval, and changes nothing else.
   claim if not result { identical(self, old self) }
   claim if result { @controllers.row(id)?.approved == rollout.release }
   claim is_same_but_approval((old @controllers).row(id), @controllers.row(id))
@@ -157,12 +160,14 @@ fn State.try_approve(edit self, id: ControllerId, rollout: Rollout, now: Moment)
 
 // If a check-in tells of a new route, returns its controller and all that are behind it.
 pub fn State.moved_by(self, check_in: CheckIn) -> Set<ControllerId> {
-  claim every id: ControllerId {
-    result.has(id)
-      == (@controllers.row(check_in.id) is some(was)
-        and was.stamp < check_in.stamp
-        and was.report.route != check_in.report.route
-        and (id == check_in.id or is_behind(@known(), id, check_in.id)))
+  claim if @known() returns saved {
+    every id: ControllerId {
+      result.has(id)
+        == (saved.get(check_in.id) is some(was)
+          and was.stamp < check_in.stamp
+          and was.report.route != check_in.report.route
+          and (id == check_in.id or is_behind(saved, id, check_in.id)))
+    }
   }
 
   was = @controllers.get(check_in.id) else return Set()
