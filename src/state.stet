@@ -47,6 +47,11 @@ pub fn State.check_in(edit self, check_in: CheckIn, rollout: Rollout, now: Momen
       and @controllers.row(check_in.id)?.approved == rollout.release
   }
 
+  // It's never a downgrade, or a fourth try at an image that won't boot.
+  claim if result is some(:restart(_, _)) {
+    @controllers.row(check_in.id) is some(caller) and needs(caller, rollout.release)
+  }
+
   // The release can relay for every controller whose route passes through this one.
   claim if result is some(:restart(_, _)) {
     every id: ControllerId {
