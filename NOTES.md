@@ -9,6 +9,9 @@
 - **May a relay restart while something behind it still needs the update?** Not while that one is
   calling in, even if the new firmware could relay for it. If it has gone silent or has given up,
   it holds the relay back only if the new firmware can't relay for it.
+- **Does a controller that still gives its old route, after a relay has moved, get blocks?** It does
+  once it has called in again, at the pace of the slowest hop on the old way and the new. The server
+  can't tell which of the two reports is stale, and refusing could stall a download for good.
 
 ## Rules that must always hold
 1. No restart is approved that would leave another controller without a compatible route to the
@@ -29,6 +32,8 @@
 - When a relay changes its route, those behind it count as behind both its old relays and its new
   ones, for restarts and for allowances, for as long as they give the old route. They get no more
   blocks until they call in again.
+- A check-in that can't be saved is as if it were lost, except that a move in it still stops the
+  blocks that were queued behind that relay.
 - A restart is approved only if it would end by the next watering even when begun 5 seconds late.
   One that's reported to take 0 seconds counts as taking 1. Watering by the controllers behind a
   relay doesn't hold it up, since they water on their own.

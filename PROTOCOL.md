@@ -46,8 +46,8 @@ The controller's id (u16), the release's version (u32), the block's number (u16)
 its bytes. Blocks are numbered from 0, and each but the last has 512 bytes.
 
 The server sends a round of blocks about once a second. Each block that a check-in wants is sent
-once, as the allowances permit, and the next check-in's list replaces what's left. A number past the
-end of the image is ignored. To recover a lost block, ask for it again.
+once, however often it's listed, as the allowances permit. The next check-in's list replaces what's
+left. A number past the end of the image is ignored. To recover a lost block, ask for it again.
 
 ## Status (kinds 4 and 5)
 These are between the `status` command and the server, and controllers needn't know them. Kind 4 has

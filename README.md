@@ -55,27 +55,52 @@ the office outward, `version` (1), `oldest_relayed` (0), `restart_seconds` (3), 
 `power_cuts`. Their times are in seconds from the start of the simulation.
 
 ## What's proved
-These hold for what controllers last reported. The server can't know of a change until it's told.
+These hold for the check-ins that the server has saved. It can't know of a change until it's told.
+A controller is *behind* each relay on its route, and behind whatever those relays are behind.
+
+**Restarts,** as the answer to a check-in gives them:
 - No approval takes away another controller's compatible route. The new firmware can relay for every
-  controller whose route passes through the one that restarts, and nothing is approved until every
-  listed controller has called in.
-- The rule for restarts refuses a relay while a controller behind it needs the update, has called in
-  the last ten minutes, and hasn't failed to boot the image three times. It never allows a
-  downgrade, and does allow a ready controller once all the others are updated.
+  controller behind the one that restarts. Nothing is approved until every listed controller has
+  called in, and every relay on a route, unless it's retired.
+- No relay is approved while a controller behind it needs the update, isn't silent, and hasn't
+  failed to boot the image three times. Silence and failures are counted as NOTES.md says.
 - A restart is approved only if the controller reports the SHA-256 of the release's whole image, and
-  no reported watering overlaps the restart, however late within its approval it begins.
-- In each round, the blocks granted through a hop don't exceed its allowance.
+  is never a downgrade. It neither begins nor goes on in a reported watering, however late within
+  its 5 seconds it begins.
+- A controller that meets all of those, and hasn't itself failed three times, is approved, whatever
+  other branches are doing.
+- Ready controllers can't deadlock, so long as each relay's route is shorter than the routes that
+  it's on. If a ready controller is held up only by ready ones, it or one behind it may restart.
+
+**Blocks:**
+- In each round, the blocks granted through a hop don't exceed its allowance. A block counts against
+  the office, its own controller and every relay that it's behind, by the routes that are saved when
+  the round begins.
+- The server sends one block for each grant, and no others. It waits a second before each round,
+  including the first.
+- A queued block is granted once, and is left for a later round only if a hop on its way is full.
+
+**Interruptions:**
+- A check-in is answered only once the store has accepted it, and only with what the rules decided.
+- Its report is recorded whole, and no other controller's record changes. A late check-in never
+  replaces a newer one. Retiring takes out only the controllers that the config names.
+- A controller that still needs the release, and lacks any of the image, is offered it again. The
+  blocks picked for it are exactly those of the image that it asks for, each once.
+- A simulated controller keeps its blocks through a power cut, and asks only for those that it
+  lacks.
+
+The proofs are about calls that return, and assume that Stet's store and timer work as documented.
 
 ## What's only tested
-- That each grant carries its controller's route, that only granted blocks are sent, that rounds
-  are at least a second apart, and that controllers take fair turns.
-- That the server gives the rule for restarts the right times, so that it sees who is still waiting.
-- That downloads resume, and that a check-in is on disk before it's answered, through crashes, power
-  failures and a failing disk.
-- Following relays that have moved, and the counting of silence and failed restarts.
-- The config, the datagrams and their seals, the report and the simulator.
+- That what the store accepted is still there after a crash, a power failure or a failing disk, and
+  that a whole download resumes.
+- Reading the config, looking up a hop's allowance in it, and giving the rules the clock's time.
+- That the blocks picked for a check-in are the ones queued, and go to its address with the right
+  bytes. That a relay's move empties the queue behind it, and that controllers take fair turns.
+- The datagrams and their seals. The proofs begin with a decoded check-in, and end before its answer
+  is encoded.
+- The report and the rest of the simulator.
 - That a controller keeps its side of the protocol, and that a rollout finishes. Random valleys are
-  updated over a radio that loses, repeats, delays and damages datagrams.
+  updated over a radio that loses, repeats, delays and damages datagrams. Simulated controllers
+  don't move, so the server's answers to moves are also compared with a plain model.
 - The largest sizes: 1,000 controllers, 32 relays deep, and a 16 MiB image.
-
-That a late check-in never replaces a newer one is checked on every save.
