@@ -297,6 +297,17 @@ test "once a relay has moved, those behind it get no blocks until they call in a
   })
 }
 
+test "blocks count against a relay's new hop, though only one behind it has told of the move" {
+  with_server(controllers: narrow_hop, () => {
+    sim.set_max_delay(0s)
+    expect check_in(2, 1, asking(all_blocks, [1])) == :download(release)
+    expect check_in(3, 1, via([4, 2])) is not none
+    times = receive_blocks(2).map(((at, _)) => at)
+    expect times.size == 21
+    for i in 2..times.size { expect times[i] - times[i - 2] >= 1000 }
+  })
+}
+
 test "a move stops the blocks behind it even if it can't be saved" {
   with_server(controllers: narrow_hop, () => {
     expect check_in(2, 1, via([1])) is not none
@@ -359,6 +370,25 @@ test "a relay that nobody listed is waited for too" {
     expect check_in(1, 1, ready()) == :wait
     expect check_in(2, 1, updated([1])) == :up_to_date
     expect check_in(1, 2, ready()) == approval
+  })
+}
+
+test "a relay waits for one that has moved behind it, though only another's route shows that" {
+  with_server(() => {
+    expect check_in(4, 1, updated()) == :up_to_date and check_in(2, 1, via([4])) is not none
+
+    // 2 moves behind 1, and its own check-in is lost.
+    expect check_in(3, 1, updated([1, 2])) == :up_to_date
+    if each(false, true) {
+      power_loss()
+      start([])
+    }
+
+    expect check_in(1, 1, ready()) == :wait
+
+    // It's still there when 3 has gone elsewhere, until it says that it isn't.
+    expect check_in(3, 2, updated([4])) == :up_to_date and check_in(1, 2, ready()) == :wait
+    expect check_in(2, 2, via([4])) is not none and check_in(1, 3, ready()) == approval
   })
 }
 
