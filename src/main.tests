@@ -472,18 +472,28 @@ type Few = Int where 1 <= it <= 4
 type Stage = downloading | verified | done
 type Step = call(Few, Set<Few>, Stage) | cut_power
 type Steps = List<Step> where it.size <= 16
-type Model = Map<ControllerId, (Route, Stage)>
+type Call { id: ControllerId, route: Route, stage: Stage }
 
-// Routes may contradict each other, so this follows every chain of up to `links` of them.
-fn depends_on(model: Model, id: ControllerId, relay: ControllerId, links: Int = 4) -> Bool {
-  (route, _) = model.get(id) else return false
-  links > 0 and route.any(hop => hop == relay or depends_on(model, hop, relay, links - 1))
+// Every relay that a route has put ahead of a controller, from its own last check-in on.
+fn relays_of(calls: [Call], id: ControllerId) -> List<ControllerId> {
+  last = calls.find_last_where(call => call.id == id) else return []
+  calls[last..].flat_map(call => {
+    path = call.route + [call.id]
+    copy path[..path.find(id) else 0]
+  })
 }
 
-fn may_go(model: Model, id: ControllerId) -> Bool {
-  model.all((other, (route, stage)) => {
-    route.all(hop => model.has(hop))
-      and (other == id or stage is :done or not depends_on(model, other, id))
+// Routes may contradict each other, so this follows every chain of up to `links` of them.
+fn depends_on(calls: [Call], id: ControllerId, relay: ControllerId, links: Int = 4) -> Bool {
+  links > 0 and Set.of(relays_of(calls, id))
+    .any(hop => { hop == relay or depends_on(calls, hop, relay, links - 1) })
+}
+
+fn may_go(calls: [Call], id: ControllerId) -> Bool {
+  latest = Map.of(calls, call => (call.id, call))
+  latest.all((other, call) => {
+    call.route.all(hop => latest.has(hop))
+      and (other == id or call.stage is :done or not depends_on(calls, other, id))
   })
 }
 
@@ -491,7 +501,7 @@ test "the server agrees with a plain model, as controllers move and the power fa
   steps: Steps,
 ) {
   with_server(() => {
-    var model: Model = Map()
+    var calls = List<Call>()
     for sequence, step in steps {
       :call(id, relays, stage) = step else {
         power_loss()
@@ -500,10 +510,10 @@ test "the server agrees with a plain model, as controllers move and the power fa
       }
 
       route: Route = relays.keys().filter(hop => hop != id).map(hop => hop)
-      model[id] = (route, stage)
+      calls.push(Call { id, route, stage })
       (report, expected): (Report, Advice) = match stage {
         :downloading => (via(route), :download(release))
-        :verified => (ready(route), if may_go(model, id) { approval } else { :wait })
+        :verified => (ready(route), if may_go(calls, id) { approval } else { :wait })
         :done => (updated(route), :up_to_date)
       }
 

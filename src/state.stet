@@ -106,6 +106,11 @@ pub fn State.check_in(edit self, check_in: CheckIn, rollout: Rollout, now: Momen
     identical(self, old self) and result is none | some(:outdated(_))
   }
 
+  // A route places everyone on it: each of its relays is behind those that come before.
+  claim if @known() returns after {
+    if is_news(old self, check_in) { follows_route(after, check_in.report.route) }
+  }
+
   // What's known about the others is left alone.
   claim every other: ControllerId {
     other == check_in.id or @controllers.row(other) == (old @controllers).row(other)
@@ -266,6 +271,14 @@ spec fn is_record_of(
     failed_boots(record, tried) == failed_boots(was, tried) + 1
   } else {
     record.failures == was.failures
+  }
+}
+
+spec fn follows_route(known: Controllers, route: [ControllerId]) -> Bool {
+  every at, hop in route {
+    if known.has(hop) {
+      every relay in route[..at] { is_behind(known, hop, relay) }
+    }
   }
 }
 
