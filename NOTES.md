@@ -32,6 +32,8 @@
 - When a relay changes its route, those behind it count as behind both its old relays and its new
   ones, for restarts and for allowances, for as long as they give the old route. They get no more
   blocks until they call in again.
+- A route is news of its relays too. If it puts one behind relays that aren't on that one's own last
+  route, it counts as behind those as well, for restarts and for allowances, until it next calls in.
 - A check-in that can't be saved is as if it were lost, except that a move in it still stops the
   blocks that were queued behind that relay.
 - A restart is approved only if it would end by the next watering even when begun 5 seconds late.

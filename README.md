@@ -56,7 +56,8 @@ the office outward, `version` (1), `oldest_relayed` (0), `restart_seconds` (3), 
 
 ## What's proved
 These hold for the check-ins that the server has saved. It can't know of a change until it's told.
-A controller is *behind* each relay on its route, and behind whatever those relays are behind.
+A controller is *behind* each relay on its route, each that another's route has put ahead of it
+since it last called in, and whatever those relays are behind.
 
 **Restarts,** as the answer to a check-in gives them:
 - No approval takes away another controller's compatible route. The new firmware can relay for every
@@ -69,8 +70,9 @@ A controller is *behind* each relay on its route, and behind whatever those rela
   its 5 seconds it begins.
 - A controller that meets all of those, and hasn't itself failed three times, is approved, whatever
   other branches are doing.
-- Ready controllers can't deadlock, so long as each relay's route is shorter than the routes that
-  it's on. If a ready controller is held up only by ready ones, it or one behind it may restart.
+- Ready controllers can't deadlock, so long as each relay's route is shorter than the routes of
+  those behind it. If a ready controller is held up only by ready ones, it or one behind it may
+  restart.
 
 **Blocks:**
 - In each round, the blocks granted through a hop don't exceed its allowance. A block counts against
@@ -82,8 +84,10 @@ A controller is *behind* each relay on its route, and behind whatever those rela
 
 **Interruptions:**
 - A check-in is answered only once the store has accepted it, and only with what the rules decided.
-- Its report is recorded whole, and no other controller's record changes. A late check-in never
-  replaces a newer one. Retiring takes out only the controllers that the config names.
+- Its report is recorded whole. Each relay on its route that has ever called in then counts as behind
+  those that come before, and nothing else changes for any other controller.
+- A late check-in never replaces a newer one. Retiring takes out only the controllers that the
+  config names.
 - A controller that still needs the release, and lacks any of the image, is offered it again. The
   blocks picked for it are exactly those of the image that it asks for, each once.
 - A simulated controller keeps its blocks through a power cut, and asks only for those that it

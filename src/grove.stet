@@ -5,7 +5,7 @@ must only panic explicitly
 part proofs/grove
 
 import ./messages { ControllerId, Digest, Release, Report, Stamp, Watering }
-import ./routes { Controllers, cut_off_by, is_behind, is_tree, route_of, way_to }
+import ./routes { Controllers, cut_off_by, is_behind, is_tree, route_size, way_to }
 
 // A controller has this long to begin an approved restart, counted from when it sent its check-in.
 pub const approval_seconds: u16 = 5
@@ -24,7 +24,7 @@ pub type FailureCount = Int where 0 <= it <= max_failed_restarts
 // Approved restarts into one image from which a controller came back on older firmware.
 pub data Failures { digest: Digest, count: FailureCount }
 
-// What the server knows about a controller, from its latest check-in.
+// What the server knows about a controller, as of its latest check-in.
 pub data Controller {
   stamp: Stamp,
   report: Report,
@@ -34,13 +34,19 @@ pub data Controller {
   // running either firmware.
   approved: Release? = none,
   failures: Failures? = none,
+  // Relays that aren't on its route, but that others' routes have since put ahead of it. It has
+  // probably moved, and the check-in that said so was lost.
+  seen_behind: List<ControllerId> = [],
 }
 
 pub fn Controller.new(stamp: Stamp, report: Report, now: Moment) -> Controller {
   Controller { stamp, report, heard_at: now, in_touch_since: now }
 }
 
-// This ends any approval, since a controller acts only on the answer to its latest check-in.
+pub fn Controller.relays(self) -> List<ControllerId> { @report.route + @seen_behind }
+
+// This ends any approval, since a controller acts only on the answer to its latest check-in. Its
+// own word on its route replaces what others' routes said.
 pub fn Controller.after_check_in(self, stamp: Stamp, report: Report, now: Moment) -> Controller {
   var next = Controller(stamp, report, now)
   if now - @heard_at <= longest_gap { next.in_touch_since = @in_touch_since }

@@ -1,8 +1,8 @@
 // Works out who is behind whom, from the routes that controllers last reported.
 //
 // A route is only as fresh as its last check-in. So a controller counts as behind each relay on its
-// route, and behind whatever those relays count as behind. After a relay moves, that's both its old
-// way and its new one.
+// route, each that a later route has put ahead of it, and whatever those relays count as behind.
+// After a relay moves, that's both its old way and its new one.
 must only panic explicitly
 
 part proofs/routes
@@ -25,7 +25,7 @@ pub fn cut_off_by(known: Controllers, id: ControllerId) -> Set<ControllerId> {
     invariant every other in cut_off { other == id or is_behind(known, other, id) }
 
     more = known.filter_map((other, controller) => {
-      is_new = not cut_off.has(other) and controller.report.route.any(hop => cut_off.has(hop))
+      is_new = not cut_off.has(other) and controller.relays().any(hop => cut_off.has(hop))
       if is_new { other } else { none }
     })
 
@@ -48,14 +48,15 @@ pub fn way_to(known: Controllers, id: ControllerId) -> Set<ControllerId> {
   while pending.pop() is some(next) {
     invariant way.has(id) and every hop in pending { way.has(hop) }
     invariant every hop in way { hop == id or is_behind(known, id, hop) }
-    invariant every hop in way { pending.has(hop) or has_route_of(known, way, hop) }
+    invariant every hop in way { pending.has(hop) or has_relays_of(known, way, hop) }
 
     relay = known.get(next) else continue
+    relays = relay.relays()
     spec way_before = way
     spec pending_before = pending
-    for at, hop in relay.report.route {
+    for at, hop in relays {
       invariant every each: ControllerId {
-        way.has(each) == (way_before.has(each) or relay.report.route[..at].has(each))
+        way.has(each) == (way_before.has(each) or relays[..at].has(each))
       }
 
       invariant every each: ControllerId {
@@ -66,7 +67,7 @@ pub fn way_to(known: Controllers, id: ControllerId) -> Set<ControllerId> {
       if way.add(hop) { pending.push(hop) }
     }
 
-    prove every hop in relay.report.route { is_behind(known, id, hop) } by {
+    prove every hop in relays { is_behind(known, id, hop) } by {
       if next != id { behind_carries_over(known, id, next, hop) }
     }
   }
@@ -81,9 +82,11 @@ pub fn way_to(known: Controllers, id: ControllerId) -> Set<ControllerId> {
 pub spec fn is_behind(known: Controllers, id: ControllerId, relay: ControllerId) -> Bool {
   opaque
 
-  claim if route_of(known, id).has(relay) { result }
+  claim if known_relays(known, id).has(relay) { result }
 
-  prove if route_of(known, id).has(relay) { leads_to(known, id, relay, Chain { links: 1 }.links) }
+  prove if known_relays(known, id).has(relay) {
+    leads_to(known, id, relay, Chain { links: 1 }.links)
+  }
 
   any chain: Chain { leads_to(known, id, relay, chain.links) }
 }
@@ -93,17 +96,23 @@ spec data Chain { links: Int }
 spec fn leads_to(known: Controllers, id: ControllerId, relay: ControllerId, links: Int) -> Bool {
   decreases links
 
-  links > 0
-    and any hop in route_of(known, id) { hop == relay or leads_to(known, hop, relay, links - 1) }
+  links > 0 and any hop in known_relays(known, id) {
+    hop == relay or leads_to(known, hop, relay, links - 1)
+  }
 }
 
-pub spec fn route_of(known: Controllers, id: ControllerId) -> [ControllerId] {
-  if known.get(id) is some(controller) { controller.report.route } else { [] }
+pub spec fn known_relays(known: Controllers, id: ControllerId) -> [ControllerId] {
+  controller = known.get(id) else return []
+  controller.report.route + controller.seen_behind
 }
 
-// The routes agree on which way the office lies: each relay's is shorter than those that it's on.
+pub spec fn route_size(known: Controllers, id: ControllerId) -> Int {
+  if known.get(id) is some(controller) { controller.report.route.size } else { 0 }
+}
+
+// The routes agree on which way the office lies: a relay's is shorter than those behind it.
 pub spec fn is_tree(known: Controllers) -> Bool {
   every id: ControllerId {
-    every hop in route_of(known, id) { route_of(known, hop).size < route_of(known, id).size }
+    every hop in known_relays(known, id) { route_size(known, hop) < route_size(known, id) }
   }
 }

@@ -5,7 +5,7 @@ import ./grove {
   Controller, Grove, approval_seconds, failed_boots, is_clear, is_ready, is_same_but_approval,
   stays_dry,
 }
-import ./messages { Advice, CheckIn, ControllerId, Release }
+import ./messages { Advice, CheckIn, ControllerId, Release, Route }
 import ./routes { Controllers, cut_off_by, is_behind }
 
 // The operator's part of a decision.
@@ -26,7 +26,7 @@ pub State is saved_state.Stored {
   fn rules(before: State, after: State, edit tx: saved_state.Tx) {
     moves_forward = after.controllers.all_changes(before.controllers, (_, earlier, later) => {
       match (earlier, later) {
-        (some(was), some(now)) => was.stamp < now.stamp
+        (some(was), some(now)) => was.stamp < now.stamp or is_same_but_place(was, now)
         else => true
       }
     })
@@ -34,6 +34,10 @@ pub State is saved_state.Stored {
     kept_moves_forward = tx.keeps_rule("a check-in never replaces a later one", moves_forward)
     proved require kept_moves_forward
   }
+}
+
+fn is_same_but_place(was: Controller, now: Controller) -> Bool {
+  now == Controller { ..was, seen_behind: now.seen_behind }
 }
 
 // Returns none for a second copy of a check-in, which gets no answer.
@@ -108,12 +112,12 @@ pub fn State.check_in(edit self, check_in: CheckIn, rollout: Rollout, now: Momen
 
   // A route places everyone on it: each of its relays is behind those that come before.
   claim if @known() returns after {
-    if is_news(old self, check_in) { follows_route(after, check_in.report.route) }
+    if is_news(old self, check_in) { is_in_order(after, check_in.report.route) }
   }
 
-  // What's known about the others is left alone.
+  // Nothing else is learned about the others, and nothing is forgotten.
   claim every other: ControllerId {
-    other == check_in.id or @controllers.row(other) == (old @controllers).row(other)
+    other == check_in.id or only_follows_route(old self, self, other, check_in.report.route)
   }
 
   CheckIn { id, stamp, report } = check_in
@@ -125,12 +129,32 @@ pub fn State.check_in(edit self, check_in: CheckIn, rollout: Rollout, now: Momen
   }
 
   @controllers.put(id, controller)
+  @place_relays(report.route)
 
   release = rollout.release
   if report.firmware.version >= release.firmware.version { return :up_to_date }
   if controller.has_given_up(release) { return :wait }
   if report.image != :whole(release.digest) { return :download(release) }
   if @try_approve(id, rollout, now) { :restart(release.digest, approval_seconds) } else { :wait }
+}
+
+// A check-in has just come by way of these relays, so that's where they are, whatever they last
+// said.
+fn State.place_relays(edit self, route: Route) {
+  claim follows_route(self, route)
+  claim every id: ControllerId { only_follows_route(old self, self, id, route) }
+
+  for at, hop in route {
+    invariant follows_route(self, route[..at])
+    invariant every id: ControllerId { only_follows_route(old self, self, id, route) }
+
+    relay = @controllers.get(hop) else continue
+    known = relay.relays()
+    more = route[..at].filter(ahead => not known.has(ahead))
+    if not more.is_empty() {
+      @controllers.put(hop, Controller { ..relay, seen_behind: relay.seen_behind + more })
+    }
+  }
 }
 
 fn State.try_approve(edit self, id: ControllerId, rollout: Rollout, now: Moment) -> Bool {
@@ -262,6 +286,8 @@ spec fn is_record_of(
     return false
   }
 
+  if not record.seen_behind.is_empty() { return false }
+
   was = earlier else return record.in_touch_since == now and record.failures is none
   outage_ended = if now - was.heard_at > 1m { now } else { was.in_touch_since }
   if record.in_touch_since != outage_ended { return false }
@@ -274,12 +300,37 @@ spec fn is_record_of(
   }
 }
 
-spec fn follows_route(known: Controllers, route: [ControllerId]) -> Bool {
+spec fn is_in_order(known: Controllers, route: [ControllerId]) -> Bool {
   every at, hop in route {
     if known.has(hop) {
       every relay in route[..at] { is_behind(known, hop, relay) }
     }
   }
+}
+
+spec fn follows_route(state: State, route: [ControllerId]) -> Bool {
+  every at, hop in route {
+    if state.controllers.row(hop) is some(record) {
+      every relay in route[..at] {
+        record.report.route.has(relay) or record.seen_behind.has(relay)
+      }
+    }
+  }
+}
+
+// Its record is unchanged, except that it may have gained relays that come before it on the route.
+spec fn only_follows_route(
+  before: State,
+  after: State,
+  id: ControllerId,
+  route: [ControllerId],
+) -> Bool {
+  was = before.controllers.row(id) else return after.controllers.row(id) is none
+  now = after.controllers.row(id) else return false
+  at = route.find(id) else return now == was
+  now == Controller { ..was, seen_behind: now.seen_behind }
+    and (every relay in was.seen_behind { now.seen_behind.has(relay) })
+    and every relay in now.seen_behind { was.seen_behind.has(relay) or route[..at].has(relay) }
 }
 
 // It runs something older, and hasn't given up on the release.

@@ -30,7 +30,7 @@ proof fn has_first_behind(grove: Grove, id: ControllerId, next: ControllerId) {
   }
 
   claim has_first(grove, id)
-  decreases messages.max_hops - route_of(grove.controllers, next).size
+  decreases messages.max_hops - route_size(grove.controllers, next)
 
   prove every other, _ in grove.controllers {
     if holds_up(grove, other, next) { has_first(grove, id) }

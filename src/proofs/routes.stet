@@ -7,10 +7,10 @@ proof fn has_chain(known: Controllers, id: ControllerId, relay: ControllerId, ch
 }
 
 proof fn one_farther(known: Controllers, id: ControllerId, relay: ControllerId) {
-  require any hop in route_of(known, id) { hop == relay or is_behind(known, hop, relay) }
+  require any hop in known_relays(known, id) { hop == relay or is_behind(known, hop, relay) }
   claim is_behind(known, id, relay)
 
-  prove every hop in route_of(known, id) {
+  prove every hop in known_relays(known, id) {
     every chain: Chain {
       if leads_to(known, hop, relay, chain.links) { is_behind(known, id, relay) }
     }
@@ -37,7 +37,7 @@ proof fn has_all_behind(known: Controllers, relay: ControllerId, found: Set<Cont
 
 spec fn is_closed_outward(known: Controllers, found: Set<ControllerId>) -> Bool {
   every id: ControllerId {
-    if route_of(known, id).any(hop => found.has(hop)) { found.has(id) }
+    if known_relays(known, id).any(hop => found.has(hop)) { found.has(id) }
   }
 }
 
@@ -52,7 +52,7 @@ proof fn has_chain_start(
   claim found.has(id)
   decreases links
 
-  prove every hop in route_of(known, id) {
+  prove every hop in known_relays(known, id) {
     if leads_to(known, hop, relay, links - 1) { found.has(hop) }
   } by {
     has_chain_start(known, hop, relay, links - 1, found)
@@ -86,7 +86,7 @@ proof fn chain_goes_on(
   claim is_behind(known, id, next)
   decreases links
 
-  prove every hop in route_of(known, id) {
+  prove every hop in known_relays(known, id) {
     if leads_to(known, hop, relay, links - 1) { is_behind(known, hop, next) }
   } by {
     chain_goes_on(known, hop, relay, next, links - 1)
@@ -97,7 +97,7 @@ proof fn chain_goes_on(
 
 // A set that takes in the route of each of its members misses no relay.
 proof fn has_all_ahead(known: Controllers, id: ControllerId, found: Set<ControllerId>) {
-  require found.has(id), every each in found { has_route_of(known, found, each) }
+  require found.has(id), every each in found { has_relays_of(known, found, each) }
   claim every relay: ControllerId {
     if is_behind(known, id, relay) { found.has(relay) }
   }
@@ -111,8 +111,8 @@ proof fn has_all_ahead(known: Controllers, id: ControllerId, found: Set<Controll
   }
 }
 
-spec fn has_route_of(known: Controllers, found: Set<ControllerId>, id: ControllerId) -> Bool {
-  every hop in route_of(known, id) { found.has(hop) }
+spec fn has_relays_of(known: Controllers, found: Set<ControllerId>, id: ControllerId) -> Bool {
+  every hop in known_relays(known, id) { found.has(hop) }
 }
 
 proof fn has_chain_end(
@@ -122,12 +122,12 @@ proof fn has_chain_end(
   links: Int,
   found: Set<ControllerId>,
 ) {
-  require found.has(id), every each in found { has_route_of(known, found, each) }
+  require found.has(id), every each in found { has_relays_of(known, found, each) }
   require leads_to(known, id, relay, links)
   claim found.has(relay)
   decreases links
 
-  prove every hop in route_of(known, id) {
+  prove every hop in known_relays(known, id) {
     if leads_to(known, hop, relay, links - 1) { found.has(relay) }
   } by {
     has_chain_end(known, hop, relay, links - 1, found)
@@ -136,12 +136,10 @@ proof fn has_chain_end(
 
 pub proof fn behind_is_farther(known: Controllers, id: ControllerId, relay: ControllerId) {
   require is_tree(known), is_behind(known, id, relay)
-  claim route_of(known, relay).size < route_of(known, id).size
+  claim route_size(known, relay) < route_size(known, id)
 
   prove every chain: Chain {
-    if leads_to(known, id, relay, chain.links) {
-      route_of(known, relay).size < route_of(known, id).size
-    }
+    if leads_to(known, id, relay, chain.links) { route_size(known, relay) < route_size(known, id) }
   } by {
     chain_leads_inward(known, id, relay, chain.links)
   }
@@ -149,13 +147,11 @@ pub proof fn behind_is_farther(known: Controllers, id: ControllerId, relay: Cont
 
 proof fn chain_leads_inward(known: Controllers, id: ControllerId, relay: ControllerId, links: Int) {
   require is_tree(known), leads_to(known, id, relay, links)
-  claim route_of(known, relay).size < route_of(known, id).size
+  claim route_size(known, relay) < route_size(known, id)
   decreases links
 
-  prove every hop in route_of(known, id) {
-    if leads_to(known, hop, relay, links - 1) {
-      route_of(known, relay).size < route_of(known, hop).size
-    }
+  prove every hop in known_relays(known, id) {
+    if leads_to(known, hop, relay, links - 1) { route_size(known, relay) < route_size(known, hop) }
   } by {
     chain_leads_inward(known, hop, relay, links - 1)
   }
@@ -163,7 +159,7 @@ proof fn chain_leads_inward(known: Controllers, id: ControllerId, relay: Control
 
 // Who is behind whom depends on nothing but the routes.
 pub proof fn same_routes(one: Controllers, other: Controllers) {
-  require every id: ControllerId { route_of(one, id) == route_of(other, id) }
+  require every id: ControllerId { known_relays(one, id) == known_relays(other, id) }
   claim every id: ControllerId {
     every relay: ControllerId {
       if is_behind(other, id, relay) { is_behind(one, id, relay) }
