@@ -66,6 +66,27 @@ test "each branch names the controller that's holding it up" {
     """
 }
 
+test "the report follows a relay's move, though the one behind it still gives the old route" {
+  found = grove_of([
+    heard(verified),
+    heard(verified, [1, 4, 5]),
+    heard(Report { ..verified, image: :empty }, [1, 2]),
+    heard(updated, [1]),
+    heard(updated, [1, 4]),
+  ])
+
+  expect report_on(found) == """
+    Version 2: 2 of 5 controllers updated
+
+    Branch 1: held up by 3, which has 0 of 10 blocks
+         3 on version 1 has 0 of 10 blocks
+         2 on version 1 has verified its image, and restarts after 3
+         5 on version 2 is up to date
+         4 on version 2 is up to date
+         1 on version 1 has verified its image, and restarts after 2
+    """
+}
+
 test "a controller that has never called in is named" {
   expect report_on(Grove { ..grove_of([heard(verified)]), unheard: [9] }) == """
     Version 2: 0 of 2 controllers updated
