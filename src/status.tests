@@ -1,5 +1,6 @@
 import ./grove { Controller }
 import ./messages { Download, Firmware, Report, Route, Stamp, Watering }
+import ./routes
 
 const release = Release {
   firmware: Firmware { version: 2, oldest_relayed: 2 },
@@ -106,4 +107,58 @@ test "lines come a few at a time" {
   expect lines_after(found, 0, 1).map(line => line.id) == [1]
   expect lines_after(found, 1, 9).map(line => line.id) == [2, 1000]
   expect lines_after(found, each(1000, 65535), 9).is_empty()
+}
+
+// ## Any grove
+
+type Few = Int where 1 <= it <= 5
+type Stage = empty | verified | updated
+data Sketch { relays: Set<Few>, stage: Stage, is_silent: Bool }
+
+// A route is any of the controllers with lower ids. So routes may be stale, but there's an order.
+fn grove_like(sketches: [Sketch], oldest_relayed: u32) -> Grove {
+  var controllers = List<Controller>()
+  for i, sketch in sketches {
+    report = match sketch.stage {
+      :empty => Report { ..verified, image: :empty }
+      :verified => verified
+      :updated => updated
+    }
+
+    route: Route = sketch.relays.keys().filter(hop => hop <= i).sorted().map(hop => hop)
+    controllers.push(heard(report, route, ago: if sketch.is_silent { 1h } else { 0s }))
+  }
+
+  var found = grove_of(controllers)
+  found.release.firmware = Firmware { version: 2, oldest_relayed }
+  found
+}
+
+fn id_at_start(text: Str) -> ControllerId {
+  (digits, _) = text.trim().replace(",", " ").cut(' ')
+  ControllerId.of(digits.to_int() else 0) else panic("it doesn't start with an id")
+}
+
+// Reads from the report who holds up each branch, and the order of its controllers.
+fn branches_in(found: Grove) -> List<(ControllerId?, List<ControllerId>)> {
+  report_on(found).split_text("\n\n").list()[1..].map(branch => {
+    lines = branch.lines()
+    (_, holder) = lines[0].cut_text("held up by ")
+    (holder.map(text => id_at_start(text)), lines[1..].map(line => id_at_start(line)))
+  })
+}
+
+test "no relay is listed before one behind it, or blamed while it only waits for one" (
+  sketches: [Sketch; 5],
+) {
+  found = grove_like(sketches, each(1, 2))
+  for (holder, order) in branches_in(found) {
+    for at, id in order {
+      expect not routes.cut_off_by(found.controllers, id).has_any(Set.of(order[at + 1..]))
+    }
+
+    if holder is some(id) {
+      expect sketches[id - 1].is_silent or found.hold_on(id) is none
+    }
+  }
 }
