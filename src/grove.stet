@@ -135,8 +135,8 @@ fn watering_in_the_way(report: Report) -> Watering? {
 pub type Cause = unheard | waiting | too_old
 pub data Hold { by: ControllerId, cause: Cause }
 
-// If several controllers hold this one up, it names one that needs a visit, or else the farthest,
-// which has to go first.
+// If several controllers hold this one up, it names one that needs a visit, or else the one
+// with the longest route.
 pub fn Grove.hold_on(self, id: ControllerId) -> Hold? {
   claim (result is none) == is_clear(self, id)
 

@@ -2,11 +2,12 @@
 import bytes { Bytes }
 import ./grove { Grove, Hold, Progress }
 import ./messages { ControllerId, Release, max_controllers }
+import ./routes { way_to }
 
 // A branch is named after its first controller, the one that reaches the office directly.
 pub data Standing {
   branch: ControllerId,
-  relays: Size,
+  relays: Size,  // how many it's behind, which after a move may be more than its route has
   version: u32,
   progress: Progress,
   hold: Hold?,
@@ -44,7 +45,7 @@ fn standing_of(grove: Grove, id: ControllerId) -> Standing? {
   progress = grove.progress(id)
   Standing {
     branch: report.route.first() else id,
-    relays: report.route.size,
+    relays: way_to(grove.controllers, id).size - 1,
     version: report.firmware.version,
     progress,
     hold: if progress is :updated | :restarting { none } else { grove.hold_on(id) },
@@ -72,7 +73,8 @@ pub fn render(release: Release, lines: [Line]) -> Text {
 }
 
 fn summary(release: Release, branch: [Member], everyone: [Member]) -> Text {
-  Hold { by, cause } = holder_of(branch) else return "updated"
+  hold = holder_of(branch) else return "updated"
+  Hold { by, cause } = end_of_wait(hold, everyone)
   holder = everyone.first_where(member => member.id == by)
     else return "held up by {by}, which has never called in"
   text = "held up by {by}, which {describe(release, holder.standing.progress)}"
@@ -87,6 +89,17 @@ fn holder_of(branch: [Member]) -> Hold? {
   if holds.first_where(hold => hold.cause is :too_old) is some(hold) { return hold }
   last = try branch.last_where(member => member.standing.progress is not :updated)
   last.standing.hold else Hold { by: last.id, cause: :waiting }
+}
+
+// After a move, the one that's waited for may itself be waiting, so this follows the holds to their
+// end. Routes that contradict each other can make a ring of them.
+fn end_of_wait(first: Hold, everyone: [Member]) -> Hold {
+  var hold = first, passed = Set<ControllerId>()
+  while hold.cause is :waiting and passed.add(hold.by) {
+    hold = everyone.first_where(member => member.id == hold.by)?.standing.hold else break
+  }
+
+  hold
 }
 
 fn describe_member(release: Release, member: Member) -> Text {

@@ -88,6 +88,11 @@ test "the report follows a relay's move, though the one behind it still gives th
     """
 }
 
+test "controllers that wait for each other are both named" {
+  report = report_on(grove_of([heard(verified, [2]), heard(verified, [1])]))
+  expect report.contains("Branch 1: held up by 1") and report.contains("Branch 2: held up by 2")
+}
+
 test "a controller that has never called in is named" {
   expect report_on(Grove { ..grove_of([heard(verified)]), unheard: [9] }) == """
     Version 2: 0 of 2 controllers updated
