@@ -88,6 +88,19 @@ test "the report follows a relay's move, though the one behind it still gives th
     """
 }
 
+test "a dead relay is blamed, and not the controllers that it has cut off" {
+  found = grove_of([
+    heard(verified),
+    heard(each(verified, updated), [1], ago: 2h),
+    heard(updated, [1, 2], ago: 2h),
+    heard(verified, [1, 2, 3], ago: 121m),
+  ])
+
+  expect report_on(found).lines()[2]
+    == "Branch 1: held up by 2, which has been silent since 2027-01-15T06:00:00Z, and relays for 4, "
+      + "whose version 1 the release can't relay for"
+}
+
 test "controllers that wait for each other are both named" {
   report = report_on(grove_of([heard(verified, [2]), heard(verified, [1])]))
   expect report.contains("Branch 1: held up by 1") and report.contains("Branch 2: held up by 2")
