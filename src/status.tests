@@ -180,3 +180,20 @@ test "no relay is listed before one behind it, or blamed while it only waits for
     }
   }
 }
+
+test "a silence is blamed on the controller where it begins" (sketches: [Sketch; 5]) {
+  found = grove_like(sketches, each(1, 2))
+  for (holder, _) in branches_in(found) {
+    id = holder else continue
+    if sketches[id - 1].is_silent and found.controllers[id].report.route.last() is some(relay) {
+      expect not sketches[relay - 1].is_silent
+    }
+
+    // One that's updated is blamed only for cutting off one that isn't.
+    if sketches[id - 1].stage is :updated {
+      expect sketches[id - 1].is_silent
+      expect routes.cut_off_by(found.controllers, id)
+        .any(other => found.progress(other) is :silent(_))
+    }
+  }
+}
