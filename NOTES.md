@@ -46,4 +46,6 @@
   offered nothing more until the release has a different image.
 - A controller is forgotten only if the config retires it, and then at each start of the server. If
   it calls in after that, it's treated as new.
+- If a branch is held up by a silent controller whose relay is silent too, the report names the relay
+  where the silence begins, even one that's up to date.
 - The report is fetched a few controllers at a time, so its lines may be moments apart.

@@ -111,7 +111,7 @@ pub fn Grove.progress(self, id: ControllerId) -> Progress {
 
 // Once a relay is back from an outage, those behind it get the whole time again to call in. An
 // outage of the server's own counts as one for every relay.
-fn Grove.is_silent(self, id: ControllerId) -> Bool {
+pub fn Grove.is_silent(self, id: ControllerId) -> Bool {
   require @controllers.has(id)
   claim result == not is_in_touch(self, id)
 

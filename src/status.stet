@@ -11,7 +11,11 @@ pub data Standing {
   version: u32,
   progress: Progress,
   hold: Hold?,
+  dead_relay: DeadRelay? = none,
 }
+
+// The silent relay at which a controller's own silence begins.
+pub data DeadRelay { id: ControllerId, since: Moment }
 
 // A controller that has never called in has no standing.
 pub data Line { id: ControllerId, standing: Standing? }
@@ -49,7 +53,22 @@ fn standing_of(grove: Grove, id: ControllerId) -> Standing? {
     version: report.firmware.version,
     progress,
     hold: if progress is :updated | :restarting { none } else { grove.hold_on(id) },
+    dead_relay: if progress is :silent(_) { dead_relay_of(grove, id) } else { none },
   }
+}
+
+// A dead relay silences all behind it, so this goes toward the office for as long as relays are
+// silent. It passes over retired ones, which have no record.
+fn dead_relay_of(grove: Grove, id: ControllerId) -> DeadRelay? {
+  known = grove.controllers
+  var nearest = id, passed = Set<ControllerId>()
+  while passed.add(nearest) {
+    relay = known[nearest].report.route.last_where(hop => known.has(hop)) else break
+    if not grove.is_silent(relay) { break }
+    nearest = relay
+  }
+
+  if nearest == id { none } else { DeadRelay { id: nearest, since: known[nearest].heard_at } }
 }
 
 type Member { id: ControllerId, standing: Standing }
@@ -77,9 +96,15 @@ fn summary(release: Release, branch: [Member], everyone: [Member]) -> Text {
   Hold { by, cause } = end_of_wait(hold, everyone)
   holder = everyone.first_where(member => member.id == by)
     else return "held up by {by}, which has never called in"
-  text = "held up by {by}, which {describe(release, holder.standing.progress)}"
-  if cause is not :too_old { return text }
-  "{text}, and whose version {holder.standing.version} the release can't relay for"
+  Standing { version, progress, dead_relay, .. } = holder.standing
+  too_old = "whose version {version} the release can't relay for"
+  if dead_relay is some(DeadRelay { id, since }) {
+    text = "held up by {id}, which {describe(release, :silent(since))}, and relays for {by}"
+    return if cause is :too_old { "{text}, {too_old}" } else { text }
+  }
+
+  text = "held up by {by}, which {describe(release, progress)}"
+  if cause is :too_old { "{text}, and {too_old}" } else { text }
 }
 
 // A controller that needs a visit comes first. Otherwise it's whoever the branch's last restart is

@@ -101,6 +101,12 @@ test "a dead relay is blamed, and not the controllers that it has cut off" {
       + "whose version 1 the release can't relay for"
 }
 
+test "a dead relay is found beyond one that was retired" {
+  found = grove_of([heard(updated, ago: 1h), heard(verified, [1, 9], ago: 1h)])
+  expect report_on(found).lines()[2]
+    == "Branch 1: held up by 1, which has been silent since 2027-01-15T07:00:00Z, and relays for 2"
+}
+
 test "controllers that wait for each other are both named" {
   report = report_on(grove_of([heard(verified, [2]), heard(verified, [1])]))
   expect report.contains("Branch 1: held up by 1") and report.contains("Branch 2: held up by 2")

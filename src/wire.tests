@@ -107,10 +107,11 @@ test "a message reads back, but not with a byte more or less" (message: Message)
 test "the largest page fits in a datagram with its seal" {
   standing = status.Standing {
     branch: 1000,
-    relays: 32,
+    relays: 999,
     version: u32.max_value(),
     progress: each(:watering(Moment.from_seconds(9_999_999_999) + 1us), :downloading(65535)),
     hold: grove.Hold { by: 1000, cause: :too_old },
+    dead_relay: status.DeadRelay { id: 1000, since: Moment.from_seconds(9_999_999_999) + 1us },
   }
 
   firmware = Firmware { version: u32.max_value(), oldest_relayed: u32.max_value() }
