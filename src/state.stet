@@ -145,9 +145,6 @@ fn State.place_relays(edit self, route: Route) {
   claim every id: ControllerId { only_follows_route(old self, self, id, route) }
 
   for at, hop in route {
-    invariant follows_route(self, route[..at])
-    invariant every id: ControllerId { only_follows_route(old self, self, id, route) }
-
     relay = @controllers.get(hop) else continue
     known = relay.relays()
     more = route[..at].filter(ahead => not known.has(ahead))
