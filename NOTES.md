@@ -12,6 +12,24 @@
 - **Does a controller that still gives its old route, after a relay has moved, get blocks?** It does
   once it has called in again, at the pace of the slowest hop on the old way and the new. The server
   can't tell which of the two reports is stale, and refusing could stall a download for good.
+- **Should a restart wait for everyone to confirm where they are?** It doesn't. So an old controller
+  can be cut off for good if it has just come behind a relay and no saved check-in shows that: its
+  own was lost, met a full disk, fell in a server outage, or was answered "outdated" as a new
+  board's is. Holding approvals for a minute after an outage or a failed save would narrow that, at
+  the cost of slower rollouts. Nothing can close it while datagrams can be lost.
+- **Should a retired controller that calls in again stay remembered?** It's forgotten at each start,
+  so after a power cut its relay may restart before it's heard again. And a stranger who replays one
+  of its check-ins holds up its relays. Ignoring retired ids would stop the replay, but would never
+  protect them. Take an id out of `retired` before putting it back in service.
+- **Should one lost check-in count as a relay's outage?** At 30 seconds apart it can, since it
+  leaves a gap of just over a minute. So on a lossy radio a dead controller may seldom count as
+  silent, and it's reported as it last was. A longer gap, such as 3 minutes, would free its branch
+  sooner.
+- **What counts as a failed boot?** A lost approval and then a power cut counts. Falling back to the
+  old firmware after calling in on the new doesn't, so that's retried for ever. A new board inherits
+  its id's failures, until the id is retired for one start or the image changes.
+- **What if a controller's boot number reaches 4,294,967,295,** as it might from erased flash? Once
+  it's reset, it's told "outdated" with no higher number to take, until it's retired for one start.
 
 ## Rules that must always hold
 1. No restart is approved that would leave another controller without a compatible route to the
@@ -29,7 +47,7 @@
 - Nobody restarts until every listed controller, and every relay on a reported route, has called in
   once. Until then it could be behind anyone. A controller that isn't listed is served and protected
   from its first check-in.
-- When a relay changes its route, those behind it count as behind both its old relays and its new
+- When a relay reports a new route, those behind it count as behind both its old relays and its new
   ones, for restarts and for allowances, for as long as they give the old route. They get no more
   blocks until they call in again.
 - A route is news of its relays too. If it puts one behind relays that aren't on that one's own last
@@ -46,6 +64,6 @@
   offered nothing more until the release has a different image.
 - A controller is forgotten only if the config retires it, and then at each start of the server. If
   it calls in after that, it's treated as new.
-- If a branch is held up by a silent controller whose relay is silent too, the report names the relay
-  where the silence begins, even one that's up to date.
+- If a branch is held up by a silent controller whose relay is silent too, the report names the
+  relay where the silence begins, even one that's up to date.
 - The report is fetched a few controllers at a time, so its lines may be moments apart.

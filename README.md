@@ -55,7 +55,9 @@ the office outward, `version` (1), `oldest_relayed` (0), `restart_seconds` (3), 
 `power_cuts`. Their times are in seconds from the start of the simulation.
 
 ## What's proved
-These hold for the check-ins that the server has saved. It can't know of a change until it's told.
+These hold for the check-ins that the server has saved. It can't know of a change until it's told,
+so a controller whose move no saved check-in shows can still be cut off (see NOTES.md).
+
 A controller is *behind* each relay on its route, each that another's route has put ahead of it
 since it last called in, and whatever those relays are behind.
 
@@ -84,8 +86,8 @@ since it last called in, and whatever those relays are behind.
 
 **Interruptions:**
 - A check-in is answered only once the store has accepted it, and only with what the rules decided.
-- Its report is recorded whole. Each relay on its route that has ever called in then counts as behind
-  those that come before, and nothing else changes for any other controller.
+- Its report is recorded whole. Each relay on its route that the server has a record of then counts
+  as behind those that come before, and nothing else changes for any other controller.
 - A late check-in never replaces a newer one. Retiring takes out only the controllers that the
   config names.
 - A controller that still needs the release, and lacks any of the image, is offered it again. The
@@ -103,7 +105,7 @@ The proofs are about calls that return, and assume that Stet's store and timer w
   bytes. That a relay's move empties the queue behind it, and that controllers take fair turns.
 - The datagrams and their seals. The proofs begin with a decoded check-in, and end before its answer
   is encoded.
-- The report and the rest of the simulator.
+- The report, including its order and whom it blames, and the rest of the simulator.
 - That a controller keeps its side of the protocol, and that a rollout finishes. Random valleys are
   updated over a radio that loses, repeats, delays and damages datagrams. Simulated controllers
   don't move, so the server's answers to moves are also compared with a plain model.
