@@ -466,6 +466,111 @@ test "approvals and failed restarts are remembered through power failures" {
   })
 }
 
+// ## Pauses
+
+// Waits until so many seconds after a checkpoint.
+fn wait_until(since: scenarios.Checkpoint, seconds: Int) {
+  wait(Duration.from_ms(since.at + seconds * 1000 - checkpoint().at))
+}
+
+fn report() -> Text { run_command(status_command).stdout }
+
+// 1 and 2 reach the office directly, and 3 is behind 2. The server is started again at 09:00:10,
+// and 1 calls first.
+fn start_again_with_three() -> scenarios.Checkpoint {
+  expect check_in(1, 1) is not none and check_in(2, 1) is not none
+  expect check_in(3, 1, via([2])) is not none
+  wait(10s)
+  power_loss()
+  start([])
+  started = checkpoint()
+  wait_until(started, 1)
+  expect check_in(1, 2, ready()) == :wait
+  started
+}
+
+test "after a start, a relay waits to hear who has moved behind it" {
+  with_server(() => {
+    started = start_again_with_three()
+    expect report().lines()[1]
+      == "Restarts are paused until 2027-03-01T09:01:10Z, after a start of the server"
+
+    wait_until(started, 5)
+    expect check_in(3, 2, via([1])) == :download(release)
+    wait_until(started, 61)
+    expect check_in(1, 3, ready()) == :wait
+    expect not report().contains("paused")
+    expect report().contains("1 on version 1 has verified its image, and restarts after 3")
+  })
+}
+
+test "the pause after a start ends once everyone has called in" {
+  with_server(() => {
+    started = start_again_with_three()
+    wait_until(started, 5)
+    expect check_in(3, 2, via([2])) == :download(release)
+    wait_until(started, 6)
+    expect check_in(2, 2) == :download(release)
+    expect not report().contains("paused")
+    wait_until(started, 7)
+    expect check_in(1, 3, ready()) == approval
+  })
+}
+
+test "a check-in from before a start doesn't end its pause" {
+  with_server(() => {
+    started = start_again_with_three()
+    wait_until(started, 5)
+    (sequence, advice): (u32, Advice?) = each((1, none), (0, :outdated(1)))
+    expect check_in(3, sequence, via([2])) == advice
+    wait_until(started, 6)
+    expect check_in(2, 2) == :download(release)
+    wait_until(started, 59)
+    expect check_in(1, 3, ready()) == :wait
+    wait_until(started, 61)
+    expect check_in(1, 4, ready()) == approval
+  })
+}
+
+test "after a start, a relay waits to hear whether a retired controller is still behind it" {
+  with_server(() => {
+    config = config_text(`[{"id": 1}], "retired": [3]`)
+    restart_with(config)
+    expect check_in(1, 1) is not none and check_in(3, 1, via([1])) is not none
+    restart_with(config)
+    started = checkpoint()
+    wait_until(started, 1)
+    expect check_in(1, 2, ready()) == :wait
+
+    is_still_there = each(true, false)
+    wait_until(started, 20)
+    if is_still_there { expect check_in(3, 2, via([1])) == :download(release) }
+    wait_until(started, 61)
+    expect check_in(1, 3, ready()) == if is_still_there { :wait } else { approval }
+  })
+}
+
+test "a check-in that can't be saved pauses restarts for a whole minute" {
+  with_server(() => {
+    expect check_in(1, 1) is not none and check_in(2, 1) is not none
+    wait(10s)
+    scenarios.set_disk_fault(each(:full, :error))
+    failed = checkpoint()
+    expect check_in(2, 2) is none
+    scenarios.set_disk_fault(:ok)
+
+    wait_until(failed, 2)
+    expect check_in(2, 3, asking([0])) == :download(release) and receive_blocks(2).size == 1
+    expect report().lines()[1]
+      == "Restarts are paused until 2027-03-01T09:01:10Z, after a check-in that couldn't be saved"
+
+    wait_until(failed, 59)
+    expect check_in(1, 2, ready()) == :wait
+    wait_until(failed, 61)
+    expect check_in(1, 3, ready()) == approval
+  })
+}
+
 // ## Against a model
 
 type Few = Int where 1 <= it <= 4
