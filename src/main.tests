@@ -627,6 +627,74 @@ test "the server agrees with a plain model, as controllers move and the power fa
   })
 }
 
+// Every controller here is ready and reaches the office directly, so only a pause can hold it up.
+type Trio = Int where 1 <= it <= 3
+type Event = saved(Trio) | unsaved(Trio) | repeated(Trio) | started(retired: Set<Trio>) | idle
+type Events = List<Event> where it.size <= 16
+
+// Two idle spells make a minute, and one with all the other events doesn't.
+const idle_spell = 31s
+
+// Those that have called in, and haven't been retired since.
+fn remembered(events: [Event]) -> List<Trio> {
+  [1, 2, 3]
+    .filter(id => {
+      last = events.last_where(event => {
+        event == :saved(id) or (event is :started(retired) and retired.has(id))
+      })
+
+      last is some(:saved(_))
+    })
+    .map(id => id)
+}
+
+// How the report's line on the pause should end.
+fn pause_after(events: [Event]) -> Text? {
+  at = events.find_last_where(event => event is :started(_)) else panic("it begins with a start")
+  :started(retired) = events[at] else panic("it was just found")
+  since = events[at..]
+  if since.find_last_where(event => event is :unsaved(_)) is some(failed)
+      and since[failed..].count(event => event is :idle) < 2 {
+    return "after a check-in that couldn't be saved"
+  }
+
+  has_heard_all = (remembered(events[..at]) + retired.keys()).all(id => since.has(:saved(id)))
+  if has_heard_all or since.count(event => event is :idle) >= 2 { return none }
+  "after a start of the server"
+}
+
+test "restarts are paused exactly while the server may have missed something" (events: Events) {
+  with_server(() => {
+    var past: List<Event> = [:started(Set())]
+    for sequence, event in events {
+      past.push(event)
+      match event {
+        :saved(id) => {
+          expected: Advice = if pause_after(past) is none { approval } else { :wait }
+          expect check_in(id, u32(sequence), ready()) == expected
+        }
+        :unsaved(id) => {
+          scenarios.set_disk_fault(:full)
+          expect check_in(id, u32(sequence), ready()) is none
+          scenarios.set_disk_fault(:ok)
+        }
+        :repeated(id) => if remembered(past).has(id) {
+          last = events[..sequence].find_last(:saved(id)) else panic("it has called in")
+          expect check_in(id, u32(last), ready()) is none
+        }
+        :started(retired) => restart_with(config_text(`[], "retired": ` + "{retired.keys()}"))
+        :idle => wait(idle_spell)
+      }
+
+      line = report().lines().first_where(line => line.starts_with("Restarts are paused until"))
+      match pause_after(past) {
+        some(ending) => expect line is some(text) and text.ends_with(ending)
+        none => expect line is none
+      }
+    }
+  })
+}
+
 // ## The report
 
 const status_command = "status --server 127.0.0.1:8090"
