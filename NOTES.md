@@ -12,13 +12,8 @@
 - **Does a controller that still gives its old route, after a relay has moved, get blocks?** It does
   once it has called in again, at the pace of the slowest hop on the old way and the new. The server
   can't tell which of the two reports is stale, and refusing could stall a download for good.
-- **Should a restart wait for everyone to confirm where they are?** It doesn't. So an old controller
-  can be cut off for good if it has just come behind a relay and no saved check-in shows that: its
-  own was lost, met a full disk, fell in a server outage, or was answered "outdated" as a new
-  board's is. Holding approvals for a minute after an outage or a failed save would narrow that, at
-  the cost of slower rollouts. Nothing can close it while datagrams can be lost.
-- **Should a retired controller that calls in again stay remembered?** It's forgotten at each start,
-  so after a power cut its relay may restart before it's heard again. And a stranger who replays one
+- **Should a retired controller that calls in again stay remembered?** It's forgotten at each start.
+  A stranger who replays one
   of its check-ins holds up its relays. Ignoring retired ids would stop the replay, but would never
   protect them. Take an id out of `retired` before putting it back in service.
 - **Should one lost check-in count as a relay's outage?** At 30 seconds apart it can, since it
@@ -40,6 +35,8 @@
 5. Blocks granted through a shared hop never exceed that hop's allowance.
 6. An interruption loses nothing: a download goes on from the blocks that the controller has, and
    the server remembers who is behind whom.
+7. No restart is approved during a pause, and a pause alone never holds one up for over 60 seconds
+   after its cause.
 
 ## Other rules
 - A controller that runs the release's version or a later one is left alone. Nothing is downgraded.
@@ -52,8 +49,15 @@
   blocks until they call in again.
 - A route is news of its relays too. If it puts one behind relays that aren't on that one's own last
   route, it counts as behind those as well, for restarts and for allowances, until it next calls in.
-- A check-in that can't be saved is as if it were lost, except that a move in it still stops the
-  blocks that were queued behind that relay.
+- A check-in that can't be saved is as if it were lost, except that it pauses restarts, and a move
+  in it still stops the blocks that were queued behind that relay.
+- The check-in that ends the pause after a start can itself be approved. A copy of an earlier
+  check-in, or one that's answered "outdated", doesn't help to end it.
+- A pause is timed in real seconds, so setting the date neither ends nor prolongs it.
+- A pause belongs to one run of the server, since a failure to save can't be saved. A start replaces
+  it with the start's own pause.
+- If a pause begins while an approval is being saved, the controller is told "wait", and the approval
+  is as if it were lost.
 - A restart is approved only if it would end by the next watering even when begun 5 seconds late.
   One that's reported to take 0 seconds counts as taking 1. Watering by the controllers behind a
   relay doesn't hold it up, since they water on their own.

@@ -54,9 +54,25 @@ In the simulator's file (see demo/valley.json), a controller has an `id`, and ma
 the office outward, `version` (1), `oldest_relayed` (0), `restart_seconds` (3), `waterings` and
 `power_cuts`. Their times are in seconds from the start of the simulation.
 
+## Pauses
+The server may have missed a move, so it approves no restart:
+- For 60 seconds from each start. This ends early once every controller that it remembers, and every
+  id that the config retires, has had a new check-in saved. With no data and nobody retired, there's
+  no pause.
+- For 60 seconds from each check-in that can't be saved, as on a full disk. This doesn't end early,
+  but the server can't remember it through a start of its own.
+
+A controller that would have been approved is told to wait. Other answers and downloads go on. The
+report's second line gives the pause that ends later:
+
+    Restarts are paused until 2027-01-09T08:37:19Z, after a start of the server
+
+**A move that no saved check-in shows can still strand a controller.** Its check-ins may be lost,
+even for a whole pause, or be answered "outdated", as a new board's first is.
+
 ## What's proved
-These hold for the check-ins that the server has saved. It can't know of a change until it's told,
-so a controller whose move no saved check-in shows can still be cut off (see NOTES.md).
+These hold for the check-ins that the server has saved, since it can't know of a change until it's
+told.
 
 A controller is *behind* each relay on its route, each that another's route has put ahead of it
 since it last called in, and whatever those relays are behind.
@@ -70,8 +86,10 @@ since it last called in, and whatever those relays are behind.
 - A restart is approved only if the controller reports the SHA-256 of the release's whole image, and
   is never a downgrade. It neither begins nor goes on in a reported watering, however late within
   its 5 seconds it begins.
-- A controller that meets all of those, and hasn't itself failed three times, is approved, whatever
-  other branches are doing.
+- No approval is sent during a pause. A pause is in force for just the times that are given above,
+  and begins whenever the store refuses a check-in.
+- Outside a pause, a controller that meets all of those, and hasn't itself failed three times, is
+  approved, whatever other branches are doing.
 - Ready controllers can't deadlock, so long as each relay's route is shorter than the routes of
   those behind it. If a ready controller is held up only by ready ones, it or one behind it may
   restart.
@@ -85,7 +103,8 @@ since it last called in, and whatever those relays are behind.
 - A queued block is granted once, and is left for a later round only if a hop on its way is full.
 
 **Interruptions:**
-- A check-in is answered only once the store has accepted it, and only with what the rules decided.
+- A check-in is answered only once the store has accepted it, and only with what the rules decided,
+  except that a pause which has begun meanwhile turns an approval into "wait".
 - Its report is recorded whole. Each relay on its route that the server has a record of then counts
   as behind those that come before, and nothing else changes for any other controller.
 - A late check-in never replaces a newer one. Retiring takes out only the controllers that the
@@ -101,6 +120,8 @@ The proofs are about calls that return, and assume that Stet's store and timer w
 - That what the store accepted is still there after a crash, a power failure or a failing disk, and
   that a whole download resumes.
 - Reading the config, looking up a hop's allowance in it, and giving the rules the clock's time.
+- That the pause after a start is given the right controllers to wait for, and that the rules for a
+  check-in are told of a pause only when there is one.
 - That the blocks picked for a check-in are the ones queued, and go to its address with the right
   bytes. That a relay's move empties the queue behind it, and that controllers take fair turns.
 - The datagrams and their seals. The proofs begin with a decoded check-in, and end before its answer

@@ -354,6 +354,9 @@ fn updated(route: Route = []) -> Report {
   Report { ..old_report, route, firmware: release.firmware }
 }
 
+// After this, a controller that's told to wait is waiting for something else.
+fn sit_out_pause() { wait(1m) }
+
 test "a relay restarts only once the controller behind it is back on the new firmware" {
   with_server(controllers: `[{"id": 1}, {"id": 2}]`, () => {
     expect check_in(1, 1, ready()) == :wait
@@ -382,6 +385,7 @@ test "a relay waits for one that has moved behind it, though only another's rout
     if each(false, true) {
       power_loss()
       start([])
+      sit_out_pause()
     }
 
     expect check_in(1, 1, ready()) == :wait
@@ -398,6 +402,7 @@ test "retiring a dead relay frees its branch, but those behind it are still prot
     expect check_in(3, 1, Report { ..old_report, route: [1, 2] }) is not none
 
     restart_with(config_text(`[], "retired": [2]`))
+    sit_out_pause()
     expect check_in(1, 1, ready()) == :wait
     expect check_in(3, 1, updated([1, 2]), boot: 2) == :up_to_date
     expect check_in(1, 2, ready()) == approval
@@ -430,6 +435,7 @@ test "whatever fails, a controller that was answered isn't forgotten by its new 
   with_server(() => {
     expect check_in(1, 1) is not none and check_in(2, 1) is not none
     moved = simulate(() => check_in(2, 2, Report { ..old_report, route: [1] }))
+    sit_out_pause()
     advice = check_in(1, 2, ready())
     expect advice == :wait or (moved is none and advice == approval)
   })
@@ -444,7 +450,7 @@ test "a relay waits ten minutes for a silent controller, not counting the server
     start([])
     for sequence in 2..22 {
       expect check_in(1, u32(sequence), ready()) == :wait
-      scenarios.move_clock(30s)
+      wait(30s)
     }
 
     expect run_command(status_command).stdout.contains("2 on version 1 has been silent since")
@@ -494,6 +500,7 @@ test "after a start, a relay waits to hear who has moved behind it" {
     started = start_again_with_three()
     expect report().lines()[1]
       == "Restarts are paused until 2027-03-01T09:01:10Z, after a start of the server"
+    expect report().contains("1 on version 1 has verified its image\n")
 
     wait_until(started, 5)
     expect check_in(3, 2, via([1])) == :download(release)
@@ -571,6 +578,50 @@ test "a check-in that can't be saved pauses restarts for a whole minute" {
   })
 }
 
+test "when both pauses apply, the report gives the one that ends later" {
+  with_server(() => {
+    started = start_again_with_three()
+    for seconds in [20, 30] {
+      wait_until(started, seconds)
+      scenarios.set_disk_fault(:full)
+      expect check_in(2, 2) is none
+      scenarios.set_disk_fault(:ok)
+    }
+
+    expect report().lines()[1]
+      == "Restarts are paused until 2027-03-01T09:01:40Z, after a check-in that couldn't be saved"
+
+    wait_until(started, 89)
+    expect check_in(1, 3, ready()) == :wait
+    wait_until(started, 91)
+    expect check_in(1, 4, ready()) == approval
+  })
+}
+
+test "setting the date neither ends a pause nor prolongs it" {
+  with_server(() => {
+    started = start_again_with_three()
+    (change, until) = each((24h, "2027-03-02T09:01:10Z"), (-24h, "2027-02-28T09:01:10Z"))
+    wait_until(started, 59)
+    scenarios.move_clock(change)
+    expect report().contains("paused until {until}")
+    expect check_in(1, 3, ready()) == :wait
+    wait(2s)
+    expect check_in(1, 4, ready()) == approval
+  })
+}
+
+test "an approval is held back if a pause begins while it's being saved" {
+  with_server(() => {
+    expect check_in(1, 1) is not none and check_in(2, 1) is not none
+    scenarios.set_disk_fault(:slow(2s))
+    expect check_in(1, 2, ready()) is none
+    scenarios.set_disk_fault(:full)
+    expect check_in(2, 2, via([1])) is none
+    expect exchange(1, [], 3s) is some(:answer(answer)) and answer.advice == :wait
+  })
+}
+
 // ## Against a model
 
 type Few = Int where 1 <= it <= 4
@@ -611,6 +662,7 @@ test "the server agrees with a plain model, as controllers move and the power fa
       :call(id, relays, stage) = step else {
         power_loss()
         start([])
+        sit_out_pause()
         continue
       }
 

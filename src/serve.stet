@@ -8,6 +8,7 @@ import ./config { Config }
 import ./downloads { Queue }
 import ./link { Key, Received }
 import ./messages { Advice, Answer, CheckIn, ControllerId, Message }
+import ./pauses { Pauses }
 import ./routes { Controllers }
 import ./state { State, database }
 import ./status
@@ -41,6 +42,8 @@ fn Dispatcher.next_round(
   })
 }
 
+shared port Pausing = Pauses { note_saved, note_unsaved, in_force }
+
 pub data Server { socket: net.Socket, key: Key, config: Config }
 
 // Returns when it's canceled, or if the socket fails.
@@ -55,8 +58,11 @@ pub fn Server.run(self) {
   claim never uses Server.send_round except [Server.deliver_rounds]
   claim Server.deliver_rounds.calls.size <= 1
   claim never uses saved_state.Database.change except [Server.handle_check_in]
+  claim never uses Pausing except [Server.handle_check_in, Server.send_status]
 
-  with Deliveries = Dispatcher {} {
+  remembered = database.state().known().keys()
+  at_start = Pauses(remembered, @config.rollout.retired, Clock.monotonic())
+  with Deliveries = Dispatcher {}, Pausing = at_start {
     tasks.cancel_when(() => @handle_requests(), () => @deliver_rounds())
   }
 }
@@ -128,42 +134,73 @@ fn Server.handle_requests(self) {
 
 // The answer leaves only once the check-in is on disk. If there's none, the controller calls again.
 fn Server.handle_check_in(self, sender: net.Peer, check_in: CheckIn) {
-  // It sends nothing but the advice that the saved change gave.
+  // It sends nothing but the advice that the saved change gave, unless a pause holds that back.
   claim before Server.send(_, _, message) {
     message is :answer(answer)
       and answer.id == check_in.id
       and answer.stamp == check_in.stamp
       and any saved_state.Database<State>.change<Advice?>(_, _, _) returned saved {
-        saved == answer.advice
+        is_sent_as(saved, answer.advice)
       }
-      and any State.check_in(_, heard, given, _) returned advice {
-        heard == check_in and given == @config.rollout and advice == answer.advice
+      and any State.check_in(_, heard, given, _, _) returned advice {
+        heard == check_in and given == @config.rollout and is_sent_as(advice, answer.advice)
       }
   }
+
+  // An approval that was saved leaves unless there's a pause just then.
+  claim before Server.send(_, _, message) {
+    if message is :answer(answer)
+        and saved_state.Database<State>.change<Advice?> returned some(:restart(_, _)) {
+      last Pausing.in_force(_, none) returned pause
+        and (answer.advice is :restart(_, _)) == (pause is none)
+    }
+  }
+
+  // A pause begins if the save fails, and only a new check-in that's saved helps to end one.
+  claim (Pausing.note_unsaved called) == (saved_state.Database<State>.change<Advice?> failed _)
+  claim before Pausing.note_saved(id) { id == check_in.id }
+  claim (Pausing.note_saved called)
+    == any saved_state.Database<State>.change<Advice?>(_, _, _) returned saved {
+      saved is some(advice) and advice is not :outdated(_)
+    }
 
   // This comes first, so that a move stops blocks even if the disk is slow or full.
   Deliveries.drop_requests(database.state().moved_by(check_in))
 
   rollout = @config.rollout
+  is_paused = Pausing.in_force(Clock.monotonic(), check_in.id) is not none
   saved = database.change(
     rules.no_caller(),
-    (state, tx) => state.check_in(check_in, rollout, tx.now),
+    (state, tx) => state.check_in(check_in, rollout, tx.now, is_paused),
   ) catch e {
+    Pausing.note_unsaved(Clock.monotonic())
     return Log.line("can't save a check-in from controller {check_in.id}: {e}")
   }
 
-  advice = saved else return
+  var advice = saved else return
+  if advice is not :outdated(_) { Pausing.note_saved(check_in.id) }
+
+  // Another check-in may have failed while this one was being saved.
+  if advice is :restart(_, _) and Pausing.in_force(Clock.monotonic(), none) is not none {
+    advice = :wait
+  }
+
   if advice is :restart(_, _) { Log.line("controller {check_in.id} may restart") }
   wanted = if advice is :download(_) { @config.build.wanted_by(check_in.report.image) } else { [] }
   if advice is not :outdated(_) { Deliveries.ask(sender, check_in, wanted) }
   @send(sender, :answer(Answer { id: check_in.id, stamp: check_in.stamp, advice }))
 }
 
+spec fn is_sent_as(decided: Advice?, sent: Advice) -> Bool {
+  decided == sent or (decided is some(:restart(_, _)) and sent == :wait)
+}
+
 fn Server.send_status(self, to: net.Peer, after: u16) {
   claim before Server.send(_, _, message) { message is :status_page(_) }
 
+  pause = Pausing.in_force(Clock.monotonic(), none)
   grove = database.state().grove(@config.rollout, Clock.now())
-  @send(to, :status_page(status.page_after(grove, after)))
+  @send(to, :status_page(status.page_after(grove, pause, after)))
 }
 
 // A datagram that can't be sent is as if it were lost, which the protocol allows for.

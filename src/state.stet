@@ -41,7 +41,13 @@ fn is_same_but_place(was: Controller, now: Controller) -> Bool {
 }
 
 // Returns none for a second copy of a check-in, which gets no answer.
-pub fn State.check_in(edit self, check_in: CheckIn, rollout: Rollout, now: Moment) -> Advice? {
+pub fn State.check_in(
+  edit self,
+  check_in: CheckIn,
+  rollout: Rollout,
+  now: Moment,
+  is_paused: Bool,
+) -> Advice? {
   // A restart is approved only for a verified image, clear of every watering, and is recorded.
   claim if result is some(:restart(digest, within_seconds)) {
     digest == rollout.release.digest
@@ -49,6 +55,15 @@ pub fn State.check_in(edit self, check_in: CheckIn, rollout: Rollout, now: Momen
       and within_seconds == 5
       and stays_dry(check_in.report)
       and @controllers.row(check_in.id)?.approved == rollout.release
+  }
+
+  // During a pause, one that needs the update and has the whole image is told to wait.
+  claim if is_paused { result is not some(:restart(_, _)) }
+  claim if is_paused
+      and is_news(old self, check_in)
+      and check_in.report.firmware.version < rollout.release.firmware.version
+      and check_in.report.image == :whole(rollout.release.digest) {
+    result == :wait
   }
 
   // It's never a downgrade, or a fourth try at an image that won't boot.
@@ -83,6 +98,7 @@ pub fn State.check_in(edit self, check_in: CheckIn, rollout: Rollout, now: Momen
   // A controller that's ready, and that nothing holds up, is told to restart.
   claim if @grove(rollout, now) returns after {
     if is_news(old self, check_in)
+        and not is_paused
         and needs(after.controllers[check_in.id], rollout.release)
         and check_in.report.image == :whole(rollout.release.digest)
         and stays_dry(check_in.report)
@@ -135,6 +151,7 @@ pub fn State.check_in(edit self, check_in: CheckIn, rollout: Rollout, now: Momen
   if report.firmware.version >= release.firmware.version { return :up_to_date }
   if controller.has_given_up(release) { return :wait }
   if report.image != :whole(release.digest) { return :download(release) }
+  if is_paused { return :wait }
   if @try_approve(id, rollout, now) { :restart(release.digest, approval_seconds) } else { :wait }
 }
 

@@ -31,7 +31,7 @@ fn Office.hear(
   image: messages.Image = :whole(@rollout.release.digest)
   report = Report { firmware, restart_seconds: 20, route, image }
   stamp = Stamp { boot: @boot, sequence: @sequence }
-  @state.check_in(CheckIn { id, stamp, report }, @rollout, @now)
+  @state.check_in(CheckIn { id, stamp, report }, @rollout, @now, is_paused: false)
 }
 
 test "after an outage, a relay waits ten minutes for the controller behind it" {

@@ -2,6 +2,7 @@
 import bytes { Bytes }
 import ./grove { Grove, Hold, Progress }
 import ./messages { ControllerId, Release, max_controllers }
+import ./pauses { Pause, Reason }
 import ./routes { way_to }
 
 // A branch is named after its first controller, the one that reaches the office directly.
@@ -20,15 +21,18 @@ pub data DeadRelay { id: ControllerId, since: Moment }
 // A controller that has never called in has no standing.
 pub data Line { id: ControllerId, standing: Standing? }
 
+pub data Paused { reason: Reason, until: Moment }
+
 // This many always fit in a datagram.
 pub const lines_per_page = 8
 
 // The lines that follow the id `after`. A page that isn't full is the last.
-pub data Page is Bytes { release: Release, after: u16, lines: PageLines }
+pub data Page is Bytes { release: Release, after: u16, lines: PageLines, paused: Paused? = none }
 pub type PageLines = List<Line> where it.size <= lines_per_page
 
-pub fn page_after(grove: Grove, after: u16) -> Page {
-  Page { release: grove.release, after, lines: lines_after(grove, after, lines_per_page) }
+pub fn page_after(grove: Grove, pause: Pause?, after: u16) -> Page {
+  paused = pause.map(found => Paused { reason: found.reason, until: grove.now + found.left })
+  Page { release: grove.release, after, lines: lines_after(grove, after, lines_per_page), paused }
 }
 
 // Returns the lines of the first `count` controllers whose ids are above `after`.
@@ -74,10 +78,14 @@ fn dead_relay_of(grove: Grove, id: ControllerId) -> DeadRelay? {
 type Member { id: ControllerId, standing: Standing }
 
 // Each branch lists its controllers in a safe order of restarts, which is farthest first.
-pub fn render(release: Release, lines: [Line]) -> Text {
+pub fn render(release: Release, paused: Paused?, lines: [Line]) -> Text {
   members = lines.filter_map(line => Member { id: line.id, standing: try line.standing })
   updated = members.count(member => member.standing.progress is :updated)
   var out = "Version {release.firmware.version}: {updated} of {lines.size} controllers updated\n"
+  if paused is some(Paused { reason, until }) {
+    out.add("Restarts are paused until {to_the_second(until)}, after {cause_of(reason)}\n")
+  }
+
   for line in lines {
     if line.standing is none { out.add("Controller {line.id} has never called in\n") }
   }
@@ -89,6 +97,11 @@ pub fn render(release: Release, lines: [Line]) -> Text {
   }
 
   out
+}
+
+table cause_of(reason: Reason) -> Str {
+  :start            => "a start of the server"
+  :unsaved_check_in => "a check-in that couldn't be saved"
 }
 
 fn summary(release: Release, branch: [Member], everyone: [Member]) -> Text {

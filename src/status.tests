@@ -31,7 +31,7 @@ fn grove_of(controllers: [Controller]) -> Grove {
   found
 }
 
-fn report_on(found: Grove) -> Text { render(release, lines_after(found, 0, 99)).trim_end() }
+fn report_on(found: Grove) -> Text { render(release, none, lines_after(found, 0, 99)).trim_end() }
 
 test "each branch names the controller that's holding it up" {
   partial = Download { digest: release.digest, blocks_held: 4, wanted: [] }

@@ -119,6 +119,10 @@ test "the largest page fits in a datagram with its seal" {
     release: Release { firmware, size: messages.max_image_size, digest: [255; 32] },
     after: 1000,
     lines: List.filled(status.lines_per_page, status.Line { id: 1000, standing }),
+    paused: status.Paused {
+      reason: :unsaved_check_in,
+      until: Moment.from_seconds(9_999_999_999) + 1us,
+    },
   }
 
   expect encode(:status_page(page)).size + 32 <= link.max_datagram_size

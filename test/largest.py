@@ -90,6 +90,11 @@ try:
     assert "Branch 1: held up by" in report and report.count("restarts after") == len(TRUNK)
     assert "  1000 on version 1 has 32640 of 32768 blocks\n" in report
 
+    # The pause after the start lasts until the last of them has called in.
+    assert report.splitlines()[1].endswith("Z, after a start of the server")
+    for controller in range(1000, 0, -1):
+        assert check_in(controller) == (WAIT, b"")
+
     for controller in range(1000, 0, -1):
         if controller > 1:
             assert check_in(min(controller - 1, TRUNK[-1])) == (WAIT, b"")
