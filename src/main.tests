@@ -458,6 +458,44 @@ test "a relay waits ten minutes for a silent controller, not counting the server
   })
 }
 
+// The release can relay for 2, which is behind 1 and last calls now.
+fn lose_controller_2() -> scenarios.Checkpoint {
+  restart_with(config_text().replace(`"oldest_relayed": 2`, `"oldest_relayed": 1`))
+  since = checkpoint()
+  expect check_in(2, 1, via([1])) is some(:download(_))
+  since
+}
+
+// Controller 1's clock runs a little slow, so one lost check-in leaves a gap of just over a minute.
+fn ready_at(since: scenarios.Checkpoint, seconds: Int) -> Advice? {
+  wait_until(since, seconds)
+  wait(1ms * seconds)
+  check_in(1, u32(seconds), ready())
+}
+
+test "a dead controller counts as silent though its relay loses some check-ins" {
+  with_server(() => {
+    since = lose_controller_2()
+    for seconds in 0..=570 by 30 {
+      if seconds is not 210 | 450 { expect ready_at(since, seconds) == :wait }
+    }
+
+    expect ready_at(since, 630) == approval
+    expect report().contains("2 on version 1 has been silent since")
+  })
+}
+
+test "a relay's gap of over three minutes starts the ten minutes again" {
+  with_server(() => {
+    since = lose_controller_2()
+    for seconds in 0..=900 by 30 {
+      if seconds <= 120 or seconds >= 330 { expect ready_at(since, seconds) == :wait }
+    }
+
+    expect ready_at(since, 960) == approval
+  })
+}
+
 test "approvals and failed restarts are remembered through power failures" {
   with_server(() => {
     for boot in 1..=3 {
@@ -474,9 +512,9 @@ test "approvals and failed restarts are remembered through power failures" {
 
 // ## Pauses
 
-// Waits until so many seconds after a checkpoint.
+// Waits until so many seconds after a checkpoint, unless that has passed.
 fn wait_until(since: scenarios.Checkpoint, seconds: Int) {
-  wait(Duration.from_ms(since.at + seconds * 1000 - checkpoint().at))
+  wait(max(Duration.from_ms(since.at + seconds * 1000 - checkpoint().at), 0s))
 }
 
 fn report() -> Text { run_command(status_command).stdout }
