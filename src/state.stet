@@ -288,8 +288,8 @@ spec fn is_news(state: State, check_in: CheckIn) -> Bool {
   if state.controllers.row(check_in.id) is some(was) { was.stamp < check_in.stamp }
 }
 
-// It holds what the controller said. A gap of over a minute was an outage, and a failure is counted
-// only when a controller that was approved has booted older firmware.
+// It holds what the controller said. A gap of over 3 minutes was an outage, and a failure is
+// counted only when a controller that was approved has booted older firmware.
 spec fn is_record_of(
   record: Controller,
   check_in: CheckIn,
@@ -303,7 +303,7 @@ spec fn is_record_of(
   if not record.seen_behind.is_empty() { return false }
 
   was = earlier else return record.in_touch_since == now and record.failures is none
-  outage_ended = if now - was.heard_at > 1m { now } else { was.in_touch_since }
+  outage_ended = if now - was.heard_at > 3m { now } else { was.in_touch_since }
   if record.in_touch_since != outage_ended { return false }
   tried = was.approved else return record.failures == was.failures
   if record.stamp.boot > was.stamp.boot

@@ -63,6 +63,22 @@ test "after an outage, a relay also waits for one that's behind it only by way o
   expect office.hear(1) == approval
 }
 
+// Check-ins are due every 30 seconds, so five lost in a row leave a gap of just 3 minutes.
+type LostInARow = Int where 0 <= it <= 6
+
+test "whichever check-ins a relay loses, only an outage prolongs its wait for a dead controller" (
+  calls: [(LostInARow, Bool); 24],
+) {
+  var office = Office {}, waited = 0s
+  expect office.hear(2, [1]) == :wait and office.hear(1) == :wait
+  for (lost, is_late) in calls {
+    gap = 30s * (lost + 1) + if is_late { 1ms } else { 0s }
+    office.now += gap
+    waited = if gap > 180s { 0s } else { waited + gap }
+    expect office.hear(1) == if waited >= 600s { approval } else { :wait }
+  }
+}
+
 // Controller 2 is behind 1, and has come back on the old firmware after each of three approvals.
 fn after_three_failures(oldest_relayed: u32) -> Office {
   var office = Office {}
