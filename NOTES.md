@@ -16,10 +16,6 @@
   A stranger who replays one
   of its check-ins holds up its relays. Ignoring retired ids would stop the replay, but would never
   protect them. Take an id out of `retired` before putting it back in service.
-- **Should one lost check-in count as a relay's outage?** At 30 seconds apart it can, since it
-  leaves a gap of just over a minute. So on a lossy radio a dead controller may seldom count as
-  silent, and it's reported as it last was. A longer gap, such as 3 minutes, would free its branch
-  sooner.
 - **What counts as a failed boot?** A lost approval and then a power cut counts. Falling back to the
   old firmware after calling in on the new doesn't, so that's retried for ever. A new board inherits
   its id's failures, until the id is retired for one start or the image changes.
@@ -62,7 +58,7 @@
   One that's reported to take 0 seconds counts as taking 1. Watering by the controllers behind a
   relay doesn't hold it up, since they water on their own.
 - A controller is silent after 10 minutes without a check-in. The 10 minutes start again when one of
-  its relays calls in after a gap of over a minute, since the outage may have been the relay's or
+  its relays calls in after a gap of over 3 minutes, since the outage may have been the relay's or
   the server's.
 - A controller that comes back on older firmware from three approved restarts has given up. It's
   offered nothing more until the release has a different image.

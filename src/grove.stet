@@ -13,8 +13,9 @@ pub const approval_seconds: u16 = 5
 // A controller that's unheard for this long is no longer waited for.
 const silence = 10m
 
-// Controllers call in at least every 30 seconds, so a longer gap than this was an outage.
-const longest_gap = 1m
+// Controllers call in at least every 30 seconds, but the radio may lose several check-ins in a row.
+// A longer gap than this was an outage.
+const longest_gap = 3m
 
 // Each try cuts off everything behind the controller, so an image that won't boot isn't tried for
 // ever.
