@@ -510,6 +510,39 @@ test "approvals and failed restarts are remembered through power failures" {
   })
 }
 
+test "firmware that calls in and then falls back is given up after three tries" {
+  with_server(() => {
+    for boot in [u32(1), 3, 5] {
+      expect check_in(1, 1, ready(), boot) == approval
+      expect check_in(1, 1, updated(), boot + 1) == :up_to_date
+      if boot + 1 == 4 {
+        power_loss()
+        start([])
+      }
+    }
+
+    expect check_in(1, 1, ready(), boot: 7) == :wait
+    expect report().contains("1 on version 1 can't boot the release")
+  })
+}
+
+test "one approval is one failure, however many boots and starts follow it" {
+  with_server(() => {
+    expect check_in(1, 1, ready()) == approval
+    expect check_in(1, 1, updated(), boot: 2) == :up_to_date
+    has_starts = each(false, true)
+    for boot in 3..=5 {
+      expect check_in(1, 1, boot: u32(boot)) == :download(release)
+      if has_starts { restart_with(config_text()) }
+    }
+
+    // It has just two tries left.
+    expect check_in(1, 2, ready(), boot: 5) == approval
+    expect check_in(1, 1, ready(), boot: 6) == approval
+    expect check_in(1, 1, ready(), boot: 7) == :wait
+  })
+}
+
 // ## Pauses
 
 // Waits until so many seconds after a checkpoint, unless that has passed.

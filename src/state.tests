@@ -105,6 +105,16 @@ test "a different image gets new tries" {
   expect office.hear(2, [1]) == :restart([8; 32], 5)
 }
 
+test "an image that was given up stays given up, though another has failed since" {
+  var office = after_three_failures(2)
+  office.rollout.release.digest = [8; 32]
+  expect office.hear(2, [1]) == :restart([8; 32], 5)
+
+  office.boot += 1
+  office.rollout.release.digest = release.digest
+  expect office.hear(2, [1]) == :wait
+}
+
 test "an approval that's lost isn't a failure" {
   var office = Office {}
   for _ in 0..9 { expect office.hear(1) == approval }
