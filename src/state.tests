@@ -18,6 +18,7 @@ type Office {
   now: Moment = Moment.from_seconds(1_800_000_000),
   boot: u32 = 1,
   sequence: u32 = 0,
+  is_paused: Bool = false,
 }
 
 // Checks in a controller that has verified the release.
@@ -31,7 +32,7 @@ fn Office.hear(
   image: messages.Image = :whole(@rollout.release.digest)
   report = Report { firmware, restart_seconds: 20, route, image }
   stamp = Stamp { boot: @boot, sequence: @sequence }
-  @state.check_in(CheckIn { id, stamp, report }, @rollout, @now, is_paused: false)
+  @state.check_in(CheckIn { id, stamp, report }, @rollout, @now, @is_paused)
 }
 
 test "after an outage, a relay waits ten minutes for the controller behind it" {
@@ -118,6 +119,46 @@ test "an image that was given up stays given up, though another has failed since
 test "an approval that's lost isn't a failure" {
   var office = Office {}
   for _ in 0..9 { expect office.hear(1) == approval }
+}
+
+// One controller calls in, after a boot into some version or without one. It's offered either of
+// two images of version 2, and a pause may keep it from being approved.
+type Version = u32 where 1 <= it <= 3
+data Call { boots_into: Version?, is_other_image: Bool, is_paused: Bool }
+data Heard { boot: u32, version: u32, advice: Advice? }
+
+// Counts the approvals for an image that were used, and that a later boot on version 1 followed.
+fn failures_in(history: [Heard], digest: messages.Digest) -> Int {
+  var failures = 0
+  for next in 1..history.size {
+    approved = history[next - 1]
+    was_used = approved.advice == :restart(digest, 5) and history[next].boot > approved.boot
+    if was_used and history[next..].any(later => later.version == 1) { failures += 1 }
+  }
+
+  failures
+}
+
+test "whatever a controller boots, it's approved for an image until that has failed three times" (
+  calls: [Call; 40],
+) {
+  var office = Office {}, history = List<Heard>(), version: u32 = 1
+  for call in calls {
+    if call.boots_into is some(booted) {
+      office.boot += 1
+      version = booted
+    }
+
+    digest: messages.Digest = if call.is_other_image { [8; 32] } else { [7; 32] }
+    office.rollout.release.digest = digest
+    office.is_paused = call.is_paused
+    advice = office.hear(1, firmware: Firmware { version, oldest_relayed: 1 })
+    history.push(Heard { boot: office.boot, version, advice })
+
+    may_try = not call.is_paused and failures_in(history, digest) < 3
+    expect advice
+      == if version >= 2 { :up_to_date } else if may_try { :restart(digest, 5) } else { :wait }
+  }
 }
 
 test "the store refuses a change that puts an earlier check-in back" {
