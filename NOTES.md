@@ -16,9 +16,8 @@
   A stranger who replays one
   of its check-ins holds up its relays. Ignoring retired ids would stop the replay, but would never
   protect them. Take an id out of `retired` before putting it back in service.
-- **What counts as a failed boot?** A lost approval and then a power cut counts. Falling back to the
-  old firmware after calling in on the new doesn't, so that's retried for ever. A new board inherits
-  its id's failures, until the id is retired for one start or the image changes.
+- **What counts as a failed boot?** A lost approval and then a power cut counts. A new board inherits
+  its id's failures, until the id is retired for one start.
 - **What if a controller's boot number reaches 4,294,967,295,** as it might from erased flash? Once
   it's reset, it's told "outdated" with no higher number to take, until it's retired for one start.
 
@@ -33,6 +32,7 @@
    the server remembers who is behind whom.
 7. No restart is approved during a pause, and a pause alone never holds one up for over 60 seconds
    after its cause.
+8. No controller is approved for an image after three failures with it.
 
 ## Other rules
 - A controller that runs the release's version or a later one is left alone. Nothing is downgraded.
@@ -60,8 +60,12 @@
 - A controller is silent after 10 minutes without a check-in. The 10 minutes start again when one of
   its relays calls in after a gap of over 3 minutes, since the outage may have been the relay's or
   the server's.
-- A controller that comes back on older firmware from three approved restarts has given up. It's
-  offered nothing more until the release has a different image.
+- An approval counts as a failed boot if a later boot reports a version below the approved one, even
+  after check-ins on the new firmware. Each counts once at most, also across starts of the server.
+- An approval can't fail once the controller has passed it up, by calling again on the old firmware
+  in the same boot, or once it has come up on a later approved release.
+- After three failures with an image, a controller has given up, and is never offered that image
+  again, even if the release has had another in between. A different image gets its own three tries.
 - A controller is forgotten only if the config retires it, and then at each start of the server. If
   it calls in after that, it's treated as new.
 - If a branch is held up by a silent controller whose relay is silent too, the report names the

@@ -83,6 +83,8 @@ since it last called in, and whatever those relays are behind.
   called in, and every relay on a route, unless it's retired.
 - No relay is approved while a controller behind it needs the update, isn't silent, and hasn't
   failed to boot the image three times. Silence and failures are counted as NOTES.md says.
+- No controller is approved for an image after three failures with it. A fall back counts once, even
+  after check-ins on the new firmware, and no check-in takes a failure away.
 - A restart is approved only if the controller reports the SHA-256 of the release's whole image, and
   is never a downgrade. It neither begins nor goes on in a reported watering, however late within
   its 5 seconds it begins.
@@ -118,7 +120,7 @@ The proofs are about calls that return, and assume that Stet's store and timer w
 
 ## What's only tested
 - That what the store accepted is still there after a crash, a power failure or a failing disk, and
-  that a whole download resumes.
+  that a whole download resumes. That a record from an earlier build keeps its failures.
 - Reading the config, looking up a hop's allowance in it, and giving the rules the clock's time.
 - That the pause after a start is given the right controllers to wait for, and that the rules for a
   check-in are told of a pause only when there is one.

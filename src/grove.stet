@@ -4,6 +4,7 @@ must only panic explicitly
 
 part proofs/grove
 
+import server/store
 import ./messages { ControllerId, Digest, Release, Report, Stamp, Watering }
 import ./routes { Controllers, cut_off_by, is_behind, is_tree, route_size, way_to }
 
@@ -20,10 +21,6 @@ const longest_gap = 3m
 // Each try cuts off everything behind the controller, so an image that won't boot isn't tried for
 // ever.
 const max_failed_restarts = 3
-pub type FailureCount = Int where 0 <= it <= max_failed_restarts
-
-// Approved restarts into one image from which a controller came back on older firmware.
-pub data Failures { digest: Digest, count: FailureCount }
 
 // What the server knows about a controller, as of its latest check-in.
 pub data Controller {
@@ -34,11 +31,45 @@ pub data Controller {
   // The restart that this check-in was approved for. Until the next one, the controller may be
   // running either firmware.
   approved: Release? = none,
-  failures: Failures? = none,
+  // The approved release that it last came up on, until it falls back from that.
+  booted: Release? = none,
+  // The image of each approved restart after which it came back on older firmware.
+  failures: List<Digest> = [],
   // Relays that aren't on its route, but that others' routes have since put ahead of it. It has
   // probably moved, and the check-in that said so was lost.
   seen_behind: List<ControllerId> = [],
 }
+
+pub Controller is store.Row {
+  version = 2
+  fn upgrade(take old: ControllerV1) -> Controller {
+    Controller {
+      stamp: old.stamp,
+      report: old.report,
+      heard_at: old.heard_at,
+      in_touch_since: old.in_touch_since,
+      approved: old.approved,
+      failures: if old.failures is some(last) { List.filled(last.count, last.digest) } else { [] },
+      seen_behind: old.seen_behind,
+    }
+  }
+}
+
+// A record as it's found in older data, with the failures of just one image.
+data ControllerV1 {
+  stamp: Stamp,
+  report: Report,
+  heard_at: Moment,
+  in_touch_since: Moment,
+  approved: Release? = none,
+  failures: Failures? = none,
+  seen_behind: List<ControllerId> = [],
+}
+
+pub ControllerV1 is store.Row
+
+data Failures { digest: Digest, count: FailureCount }
+type FailureCount = Int where 0 <= it <= 3
 
 pub fn Controller.new(stamp: Stamp, report: Report, now: Moment) -> Controller {
   Controller { stamp, report, heard_at: now, in_touch_since: now }
@@ -52,23 +83,29 @@ pub fn Controller.after_check_in(self, stamp: Stamp, report: Report, now: Moment
   var next = Controller(stamp, report, now)
   if now - @heard_at <= longest_gap { next.in_touch_since = @in_touch_since }
   next.failures = @failures
-  if @approved is some(tried)
-      and stamp.boot > @stamp.boot
-      and report.firmware.version < tried.firmware.version {
-    count = FailureCount.of(@failures_with(tried) + 1)
-      else panic("a controller that has given up isn't approved")
-    next.failures = Failures { digest: tried.digest, count }
+  version = report.firmware.version
+  if @booted is some(tried) {
+    if version >= tried.firmware.version {
+      next.booted = tried
+    } else {
+      next.failures.push(tried.digest)
+    }
+  }
+
+  // If it's still in the same boot, on the older firmware, it never used the approval.
+  if @approved is some(tried) {
+    if version >= tried.firmware.version {
+      next.booted = tried
+    } else if stamp.boot > @stamp.boot {
+      next.failures.push(tried.digest)
+    }
   }
 
   next
 }
 
-fn Controller.failures_with(self, release: Release) -> FailureCount {
-  if @failures is some(failures) and failures.digest == release.digest { failures.count } else { 0 }
-}
-
 pub fn Controller.has_given_up(self, release: Release) -> Bool {
-  @failures_with(release) >= max_failed_restarts
+  @failures.count(image => image == release.digest) >= max_failed_restarts
 }
 
 // All that a decision is made from.
@@ -274,8 +311,7 @@ pub spec fn is_waiting(grove: Grove, id: ControllerId) -> Bool {
 }
 
 pub spec fn failed_boots(controller: Controller, release: Release) -> Int {
-  failures = controller.failures else return 0
-  if failures.digest == release.digest { failures.count } else { 0 }
+  controller.failures.count_of(release.digest)
 }
 
 // In the last ten minutes it has called in, or one of its relays has come back from an outage.

@@ -130,3 +130,25 @@ test "a controller that needs a visit is named before a farther one that's busy"
   ])
   expect grove.hold_on(1) == Hold { by: 2, cause: :too_old }
 }
+
+test "a record from older data keeps its failures, and its approval can still fail" {
+  Controller { stamp, report, heard_at, in_touch_since, .. } = ready()
+  failures = Failures { digest: release.digest, count: 2 }
+  saved = ControllerV1 {
+    stamp,
+    report,
+    heard_at,
+    in_touch_since,
+    approved: release,
+    failures,
+    seen_behind: [9],
+  }
+
+  found = Controller.upgrade(saved)
+  twice: List<Digest> = [release.digest, release.digest]
+  expect found == Controller { ..ready(), approved: release, failures: twice, seen_behind: [9] }
+
+  booted = found.after_check_in(Stamp { boot: 2, sequence: 1 }, updated().report, noon)
+  expect not booted.has_given_up(release)
+  expect booted.after_check_in(Stamp { boot: 3, sequence: 1 }, report, noon).has_given_up(release)
+}

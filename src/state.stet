@@ -5,7 +5,7 @@ import ./grove {
   Controller, Grove, approval_seconds, failed_boots, is_clear, is_ready, is_same_but_approval,
   stays_dry,
 }
-import ./messages { Advice, CheckIn, ControllerId, Release, Route }
+import ./messages { Advice, CheckIn, ControllerId, Digest, Release, Route }
 import ./routes { Controllers, cut_off_by, is_behind }
 
 // The operator's part of a decision.
@@ -288,8 +288,7 @@ spec fn is_news(state: State, check_in: CheckIn) -> Bool {
   if state.controllers.row(check_in.id) is some(was) { was.stamp < check_in.stamp }
 }
 
-// It holds what the controller said. A gap of over 3 minutes was an outage, and a failure is
-// counted only when a controller that was approved has booted older firmware.
+// It holds what the controller said. A gap of over 3 minutes was an outage.
 spec fn is_record_of(
   record: Controller,
   check_in: CheckIn,
@@ -302,16 +301,36 @@ spec fn is_record_of(
 
   if not record.seen_behind.is_empty() { return false }
 
-  was = earlier else return record.in_touch_since == now and record.failures is none
+  was = earlier
+    else return record.in_touch_since == now
+      and record.booted is none
+      and record.failures.is_empty()
+
   outage_ended = if now - was.heard_at > 3m { now } else { was.in_touch_since }
-  if record.in_touch_since != outage_ended { return false }
-  tried = was.approved else return record.failures == was.failures
-  if record.stamp.boot > was.stamp.boot
-      and record.report.firmware.version < tried.firmware.version {
-    failed_boots(record, tried) == failed_boots(was, tried) + 1
-  } else {
-    record.failures == was.failures
-  }
+  record.in_touch_since == outage_ended and counts_failures(was, record)
+}
+
+// An approval is kept for as long as the controller runs that version or a later one, or until it
+// comes up on another. Falling below it ends it, and is one failure. No failure is ever dropped.
+spec fn counts_failures(was: Controller, record: Controller) -> Bool {
+  version = record.report.firmware.version
+  used = if record.stamp.boot > was.stamp.boot { was.approved } else { none }
+  record.booted == (still_running(was.approved, version) else still_running(was.booted, version))
+    and every image: Digest {
+      record.failures.count_of(image)
+        == was.failures.count_of(image)
+          + falls_from(used, image, version)
+          + falls_from(was.booted, image, version)
+    }
+}
+
+spec fn still_running(approved: Release?, version: u32) -> Release? {
+  if approved is some(release) and version >= release.firmware.version { approved } else { none }
+}
+
+spec fn falls_from(approved: Release?, image: Digest, version: u32) -> Int {
+  release = approved else return 0
+  if release.digest == image and version < release.firmware.version { 1 } else { 0 }
 }
 
 spec fn is_in_order(known: Controllers, route: [ControllerId]) -> Bool {

@@ -116,6 +116,24 @@ test "an image that was given up stays given up, though another has failed since
   expect office.hear(2, [1]) == :wait
 }
 
+test "falling back from a later release counts against that one" {
+  var office = Office {}
+  expect office.hear(1) == approval
+  office.boot += 1
+  expect office.hear(1, firmware: release.firmware) == :up_to_date
+
+  later = Firmware { version: 3, oldest_relayed: 1 }
+  office.rollout.release = Release { firmware: later, size: 1000, digest: [8; 32] }
+  for _ in 0..3 {
+    expect office.hear(1, firmware: release.firmware) == :restart([8; 32], 5)
+    office.boot += 1
+    expect office.hear(1, firmware: later) == :up_to_date
+    office.boot += 1
+  }
+
+  expect office.hear(1, firmware: release.firmware) == :wait
+}
+
 test "an approval that's lost isn't a failure" {
   var office = Office {}
   for _ in 0..9 { expect office.hear(1) == approval }
