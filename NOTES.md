@@ -1,26 +1,5 @@
 # Notes
 
-## Open questions about the spec
-- **Does "shares block deliveries" mean dividing a hop's capacity, or sending one copy for all?**
-  It's read as dividing capacity. Each controller gets its own copy of each block.
-- **What is an allowance?** It's read as blocks in any one second, set by the operator. A
-  controller's own blocks count against its allowance too, and the office's radio has one.
-- **Does a controller have one route or several?** It's read as one at a time, which may change.
-- **May a relay restart while something behind it still needs the update?** Not while that one is
-  calling in, even if the new firmware could relay for it. If it has gone silent or has given up,
-  it holds the relay back only if the new firmware can't relay for it.
-- **Does a controller that still gives its old route, after a relay has moved, get blocks?** It does
-  once it has called in again, at the pace of the slowest hop on the old way and the new. The server
-  can't tell which of the two reports is stale, and refusing could stall a download for good.
-- **Should a retired controller that calls in again stay remembered?** It's forgotten at each start.
-  A stranger who replays one
-  of its check-ins holds up its relays. Ignoring retired ids would stop the replay, but would never
-  protect them. Take an id out of `retired` before putting it back in service.
-- **What counts as a failed boot?** A lost approval and then a power cut counts. A new board inherits
-  its id's failures, until the id is retired for one start.
-- **What if a controller's boot number reaches 4,294,967,295,** as it might from erased flash? Once
-  it's reset, it's told "outdated" with no higher number to take, until it's retired for one start.
-
 ## Rules that must always hold
 1. No restart is approved that would leave another controller without a compatible route to the
    server.
@@ -36,13 +15,20 @@
 
 ## Other rules
 - A controller that runs the release's version or a later one is left alone. Nothing is downgraded.
+- Each controller gets its own copy of a block.
+- An allowance is blocks in any one second. A controller's own blocks count against its allowance
+  too, and the office's radio has one.
+- A controller has one route at a time, which may change.
+- A relay waits for those behind it that still call in for the update, even if the new firmware could
+  relay for them. One that's silent or has given up holds it back only if the new firmware can't.
 - Controllers behind a hop take turns at one block each. Among newcomers, the farthest goes first.
 - Nobody restarts until every listed controller, and every relay on a reported route, has called in
   once. Until then it could be behind anyone. A controller that isn't listed is served and protected
   from its first check-in.
 - When a relay reports a new route, those behind it count as behind both its old relays and its new
   ones, for restarts and for allowances, for as long as they give the old route. They get no more
-  blocks until they call in again.
+  blocks until they call in again. One that then gives its old route gets blocks at the pace of the
+  slowest hop on the old way and the new.
 - A route is news of its relays too. If it puts one behind relays that aren't on that one's own last
   route, it counts as behind those as well, for restarts and for allowances, until it next calls in.
 - A check-in that can't be saved is as if it were lost, except that it pauses restarts, and a move
@@ -62,12 +48,16 @@
   the server's.
 - An approval counts as a failed boot if a later boot reports a version below the approved one, even
   after check-ins on the new firmware. Each counts once at most, also across starts of the server.
+- A lost approval and then a power cut counts as a failure.
 - An approval can't fail once the controller has passed it up, by calling again on the old firmware
   in the same boot, or once it has come up on a later approved release.
 - After three failures with an image, a controller has given up, and is never offered that image
   again, even if the release has had another in between. A different image gets its own three tries.
 - A controller is forgotten only if the config retires it, and then at each start of the server. If
-  it calls in after that, it's treated as new.
+  it calls in after that, it's treated as new. So is a replay of its check-in, which may hold up a
+  relay, and counts toward ending the pause after the start.
+- A new board inherits its id's failures, and the highest boot number locks an id out. Retiring the
+  id for one start clears both.
 - If a branch is held up by a silent controller whose relay is silent too, the report names the
   relay where the silence begins, even one that's up to date.
 - The report is fetched a few controllers at a time, so its lines may be moments apart.

@@ -70,6 +70,21 @@ report's second line gives the pause that ends later:
 **A move that no saved check-in shows can still strand a controller.** Its check-ins may be lost,
 even for a whole pause, or be answered "outdated", as a new board's first is.
 
+## Failed boots, new boards and retired ids
+- A controller that falls back to older firmware after three approvals is given up on, even if it
+  called in on the new firmware each time. The report says that it can't boot the release.
+- A lost approval and then a power cut counts as one of those failures.
+- A new board inherits its id's failures.
+- The highest boot number, 4,294,967,295, locks an id out. Once that controller starts again it's told
+  "outdated", and has no higher number to take.
+- Retiring an id for one start clears both its failures and that lock. Move it from `controllers` to
+  `retired`, start the server, move it back, and start the server again.
+- A retired controller is forgotten at each start, even if it's still calling in. So take an id out
+  of `retired` before putting it back in service. While a retired id stays quiet, the pause after
+  each start lasts its whole 60 seconds.
+- A replay of a retired controller's check-in needs no key, and is taken as new. It may hold up a
+  relay, and it counts toward ending the pause after a start.
+
 ## What's proved
 These hold for the check-ins that the server has saved, since it can't know of a change until it's
 told.

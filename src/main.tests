@@ -543,6 +543,18 @@ test "one approval is one failure, however many boots and starts follow it" {
   })
 }
 
+test "retiring an id for one start clears its failures and the highest boot number" {
+  with_server(controllers: `[{"id": 1}]`, () => {
+    for boot in 1..=3 { expect check_in(1, 1, ready(), boot: u32(boot)) == approval }
+
+    expect check_in(1, 1, ready(), boot: u32.max_value()) == :wait
+    expect check_in(1, 1, ready()) == :outdated(u32.max_value())
+    restart_with(config_text(`[], "retired": [1]`))
+    restart_with(config_text(`[{"id": 1}]`))
+    expect check_in(1, 2, ready()) == approval
+  })
+}
+
 // ## Pauses
 
 // Waits until so many seconds after a checkpoint, unless that has passed.
