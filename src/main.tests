@@ -607,6 +607,22 @@ test "the pause after a start ends once everyone has called in" {
   })
 }
 
+test "whoever ends the pause when all call in at once, a move among them is heeded" {
+  with_server(() => {
+    for id in 1..=3 { expect check_in(id, 1) is not none }
+
+    power_loss()
+    start([])
+    reports = [ready(), old_report, via([1])]
+    simulate(only: [], () => {
+      answers = tasks.map_index(3, i => check_in(i + 1, 2, reports[i]))
+      expect answers == [:wait, :download(release), :download(release)]
+    })
+
+    expect check_in(2, 3, ready()) == approval and check_in(1, 3, ready()) == :wait
+  })
+}
+
 test "a check-in from before a start doesn't end its pause" {
   with_server(() => {
     started = start_again_with_three()
