@@ -6,22 +6,34 @@
 2. No relay is restarted while a controller behind it is still calling in for its update.
 3. A controller never restarts while it's watering.
 4. A controller never restarts before its whole image is verified.
-5. Blocks granted through a shared hop never exceed that hop's allowance.
+5. The copies of blocks that pass a hop never exceed its allowance, and a wanted block is left for a
+   later round only if a hop on its way is full.
 6. An interruption loses nothing: a download goes on from the blocks that the controller has, and
    the server remembers who is behind whom.
 7. No restart is approved during a pause, and a pause alone never holds one up for over 60 seconds
    after its cause.
 8. No controller is approved for an image after three failures with it.
+9. A shared block names only controllers that can share and that asked for it, so old firmware is
+   never sent one, or made to relay one.
 
 ## Other rules
 - A controller that runs the release's version or a later one is left alone. Nothing is downgraded.
-- Each controller gets its own copy of a block.
+- A controller is a sharer while its last saved check-in is of kind 6, also across starts of the
+  server. It can share if it and every relay that it counts as behind are sharers. A relay with no
+  record isn't one, even if it's retired.
 - An allowance is blocks in any one second. A controller's own blocks count against its allowance
-  too, and the office's radio has one.
+  too, and the office's radio has one. A shared block counts once against the office, each
+  controller that it names, and each relay that any of them counts as behind.
 - A controller has one route at a time, which may change.
 - A relay waits for those behind it that still call in for the update, even if the new firmware could
   relay for them. One that's silent or has given up holds it back only if the new firmware can't.
 - Controllers behind a hop take turns at one block each. Among newcomers, the farthest goes first.
+- On its turn, a sharer is granted the lowest block that it still wants. If it can share, others join
+  that copy, lowest id first, up to 255 in all. One joins if it can share, still wants the block, last
+  called from the same address and port, and has room on every hop that it adds to the copy's way.
+  Joining doesn't use a turn, or change its place in line.
+- What's left of a sharer's runs lapses 60 real seconds after their check-in arrived. A second copy
+  of that check-in doesn't renew them.
 - Nobody restarts until every listed controller, and every relay on a reported route, has called in
   once. Until then it could be behind anyone. A controller that isn't listed is served and protected
   from its first check-in.
@@ -60,4 +72,6 @@
   id for one start clears both.
 - If a branch is held up by a silent controller whose relay is silent too, the report names the
   relay where the silence begins, even one that's up to date.
+- On the line of a downloading sharer that can't share, the report names the lowest id among the
+  relays that it counts as behind and that aren't sharers.
 - The report is fetched a few controllers at a time, so its lines may be moments apart.
