@@ -27,6 +27,13 @@ before it, under the grove's key. One with a bad seal or a malformed message get
 A controller checks in at least every 30 seconds, and at once if its route changes. It acts only on
 the answer to its latest check-in. A second copy of a check-in gets no answer.
 
+## A sharer's check-in (kind 6, from a controller)
+It's like kind 1, except that a partial image ends with a list of at most 128 *runs* of blocks that
+it wants. A run is a u16 first block, and a u16 count of at least 1. Runs may overlap or come in any
+order. Answers follow the same rules for both kinds.
+
+A controller is a *sharer* while the last check-in that the server has saved from it is of kind 6.
+
 ## Answer (kind 2, from the server)
 The check-in's id, boot and sequence, and then a u8 and its fields:
 

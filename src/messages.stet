@@ -5,6 +5,7 @@ pub const max_controllers = 1_000
 pub const max_hops = 32
 pub const max_waterings = 8
 pub const max_wanted_blocks = 128
+pub const max_runs = 128
 pub const block_size = 512
 pub const max_image_size = 16 << 20
 
@@ -29,8 +30,14 @@ pub fn Release.block_count(self) -> Int { @size.ceil_div(block_size) }
 
 pub type WantedBlocks = List<u16> where it.size <= max_wanted_blocks
 
-// `digest` names the image, as the server offered it.
-pub data Download { digest: Digest, blocks_held: u16, wanted: WantedBlocks }
+// Blocks in a row. It may go past the end of the image, and past the highest u16.
+pub data Run { first: u16, count: u16 } where count >= 1
+
+pub type Runs = List<Run> where it.size <= max_runs
+
+// `digest` names the image, as the server offered it. A sharer asks by `runs`, and any other
+// controller by `wanted`.
+pub data Download { digest: Digest, blocks_held: u16, wanted: WantedBlocks, runs: Runs = [] }
 
 // What's in a controller's spare flash. The digest of a `whole` image is the one that the
 // controller computed from that flash.
@@ -52,9 +59,16 @@ pub data Report {
   route: Route = [],
   waterings: Waterings = [],
   image: Image = :empty,
+  shares: Bool = false,  // It called by kind 6, so it can take a shared block and pass one on.
 }
 
-pub data CheckIn { id: ControllerId, stamp: Stamp, report: Report } where not report.route.has(id)
+pub data CheckIn { id: ControllerId, stamp: Stamp, report: Report }
+  where not report.route.has(id), asks_as_its_kind_does(report)
+
+fn asks_as_its_kind_does(report: Report) -> Bool {
+  :partial(download) = report.image else return true
+  if report.shares { download.wanted.is_empty() } else { download.runs.is_empty() }
+}
 
 pub type Advice =
   | wait

@@ -5,7 +5,7 @@ import bytes
 import cursor { Cursor }
 import ./messages {
   Block, BlockBytes, Digest, Download, Image, ImageSize, Release, WantedBlocks, Advice, Answer,
-  CheckIn, ControllerId, Firmware, Message, Report, Route, Stamp, Watering, Waterings,
+  CheckIn, ControllerId, Firmware, Message, Report, Route, Run, Runs, Stamp, Watering, Waterings,
 }
 import ./status { Page }
 
@@ -15,7 +15,7 @@ pub fn encode(message: Message) -> List<u8> {
   var out = List<u8>()
   match message {
     :check_in(check_in) => {
-      out.push(1)
+      out.push(if check_in.report.shares { 6 } else { 1 })
       put_sender(edit out, check_in.id, check_in.stamp)
       put_report(edit out, check_in.report)
     }
@@ -50,7 +50,7 @@ pub fn decode(encoded: [u8]) -> Message? {
 
 fn read_message(edit input: Cursor) -> Message {
   match input.u8() {
-    1 => :check_in(read_check_in(edit input))
+    1 => :check_in(read_check_in(edit input, shares: false))
     2 => {
       id = read_id(edit input)
       stamp = read_stamp(edit input)
@@ -59,6 +59,7 @@ fn read_message(edit input: Cursor) -> Message {
     3 => :block(read_block(edit input))
     4 => :status_request(input.be16())
     5 => :status_page(bytes.try_decode<Page>(input.bytes(input.remaining())) else fail Malformed {})
+    6 => :check_in(read_check_in(edit input, shares: true))
     else => fail Malformed {}
   }
 }
@@ -77,18 +78,26 @@ fn put_report(edit out: List<u8>, report: Report) {
     out.put_be32(watering.lasts)
   }
 
-  put_image(edit out, report.image)
+  put_image(edit out, report.image, report.shares)
 }
 
-fn put_image(edit out: List<u8>, image: Image) {
+fn put_image(edit out: List<u8>, image: Image, shares: Bool) {
   match image {
     :empty => out.push(0)
     :partial(download) => {
       out.push(1)
       out.extend(download.digest)
       out.put_be16(download.blocks_held)
-      out.push(u8(download.wanted.size))
-      for number in download.wanted { out.put_be16(number) }
+      if shares {
+        out.push(u8(download.runs.size))
+        for run in download.runs {
+          out.put_be16(run.first)
+          out.put_be16(run.count)
+        }
+      } else {
+        out.push(u8(download.wanted.size))
+        for number in download.wanted { out.put_be16(number) }
+      }
     }
     :whole(digest) => {
       out.push(2)
@@ -97,20 +106,21 @@ fn put_image(edit out: List<u8>, image: Image) {
   }
 }
 
-fn read_check_in(edit input: Cursor) -> CheckIn {
+fn read_check_in(edit input: Cursor, shares: Bool) -> CheckIn {
   id = read_id(edit input)
   stamp = read_stamp(edit input)
-  report = read_report(edit input)
+  report = read_report(edit input, shares)
   if report.route.has(id) { fail Malformed {} }
   CheckIn { id, stamp, report }
 }
 
-fn read_report(edit input: Cursor) -> Report {
+fn read_report(edit input: Cursor, shares: Bool) -> Report {
   firmware = read_firmware(edit input)
   restart_seconds = input.be16()
   route = Route.of(read_list(edit input, read_id)) else fail Malformed {}
   waterings = Waterings.of(read_list(edit input, read_watering)) else fail Malformed {}
-  Report { firmware, restart_seconds, route, waterings, image: read_image(edit input) }
+  image = read_image(edit input, shares)
+  Report { firmware, restart_seconds, route, waterings, image, shares }
 }
 
 fn read_watering(edit input: Cursor) -> Watering {
@@ -120,18 +130,30 @@ fn read_watering(edit input: Cursor) -> Watering {
   Watering { starts_in, lasts }
 }
 
-fn read_image(edit input: Cursor) -> Image {
+fn read_image(edit input: Cursor, shares: Bool) -> Image {
   match input.u8() {
     0 => :empty
     1 => {
       digest = read_digest(edit input)
       blocks_held = input.be16()
-      wanted = WantedBlocks.of(read_list(edit input, Cursor.be16)) else fail Malformed {}
-      :partial(Download { digest, blocks_held, wanted })
+      if shares {
+        runs = Runs.of(read_list(edit input, read_run)) else fail Malformed {}
+        :partial(Download { digest, blocks_held, wanted: [], runs })
+      } else {
+        wanted = WantedBlocks.of(read_list(edit input, Cursor.be16)) else fail Malformed {}
+        :partial(Download { digest, blocks_held, wanted })
+      }
     }
     2 => :whole(read_digest(edit input))
     else => fail Malformed {}
   }
+}
+
+fn read_run(edit input: Cursor) -> Run {
+  first = input.be16()
+  count = input.be16()
+  if count == 0 { fail Malformed {} }
+  Run { first, count }
 }
 
 // ## Answers

@@ -64,7 +64,7 @@ test "a list that's too long is refused, and not cut short" {
 }
 
 test "only the documented kinds of message and of image are read" {
-  expect decode_with(0, each(0, 6)) is none
+  expect decode_with(0, each(0, 8)) is none
   expect decode(concat([check_in_bytes[..35], [3], digest])) is none
 }
 
@@ -81,6 +81,30 @@ test "each kind of image is laid out as documented" {
 
   expect decode(concat([check_in_bytes[..35], fields])) is some(:check_in(check_in))
     and check_in.report.image == image
+}
+
+// A check-in of kind 6, whose partial image has this list.
+fn with_runs(list: [u8]) -> List<u8> {
+  concat([[6], check_in_bytes[1..35], [1], digest, [1, 2], list])
+}
+
+test "a sharer's check-in is laid out as documented" {
+  encoded = with_runs([2, 0, 8, 255, 255, 1, 0, 0, 1])
+  runs: Runs = [Run { first: 8, count: 65535 }, Run { first: 256, count: 1 }]
+  expect decode(encoded) is some(:check_in(check_in))
+    and check_in.report.shares
+    and check_in.report.image == :partial(Download { digest, blocks_held: 258, wanted: [], runs })
+    and encode(:check_in(check_in)) == encoded
+  expect decode_with(0, 6) is some(:check_in(empty)) and empty.report.shares
+}
+
+test "an empty run is refused, and so are 129 runs" {
+  expect decode(with_runs([1, 0, 2, 0, 0])) is none
+  count: u8 = each(0, 128, 129)
+  var list: List<u8> = [count]
+  for first in 0..count { list.extend([0, first, 0, 1]) }
+
+  expect (decode(with_runs(list)) is none) == (count == 129)
 }
 
 test "each answer is laid out as documented" {
