@@ -56,6 +56,9 @@ The server sends a round of blocks about once a second. Each block that a check-
 once, however often it's listed, as the allowances permit. The next check-in's list replaces what's
 left. A number past the end of the image is ignored. To recover a lost block, ask for it again.
 
+A sharer is sent the blocks of its runs in the same way, lowest first. What's left of them lapses 60
+seconds after their check-in.
+
 ## Status (kinds 4 and 5)
 These are between the `status` command and the server, and controllers needn't know them. Kind 4 has
 a u16, and asks for the controllers whose ids are above it. Kind 5 is the `Page` of src/status.stet,

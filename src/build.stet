@@ -1,6 +1,8 @@
 // The image that the server hands out.
+import bitset { BitSet }
 import sha256
-import ./messages { Block, ControllerId, Firmware, Image, ImageSize, Release, block_size }
+import ./messages { Block, ControllerId, Firmware, ImageSize, Release, Report, Run, block_size }
+import ./wanted { Wanted, nothing }
 
 pub type Build { pub readonly release: Release, bytes: List<u8> } where bytes.size == release.size
 
@@ -10,28 +12,50 @@ pub fn Build.of(firmware: Firmware, take bytes: List<u8>) -> Build? {
   Build { release: Release { firmware, size, digest: sha256.sha256(bytes) }, bytes }
 }
 
-// Returns the blocks of this build that a controller is asking for, in the order that it asked.
-pub fn Build.wanted_by(self, image: Image) -> List<u16> {
-  // Each is there once, however often it was listed, and no other block is.
+// Returns the blocks of this build that a controller is asking for, in a check-in that came `now`.
+pub fn Build.wanted_by(self, report: Report, now: MonotonicTime) -> Wanted {
+  claim every number: u16 { result.has(number) == asks_for(report, @release, number) }
   claim every number: u16 {
-    result.count_of(number) == if asks_for(image, @release, number) { 1 } else { 0 }
+    if result.has(number) {
+      result.asked_at() == if report.shares { some(now) } else { none }
+    }
   }
 
-  :partial(download) = image else return []
-  if download.digest != @release.digest { return [] }
-  var wanted = List<u16>()
-  for number in download.wanted {
-    if number < @release.block_count() { wanted.push_unique(number) }
+  :partial(download) = report.image else return nothing
+  if download.digest != @release.digest { return nothing }
+  if report.shares {
+    return :runs(blocks_in(download.runs, @release.block_count()), now)
   }
 
-  wanted
+  :listed(download.wanted.filter(number => number < @release.block_count()))
 }
 
-spec fn asks_for(image: Image, release: Release, number: u16) -> Bool {
-  image is :partial(download)
+// Going through the runs in order visits each block once, however much they overlap.
+fn blocks_in(runs: [Run], block_count: Int) -> BitSet {
+  claim every number: Int {
+    result.has(number) == (number < block_count and covers(runs, number))
+  }
+
+  var blocks = BitSet(), reached = 0
+  for run in runs.sorted_by(run => run.first) {
+    end = min(Int(run.first) + run.count, block_count)
+    for number in max(run.first, reached)..end { blocks.add(number) }
+
+    reached = max(reached, end)
+  }
+
+  blocks
+}
+
+spec fn asks_for(report: Report, release: Release, number: u16) -> Bool {
+  report.image is :partial(download)
     and download.digest == release.digest
-    and download.wanted.has(number)
+    and (if report.shares { covers(download.runs, number) } else { download.wanted.has(number) })
     and Int(number) * 512 < release.size
+}
+
+spec fn covers(runs: [Run], number: Int) -> Bool {
+  any run in runs { run.first <= number < Int(run.first) + run.count }
 }
 
 pub fn Build.block_for(self, id: ControllerId, number: u16) -> Block {

@@ -7,8 +7,9 @@ must only panic explicitly
 import ./allowance { Allowances, Grant, Hop, Round, load, passes }
 import ./messages { ControllerId, Stamp }
 import ./routes { Controllers }
+import ./wanted { Wanted, nothing }
 
-type Request { stamp: Stamp, wanted: Deque<u16>, last_turn: Int }
+type Request { stamp: Stamp, wanted: Wanted, last_turn: Int }
 
 pub type Queue { requests: Map<ControllerId, Request> = Map(), turns_taken: Int = 0 }
 
@@ -19,12 +20,12 @@ pub fn Queue.new() -> Queue {
 }
 
 // Replaces what a controller asked for before. Asking again doesn't change its place in line.
-pub fn Queue.ask(edit self, id: ControllerId, stamp: Stamp, wanted: [u16]) {
+pub fn Queue.ask(edit self, id: ControllerId, stamp: Stamp, take wanted: Wanted) {
   spec is_latest = if (old @requests).get(id) is some(earlier) { earlier.stamp < stamp }
   claim every grant: Grant {
     owed(self, grant)
       == if is_latest and grant.to == id {
-        wanted.count_of(grant.block)
+        Int((old wanted).has(grant.block))
       } else {
         owed(old self, grant)
       }
@@ -36,7 +37,7 @@ pub fn Queue.ask(edit self, id: ControllerId, stamp: Stamp, wanted: [u16]) {
     last_turn = earlier.last_turn
   }
 
-  @requests[id] = Request { stamp, wanted: Deque.of(wanted), last_turn }
+  @requests[id] = Request { stamp, wanted, last_turn }
 }
 
 // These controllers get no more blocks until they ask again. They keep their places in line.
@@ -51,8 +52,18 @@ pub fn Queue.drop_requests(edit self, ids: Set<ControllerId>) {
         == if ids.has(grant.to) and not _rest.has(grant.to) { 0 } else { owed(old self, grant) }
     }
 
-    if edit @requests.get(id) is some(request) { request.wanted = Deque() }
+    if edit @requests.get(id) is some(request) { request.wanted = nothing }
   }
+}
+
+pub fn Queue.drop_lapsed(edit self, now: MonotonicTime) {
+  claim every grant: Grant {
+    owed(self, grant) == if is_stale(old self, grant.to, now) { 0 } else { owed(old self, grant) }
+  }
+
+  lapsed =
+    @requests.filter_map((id, request) => if request.wanted.has_lapsed(now) { id } else { none })
+  @drop_requests(Set.of(lapsed))
 }
 
 // Shares out one round. Controllers take turns at one block each, until each has all that it asked
@@ -118,9 +129,9 @@ fn Queue.take_turn(edit self, id: ControllerId, edit round: Round) -> Bool {
   }
 
   edit request = @requests.get(id) else panic("everyone in line has a request")
-  block = request.wanted.first() else return false
+  block = request.wanted.next() else return false
   if not round.try_grant(Grant { to: id, block }) { return false }
-  _ = request.wanted.pop_front()
+  request.wanted.remove(block)
   @turns_taken += 1
   request.last_turn = @turns_taken
   true
@@ -131,7 +142,14 @@ fn Queue.take_turn(edit self, id: ControllerId, edit round: Round) -> Bool {
 // How many times that block is still to be sent to that controller.
 spec fn owed(queue: Queue, grant: Grant) -> Int {
   request = queue.requests.get(grant.to) else return 0
-  request.wanted.count(block => block == grant.block)
+  Int(request.wanted.has(grant.block))
+}
+
+// It asked by runs, a minute ago or more.
+spec fn is_stale(queue: Queue, id: ControllerId, now: MonotonicTime) -> Bool {
+  queue.requests.get(id) is some(request)
+    and request.wanted.asked_at() is some(at)
+    and now - at >= 60s
 }
 
 spec fn is_full(
@@ -148,6 +166,7 @@ spec fn is_full(
 // It can get nothing more in this round.
 spec fn is_done(queue: Queue, round: Round, id: ControllerId) -> Bool {
   if queue.requests.get(id) is some(request) {
-    request.wanted.is_empty() or is_full(round.known, round.allowances, round.grants, id)
+    (every block: u16 { not request.wanted.has(block) })
+      or is_full(round.known, round.allowances, round.grants, id)
   }
 }

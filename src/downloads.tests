@@ -3,7 +3,7 @@ import ./helpers { at_routes }
 const first = Stamp { boot: 1, sequence: 1 }
 const second = Stamp { boot: 1, sequence: 2 }
 
-fn blocks(count: u16) -> List<u16> { List.filled_by(count, i => u16(i)) }
+fn blocks(count: u16) -> Wanted { :listed(List.filled_by(count, i => u16(i))) }
 
 fn limited(hop: allowance.Hop, to: allowance.Allowance) -> Allowances {
   Allowances { usual: 100, exceptions: Map.of_pairs([(hop, to)]) }
@@ -33,7 +33,7 @@ test "what one controller can't use goes to the others" {
 test "only the latest request counts, and each of its blocks is granted once" {
   known = at_routes([(2, [5])])
   var queue = Queue()
-  queue.ask(2, second, [7, 3])
+  queue.ask(2, second, :listed([7, 3]))
   queue.ask(2, first, blocks(9))
   expect queue.share(known, limited(1, 1)) == [Grant { to: 2, block: 7 }, Grant { to: 2, block: 3 }]
   expect queue.share(known, limited(1, 1)).is_empty()

@@ -7,7 +7,8 @@ import server/scenarios {
   write_bytes, write_file,
 }
 import ./messages {
-  Advice, Block, CheckIn, Download, Route, ControllerId, Firmware, Message, Release, Report, Stamp,
+  Advice, Block, CheckIn, Download, Route, ControllerId, Firmware, Message, Release, Report, Run,
+  Stamp,
 }
 import ./status { lines_per_page }
 import ./wire
@@ -53,9 +54,9 @@ fn sealed(message: Message, with_key: Str = key) -> List<u8> {
 }
 
 // Sends a datagram, unless it's empty, and returns the next message that arrives in time.
-fn exchange(id: ControllerId, datagram: [u8], limit: Duration = 100ms) -> Message? {
-  udp_connect_to("controller {id}", 8090)
-  reply = write_bytes("controller {id}", datagram, limit).bytes()
+fn exchange(address: Int, datagram: [u8], limit: Duration = 100ms) -> Message? {
+  udp_connect_to("address {address}", 8090)
+  reply = write_bytes("address {address}", datagram, limit).bytes()
   if reply.is_empty() { return none }
   message = wire.decode(reply[..reply.size - 32]) else panic("the reply is malformed")
   expect reply == sealed(message)
@@ -72,9 +73,10 @@ fn check_in(
   sequence: u32,
   report: Report = old_report,
   boot: u32 = 1,
+  address: Int? = none,
 ) -> Advice? {
   stamp = Stamp { boot, sequence }
-  reply = try exchange(id, sealed(:check_in(CheckIn { id, stamp, report })))
+  reply = try exchange(address else id, sealed(:check_in(CheckIn { id, stamp, report })))
   :answer(answer) = reply else panic("the reply isn't an answer")
   expect answer.id == id and answer.stamp == stamp
   answer.advice
@@ -254,6 +256,100 @@ test "no blocks are sent for another image, or from past the end of this one" {
     other = Download { digest: sha256.sha256("other"), blocks_held: 0, wanted: [0] }
     expect check_in(1, 2, Report { ..old_report, image: :partial(other) }) == :download(release)
     expect receive_blocks(1).is_empty()
+  })
+}
+
+// ## Sharers
+
+// The tests from here on choose their image, and every allowance is 100 unless they give another.
+fn with_blocks(count: Size, controllers: Str = "[]", scene: fn(Release)) {
+  bytes = List.filled_by(count * 512, i => u8(i % 251))
+  with_server(() => {
+    sim.set_max_delay(0s)
+    write_file("image.bin", bytes)
+    restart_with(config_text(controllers).replace(": 50,", ": 100,").replace(": 30,", ": 100,"))
+    scene(Release { ..release, size: bytes.size, digest: sha256.sha256(bytes) })
+  })
+}
+
+// A sharer's report, with each run as its first block and its count.
+fn sharer(offered: Release, runs: [(u16, u16)], route: Route = [1]) -> Report {
+  download = Download {
+    digest: offered.digest,
+    blocks_held: 0,
+    wanted: [],
+    runs: runs.map(((first, count)) => Run { first, count }),
+  }
+
+  Report { ..old_report, route, image: :partial(download), shares: true }
+}
+
+fn numbers_sent_to(id: ControllerId) -> List<u16> {
+  receive_blocks(id).map(((_, block)) => block.number)
+}
+
+test "runs may overlap, come in any order and go past the end, and each block is sent once" {
+  with_blocks(10, offered => {
+    expect check_in(1, 1, sharer(offered, [], [])) == :download(offered)
+    for id in [2, 3] {
+      expect check_in(id, 1, sharer(offered, [(8, 65535), (2, 1), (8, 1)])) == :download(offered)
+    }
+
+    expect numbers_sent_to(2) == [2, 8, 9] and numbers_sent_to(3) == [2, 8, 9]
+  })
+}
+
+test "a check-in with an empty run, or with 129 runs, gets no answer" {
+  with_blocks(10, offered => {
+    stamp = Stamp { boot: 1, sequence: 1 }
+    bytes = wire.encode(:check_in(CheckIn { id: 2, stamp, report: sharer(offered, []) }))
+    (count, size): (u8, u8) = each((1, 0), (129, 1), (128, 1))
+    var body = concat([bytes[..bytes.size - 1], [count]])
+    for _ in 0..count { body.extend([0, 2, 0, size]) }
+
+    reply = exchange(2, concat([body, sha256.hmac_bytes(key, body)]))
+    expect (reply is not none) == (count == 128)
+  })
+}
+
+test "a sharer's next check-in replaces what's left of its runs" {
+  with_blocks(10, offered => {
+    expect check_in(2, 1, sharer(offered, [(0, 10)])) == :download(offered)
+    other = Release { ..offered, digest: release.digest }
+    (report, expected): (Report, List<u16>) = each(
+      (sharer(offered, [(7, 2)]), [7, 8]),
+      (sharer(offered, [(10, 1), (65535, 65535)]), []),
+      (sharer(other, [(0, 10)]), []),
+    )
+
+    expect check_in(2, 2, report) == :download(offered) and numbers_sent_to(2) == expected
+  })
+}
+
+test "runs lapse a minute after their check-in, whatever the date, though it's replayed" {
+  with_blocks(200, `[{"id": 2, "allowance": 1}]`, offered => {
+    report = sharer(offered, [(0, 200)])
+    expect check_in(2, 1, report) == :download(offered)
+    scenarios.move_clock(each(0s, 24h, -24h))
+    asked = checkpoint()  // A checkpoint's time follows the date, so this comes after.
+    times = tasks.all(
+      () => receive_blocks(2).map(((at, _)) => at - asked.at),
+      () => {
+        wait(30s)
+        expect check_in(2, 1, report, address: 9) is none
+      },
+    ).0
+
+    expect times.size is 59 | 60 and 59_000 <= times[times.size - 1] <= 60_100
+  })
+}
+
+test "a list of blocks doesn't lapse" {
+  with_blocks(200, `[{"id": 2, "allowance": 1}]`, offered => {
+    wanted = List.filled_by(128, i => u16(i))
+    download = Download { digest: offered.digest, blocks_held: 0, wanted }
+    expect check_in(2, 1, Report { ..old_report, image: :partial(download) }) == :download(offered)
+    expect numbers_sent_to(2) == wanted
   })
 }
 

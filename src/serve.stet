@@ -12,6 +12,7 @@ import ./pauses { Pauses }
 import ./routes { Controllers }
 import ./state { State, database }
 import ./status
+import ./wanted { Wanted, nothing }
 
 const max_requests_at_once = 256
 const round_gap = 1s
@@ -21,7 +22,7 @@ type Dispatcher { queue: Queue = Queue(), addresses: Map<ControllerId, net.Peer>
 
 shared port Deliveries = Dispatcher { ask, drop_requests, next_round }
 
-fn Dispatcher.ask(edit self, sender: net.Peer, check_in: CheckIn, wanted: [u16]) {
+fn Dispatcher.ask(edit self, sender: net.Peer, check_in: CheckIn, take wanted: Wanted) {
   @addresses[check_in.id] = sender
   @queue.ask(check_in.id, check_in.stamp, wanted)
 }
@@ -32,11 +33,13 @@ fn Dispatcher.next_round(
   edit self,
   known: Controllers,
   allowances: Allowances,
+  now: MonotonicTime,
 ) -> List<(net.Peer, Grant)> {
   claim every hop: Hop {
     load(known, result.map(((_, grant)) => grant), hop) <= allowances.of_hop(hop)
   }
 
+  @queue.drop_lapsed(now)
   @queue.share(known, allowances).map(grant => {
     (@addresses.get(grant.to) else panic("whoever asked has an address"), grant)
   })
@@ -84,7 +87,7 @@ fn Server.deliver_rounds(self) {
   }
 
   // A round is made from the routes that were just read, and the configured allowances.
-  claim before Deliveries.next_round(known, allowances) {
+  claim before Deliveries.next_round(known, allowances, _) {
     State.known.calls.size == Deliveries.next_round.calls.size + 1
       and identical(allowances, @config.allowances)
       and last State.known returned saved
@@ -98,7 +101,8 @@ fn Server.deliver_rounds(self) {
   }
 
   while Timer.sleep(round_gap) is :woke {
-    @send_round(Deliveries.next_round(database.state().known(), @config.allowances))
+    known = database.state().known()
+    @send_round(Deliveries.next_round(known, @config.allowances, Clock.monotonic()))
   }
 }
 
@@ -168,7 +172,8 @@ fn Server.handle_check_in(self, sender: net.Peer, check_in: CheckIn) {
   Deliveries.drop_requests(database.state().moved_by(check_in))
 
   rollout = @config.rollout
-  is_paused = Pausing.in_force(Clock.monotonic(), check_in.id) is not none
+  arrived_at = Clock.monotonic()
+  is_paused = Pausing.in_force(arrived_at, check_in.id) is not none
   saved = database.change(
     rules.no_caller(),
     (state, tx) => state.check_in(check_in, rollout, tx.now, is_paused),
@@ -186,7 +191,12 @@ fn Server.handle_check_in(self, sender: net.Peer, check_in: CheckIn) {
   }
 
   if advice is :restart(_, _) { Log.line("controller {check_in.id} may restart") }
-  wanted = if advice is :download(_) { @config.build.wanted_by(check_in.report.image) } else { [] }
+  wanted = if advice is :download(_) {
+    @config.build.wanted_by(check_in.report, arrived_at)
+  } else {
+    nothing
+  }
+
   if advice is not :outdated(_) { Deliveries.ask(sender, check_in, wanted) }
   @send(sender, :answer(Answer { id: check_in.id, stamp: check_in.stamp, advice }))
 }
