@@ -59,6 +59,9 @@ left. A number past the end of the image is ignored. To recover a lost block, as
 A sharer is sent the blocks of its runs in the same way, lowest first. What's left of them lapses 60
 seconds after their check-in.
 
+## Shared block (kind 7, from the server)
+It's like kind 3, with a list of 2 to 255 u16 ids, ascending, in place of the one id.
+
 ## Status (kinds 4 and 5)
 These are between the `status` command and the server, and controllers needn't know them. Kind 4 has
 a u16, and asks for the controllers whose ids are above it. Kind 5 is the `Page` of src/status.stet,

@@ -6,6 +6,7 @@ pub const max_hops = 32
 pub const max_waterings = 8
 pub const max_wanted_blocks = 128
 pub const max_runs = 128
+pub const max_recipients = 255
 pub const block_size = 512
 pub const max_image_size = 16 << 20
 
@@ -82,9 +83,20 @@ pub data Answer { id: ControllerId, stamp: Stamp, advice: Advice }
 pub type BlockBytes = List<u8> where 1 <= it.size <= block_size
 pub data Block { id: ControllerId, version: u32, number: u16, bytes: BlockBytes }
 
+// The controllers that one copy of a block is for.
+pub type Recipients = List<ControllerId> where 1 <= it.size <= max_recipients and is_ascending(it)
+
+pub fn is_ascending(ids: [ControllerId]) -> Bool {
+  every at in 1..ids.size { ids[at - 1] < ids[at] }
+}
+
+pub data SharedBlock { ids: Recipients, version: u32, number: u16, bytes: BlockBytes }
+  where ids.size >= 2
+
 pub type Message =
   | check_in(CheckIn)
   | answer(Answer)
   | block(Block)
+  | shared_block(SharedBlock)
   | status_request(after: u16)
   | status_page(Page)

@@ -131,7 +131,7 @@ fn Server.handle_requests(self) {
       :check_in(check_in) => @handle_check_in(received.sender, check_in)
       :status_request(after) => @send_status(received.sender, after)
       // Two servers that replied to each other's replies would never stop.
-      :answer(_) | :block(_) | :status_page(_) => {}
+      :answer(_) | :block(_) | :shared_block(_) | :status_page(_) => {}
     },
   )
 }

@@ -5,7 +5,8 @@ import bytes
 import cursor { Cursor }
 import ./messages {
   Block, BlockBytes, Digest, Download, Image, ImageSize, Release, WantedBlocks, Advice, Answer,
-  CheckIn, ControllerId, Firmware, Message, Report, Route, Run, Runs, Stamp, Watering, Waterings,
+  CheckIn, ControllerId, Firmware, Message, Recipients, Report, Route, Run, Runs, SharedBlock,
+  Stamp, Watering, Waterings,
 }
 import ./status { Page }
 
@@ -26,7 +27,13 @@ pub fn encode(message: Message) -> List<u8> {
     }
     :block(block) => {
       out.push(3)
-      put_block(edit out, block)
+      out.put_be16(u16(block.id))
+      put_contents(edit out, block.version, block.number, block.bytes)
+    }
+    :shared_block(block) => {
+      out.push(7)
+      put_ids(edit out, block.ids)
+      put_contents(edit out, block.version, block.number, block.bytes)
     }
     :status_request(after) => {
       out.push(4)
@@ -60,6 +67,7 @@ fn read_message(edit input: Cursor) -> Message {
     4 => :status_request(input.be16())
     5 => :status_page(bytes.try_decode<Page>(input.bytes(input.remaining())) else fail Malformed {})
     6 => :check_in(read_check_in(edit input, shares: true))
+    7 => :shared_block(read_shared_block(edit input))
     else => fail Malformed {}
   }
 }
@@ -69,9 +77,7 @@ fn read_message(edit input: Cursor) -> Message {
 fn put_report(edit out: List<u8>, report: Report) {
   put_firmware(edit out, report.firmware)
   out.put_be16(report.restart_seconds)
-  out.push(u8(report.route.size))
-  for hop in report.route { out.put_be16(u16(hop)) }
-
+  put_ids(edit out, report.route)
   out.push(u8(report.waterings.size))
   for watering in report.waterings {
     out.put_be32(watering.starts_in)
@@ -197,21 +203,31 @@ fn read_advice(edit input: Cursor) -> Advice {
 
 // ## Blocks
 
-fn put_block(edit out: List<u8>, block: Block) {
-  out.put_be16(u16(block.id))
-  out.put_be32(block.version)
-  out.put_be16(block.number)
-  out.put_be16(u16(block.bytes.size))
-  out.extend(block.bytes)
+fn put_contents(edit out: List<u8>, version: u32, number: u16, contents: BlockBytes) {
+  out.put_be32(version)
+  out.put_be16(number)
+  out.put_be16(u16(contents.size))
+  out.extend(contents)
 }
 
 fn read_block(edit input: Cursor) -> Block {
   id = read_id(edit input)
+  (version, number, contents) = read_contents(edit input)
+  Block { id, version, number, bytes: contents }
+}
+
+fn read_shared_block(edit input: Cursor) -> SharedBlock {
+  ids = Recipients.of(read_list(edit input, read_id)) else fail Malformed {}
+  if ids.size < 2 { fail Malformed {} }
+  (version, number, contents) = read_contents(edit input)
+  SharedBlock { ids, version, number, bytes: contents }
+}
+
+fn read_contents(edit input: Cursor) -> (u32, u16, BlockBytes) {
   version = input.be32()
   number = input.be16()
   size = input.be16()
-  contents = BlockBytes.of(copy input.bytes(size)) else fail Malformed {}
-  Block { id, version, number, bytes: contents }
+  (version, number, BlockBytes.of(copy input.bytes(size)) else fail Malformed {})
 }
 
 // ## Parts of several messages
@@ -220,6 +236,13 @@ fn put_sender(edit out: List<u8>, id: ControllerId, stamp: Stamp) {
   out.put_be16(u16(id))
   out.put_be32(stamp.boot)
   out.put_be32(stamp.sequence)
+}
+
+fn put_ids(edit out: List<u8>, ids: [ControllerId]) {
+  require ids.size <= 255
+
+  out.push(u8(ids.size))
+  for id in ids { out.put_be16(u16(id)) }
 }
 
 fn read_id(edit input: Cursor) -> ControllerId {

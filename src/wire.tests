@@ -121,6 +121,23 @@ test "each answer is laid out as documented" {
   expect encode(:answer(answer)) == concat([[2, 0, 7], [0, 0, 0, 2, 0, 0, 0, 9], fields])
 }
 
+test "a shared block is laid out as documented, and names 2 or more in ascending order" {
+  contents: List<u8> = [0, 0, 0, 3, 1, 2, 0, 2, 8, 9]
+  block = SharedBlock { ids: [2, 1000], version: 3, number: 258, bytes: [8, 9] }
+  expect encode(:shared_block(block)) == concat([[7], [2, 0, 2, 3, 232], contents])
+
+  ids: List<u8> = each([0], [1, 0, 2], [2, 0, 3, 0, 2], [2, 0, 2, 0, 2], [2, 0, 0, 0, 2])
+  expect decode(concat([[7], ids, contents])) is none
+}
+
+test "the largest shared block fits in a datagram with its seal" {
+  ids: Recipients = List.filled_by(255, i => i + 1)
+  message: Message =
+    :shared_block(SharedBlock { ids, version: 3, number: 0, bytes: List.filled(512, u8(7)) })
+  expect encode(message).size + 32 <= link.max_datagram_size
+  expect decode(encode(message)) == message
+}
+
 test "a message reads back, but not with a byte more or less" (message: Message) {
   encoded = encode(message)
   expect decode(encoded) == message

@@ -23,7 +23,7 @@ pub fn Valley.deliver(edit self, message: Message, now: Duration) {
   match message {
     :answer(answer) => if @is_reachable(answer.id) { @devices[answer.id].take_answer(answer, now) }
     :block(block) => if @is_reachable(block.id) { @devices[block.id].take_block(block, now) }
-    :check_in(_) | :status_request(_) | :status_page(_) => {}
+    :check_in(_) | :shared_block(_) | :status_request(_) | :status_page(_) => {}
   }
 }
 
