@@ -60,7 +60,8 @@ A sharer is sent the blocks of its runs in the same way, lowest first. What's le
 seconds after their check-in.
 
 ## Shared block (kind 7, from the server)
-It's like kind 3, with a list of 2 to 255 u16 ids, ascending, in place of the one id.
+It's like kind 3, with a list of 2 to 255 u16 ids, ascending, in place of the one id. It counts once
+against the office, each controller that it names, and each relay that any of them counts as behind.
 
 ## Status (kinds 4 and 5)
 These are between the `status` command and the server, and controllers needn't know them. Kind 4 has

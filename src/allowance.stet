@@ -1,7 +1,7 @@
 // Counts one round's blocks against the allowance of each hop that they pass.
 must only panic explicitly
 
-import ./messages { ControllerId, max_controllers }
+import ./messages { ControllerId, Recipients, max_controllers }
 import ./routes { Controllers, is_behind, way_to }
 
 // A radio that blocks pass through: a controller's, or the office's.
@@ -15,16 +15,33 @@ pub data Allowances { usual: Allowance, exceptions: Map<Hop, Allowance> = Map() 
 
 pub fn Allowances.of_hop(self, hop: Hop) -> Allowance { @exceptions.get(hop) else @usual }
 
-// Permission to send one block.
-pub data Grant { to: ControllerId, block: u16 }
+// Permission to send one copy of a block.
+pub data Grant { to: Recipients, block: u16 }
 
 // A block is taken to pass every relay that the rule for restarts counts its controller as behind.
 pub spec fn passes(known: Controllers, to: ControllerId, hop: Hop) -> Bool {
   hop == office or hop == to or is_behind(known, to, hop)
 }
 
+// A copy counts once against each hop on the way to any of its recipients.
 pub spec fn load(known: Controllers, grants: [Grant], hop: Hop) -> Int {
-  grants.count(grant => passes(known, grant.to, hop))
+  grants.count(grant => carries(known, grant.to, hop))
+}
+
+spec fn carries(known: Controllers, recipients: [ControllerId], hop: Hop) -> Bool {
+  any to in recipients { passes(known, to, hop) }
+}
+
+// Some hop on the way to a controller has used its whole allowance.
+pub spec fn is_full(
+  known: Controllers,
+  allowances: Allowances,
+  grants: [Grant],
+  to: ControllerId,
+) -> Bool {
+  any hop: Hop {
+    passes(known, to, hop) and load(known, grants, hop) >= allowances.of_hop(hop)
+  }
 }
 
 pub type Round {
@@ -32,47 +49,63 @@ pub type Round {
   pub readonly allowances: Allowances,
   pub readonly grants: List<Grant> = [],
   used: List<Int> = List.filled(max_controllers + 1, 0),
-  hops: Map<ControllerId, List<Hop>> = Map(),  // worked out at each controller's first block
+  hops: Map<ControllerId, List<Hop>>,
 }
   claim @used.size == max_controllers + 1
   claim every to, hops in @hops { lists_hops(@known, to, hops) }
   claim every hop: Hop { @used[hop] == load(@known, @grants, hop) }
-  // Blocks granted through a hop never exceed its allowance.
+  // The copies that pass a hop never exceed its allowance.
   claim every hop: Hop { load(@known, @grants, hop) <= @allowances.of_hop(hop) }
 
-pub fn Round.new(known: Controllers, allowances: Allowances) -> Round {
+// `ids` are all that may be granted a block in this round.
+pub fn Round.new(known: Controllers, allowances: Allowances, ids: [ControllerId]) -> Round {
   claim result.grants.is_empty()
   claim identical(result.known, known) and identical(result.allowances, allowances)
 
-  Round { known, allowances }
+  var hops = Map<ControllerId, List<Hop>>()
+  for id in ids { hops[id] = hops_to(known, id) }
+
+  Round { known, allowances, hops }
 }
 
-// Returns whether the block was granted.
-pub fn Round.try_grant(edit self, grant: Grant) -> Bool {
-  // A block is refused only if a hop on its way is full.
-  claim result == every hop: Hop {
-    if passes(@known, grant.to, hop) { load(@known, old @grants, hop) < @allowances.of_hop(hop) }
-  }
+// Returns whether one more copy can go to a controller.
+pub fn Round.has_room(self, to: ControllerId) -> Bool {
+  claim result == not is_full(@known, @allowances, @grants, to)
 
-  claim @grants == if result { old @grants + [grant] } else { old @grants }
+  hops = @hops.get(to) else panic("the round was made for this controller")
+  hops.all(hop => @used[hop] < @allowances.of_hop(hop))
+}
+
+pub fn Round.add(edit self, take grant: Grant) {
+  proved require every to in grant.to { not is_full(@known, @allowances, @grants, to) }
+  claim @grants == old @grants + [old grant]
   claim identical(@known, old @known) and identical(@allowances, old @allowances)
 
-  if not @hops.has(grant.to) { @hops[grant.to] = hops_to(@known, grant.to) }
-  hops = @hops[grant.to]
-  if hops.any(hop => @used[hop] >= @allowances.of_hop(hop)) { return false }
-  count_once_each(edit @used, hops)
+  count_copy(edit @used, @hops, grant.to)
   @grants.push(grant)
-  true
 }
 
-fn count_once_each(edit used: List<Int>, hops: [Hop]) {
+// A hop counts the copy once, however many of its recipients are behind it.
+fn count_copy(
+  edit used: List<Int>,
+  hops: Map<ControllerId, List<Hop>>,
+  recipients: [ControllerId],
+) {
   require used.size == max_controllers + 1
   claim used.size == (old used).size
-  claim every hop in 0..=max_controllers {
-    used[hop] == (old used)[hop] + hops.count(each => each == hop)
+  claim every hop: Hop {
+    used[hop]
+      == (old used)[hop] + Int(any to in recipients { hops.get(to) is some(way) and way.has(hop) })
   }
 
-  for next in hops { used[next] += 1 }
+  var is_counted = [false; max_controllers + 1]
+  for to in recipients {
+    way = hops.get(to) else panic("the round was made for this controller")
+    for hop in way {
+      if not is_counted[hop] { used[hop] += 1 }
+      is_counted[hop] = true
+    }
+  }
 }
 
 fn hops_to(known: Controllers, to: ControllerId) -> List<Hop> {

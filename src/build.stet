@@ -1,7 +1,10 @@
 // The image that the server hands out.
 import bitset { BitSet }
 import sha256
-import ./messages { Block, ControllerId, Firmware, ImageSize, Release, Report, Run, block_size }
+import ./allowance { Grant }
+import ./messages {
+  Block, ControllerId, Firmware, ImageSize, Message, Release, Report, Run, SharedBlock, block_size,
+}
 import ./wanted { Wanted, nothing }
 
 pub type Build { pub readonly release: Release, bytes: List<u8> } where bytes.size == release.size
@@ -56,6 +59,26 @@ spec fn asks_for(report: Report, release: Release, number: u16) -> Bool {
 
 spec fn covers(runs: [Run], number: Int) -> Bool {
   any run in runs { run.first <= number < Int(run.first) + run.count }
+}
+
+// A block for one controller alone goes as a plain one, which any firmware can take.
+pub fn Build.message_for(self, grant: Grant) -> Message {
+  require grant.block < @release.block_count()
+  claim delivers(result, grant)
+
+  block = @block_for(grant.to[0], grant.block)
+  if grant.to.size == 1 { return :block(block) }
+  Block { version, number, bytes, .. } = take block
+  :shared_block(SharedBlock { ids: grant.to, version, number, bytes })
+}
+
+// It has the grant's block, and names the grant's controllers.
+pub spec fn delivers(message: Message, grant: Grant) -> Bool {
+  match message {
+    :block(block) => grant.to == [block.id] and block.number == grant.block
+    :shared_block(block) => grant.to == block.ids and block.number == grant.block
+    else => false
+  }
 }
 
 pub fn Build.block_for(self, id: ControllerId, number: u16) -> Block {

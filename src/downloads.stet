@@ -4,7 +4,7 @@
 // whichever end was interrupted.
 must only panic explicitly
 
-import ./allowance { Allowances, Grant, Hop, Round, load, passes }
+import ./allowance { Allowances, Grant, Hop, Round, is_full, load }
 import ./messages { ControllerId, Stamp }
 import ./routes { Controllers }
 import ./wanted { Wanted, nothing }
@@ -14,7 +14,7 @@ type Request { stamp: Stamp, wanted: Wanted, last_turn: Int }
 pub type Queue { requests: Map<ControllerId, Request> = Map(), turns_taken: Int = 0 }
 
 pub fn Queue.new() -> Queue {
-  claim every grant: Grant { owed(result, grant) == 0 }
+  claim every due: Due { owed(result, due) == 0 }
 
   Queue {}
 }
@@ -22,12 +22,12 @@ pub fn Queue.new() -> Queue {
 // Replaces what a controller asked for before. Asking again doesn't change its place in line.
 pub fn Queue.ask(edit self, id: ControllerId, stamp: Stamp, take wanted: Wanted) {
   spec is_latest = if (old @requests).get(id) is some(earlier) { earlier.stamp < stamp }
-  claim every grant: Grant {
-    owed(self, grant)
-      == if is_latest and grant.to == id {
-        Int((old wanted).has(grant.block))
+  claim every due: Due {
+    owed(self, due)
+      == if is_latest and due.to == id {
+        Int((old wanted).has(due.block))
       } else {
-        owed(old self, grant)
+        owed(old self, due)
       }
   }
 
@@ -42,14 +42,14 @@ pub fn Queue.ask(edit self, id: ControllerId, stamp: Stamp, take wanted: Wanted)
 
 // These controllers get no more blocks until they ask again. They keep their places in line.
 pub fn Queue.drop_requests(edit self, ids: Set<ControllerId>) {
-  claim every grant: Grant {
-    owed(self, grant) == if ids.has(grant.to) { 0 } else { owed(old self, grant) }
+  claim every due: Due {
+    owed(self, due) == if ids.has(due.to) { 0 } else { owed(old self, due) }
   }
 
   for id in ids {
-    invariant every grant: Grant {
-      owed(self, grant)
-        == if ids.has(grant.to) and not _rest.has(grant.to) { 0 } else { owed(old self, grant) }
+    invariant every due: Due {
+      owed(self, due)
+        == if ids.has(due.to) and not _rest.has(due.to) { 0 } else { owed(old self, due) }
     }
 
     if edit @requests.get(id) is some(request) { request.wanted = nothing }
@@ -57,8 +57,8 @@ pub fn Queue.drop_requests(edit self, ids: Set<ControllerId>) {
 }
 
 pub fn Queue.drop_lapsed(edit self, now: MonotonicTime) {
-  claim every grant: Grant {
-    owed(self, grant) == if is_stale(old self, grant.to, now) { 0 } else { owed(old self, grant) }
+  claim every due: Due {
+    owed(self, due) == if is_stale(old self, due.to, now) { 0 } else { owed(old self, due) }
   }
 
   lapsed =
@@ -72,19 +72,20 @@ pub fn Queue.share(edit self, known: Controllers, allowances: Allowances) -> Lis
   claim every hop: Hop { load(known, result, hop) <= allowances.of_hop(hop) }
 
   // A block is granted only if it's owed, and is owed until it's granted.
-  claim every grant: Grant {
-    result.count_of(grant) + owed(self, grant) == owed(old self, grant)
+  claim every due: Due {
+    granted(result, due) + owed(self, due) == owed(old self, due)
   }
 
   // It's left for later only if a hop on its way is full.
-  claim every grant: Grant {
-    owed(self, grant) == 0 or is_full(known, allowances, result, grant.to)
+  claim every due: Due {
+    owed(self, due) == 0 or is_full(known, allowances, result, due.to)
   }
 
-  var round = Round(known, allowances), line = @line(known)
+  var line = @line(known)
+  var round = Round(known, allowances, line)
   while not line.is_empty() {
-    invariant every grant: Grant {
-      round.grants.count_of(grant) + owed(self, grant) == owed(old self, grant)
+    invariant every due: Due {
+      granted(round.grants, due) + owed(self, due) == owed(old self, due)
     }
 
     invariant every id: ControllerId { line.has(id) or is_done(self, round, id) }
@@ -107,20 +108,20 @@ pub fn Queue.share(edit self, known: Controllers, allowances: Allowances) -> Lis
 // Whoever has waited longest is first. Among newcomers it's the farthest, which has to restart
 // before its relays can.
 fn Queue.line(self, known: Controllers) -> List<ControllerId> {
-  claim every id, _ in @requests { result.has(id) }
+  claim every due: Due { owed(self, due) == 0 or result.has(due.to) }
 
-  @requests.entry_list()
-    .sorted_by(entry => (entry.value.last_turn, -(known.get(entry.key)?.report.route.size else 0)))
-    .map(entry => entry.key)
+  @requests
+    .filter_map((id, request) => if request.wanted.next() is none { none } else { id })
+    .sorted_by(id => (@requests[id].last_turn, -(known.get(id)?.report.route.size else 0)))
 }
 
 // Returns whether the controller got a block.
 fn Queue.take_turn(edit self, id: ControllerId, edit round: Round) -> Bool {
   claim identical(round.known, (old round).known)
   claim identical(round.allowances, (old round).allowances)
-  claim every grant: Grant {
-    round.grants.count_of(grant) + owed(self, grant)
-      == (old round).grants.count_of(grant) + owed(old self, grant)
+  claim every due: Due {
+    granted(round.grants, due) + owed(self, due)
+      == granted((old round).grants, due) + owed(old self, due)
   }
 
   claim result or is_done(self, round, id)
@@ -130,7 +131,8 @@ fn Queue.take_turn(edit self, id: ControllerId, edit round: Round) -> Bool {
 
   edit request = @requests.get(id) else panic("everyone in line has a request")
   block = request.wanted.next() else return false
-  if not round.try_grant(Grant { to: id, block }) { return false }
+  if not round.has_room(id) { return false }
+  round.add(Grant { to: [id], block })
   request.wanted.remove(block)
   @turns_taken += 1
   request.last_turn = @turns_taken
@@ -139,10 +141,17 @@ fn Queue.take_turn(edit self, id: ControllerId, edit round: Round) -> Bool {
 
 // ## The terms of the claims
 
+// One block for one controller, whether in a copy of its own or a shared one.
+data Due { to: ControllerId, block: u16 }
+
+spec fn granted(grants: [Grant], due: Due) -> Int {
+  grants.count(grant => grant.block == due.block and grant.to.has(due.to))
+}
+
 // How many times that block is still to be sent to that controller.
-spec fn owed(queue: Queue, grant: Grant) -> Int {
-  request = queue.requests.get(grant.to) else return 0
-  Int(request.wanted.has(grant.block))
+spec fn owed(queue: Queue, due: Due) -> Int {
+  request = queue.requests.get(due.to) else return 0
+  Int(request.wanted.has(due.block))
 }
 
 // It asked by runs, a minute ago or more.
@@ -150,17 +159,6 @@ spec fn is_stale(queue: Queue, id: ControllerId, now: MonotonicTime) -> Bool {
   queue.requests.get(id) is some(request)
     and request.wanted.asked_at() is some(at)
     and now - at >= 60s
-}
-
-spec fn is_full(
-  known: Controllers,
-  allowances: Allowances,
-  grants: [Grant],
-  to: ControllerId,
-) -> Bool {
-  any hop: Hop {
-    passes(known, to, hop) and load(known, grants, hop) >= allowances.of_hop(hop)
-  }
 }
 
 // It can get nothing more in this round.

@@ -9,7 +9,9 @@ fn limited(hop: allowance.Hop, to: allowance.Allowance) -> Allowances {
   Allowances { usual: 100, exceptions: Map.of_pairs([(hop, to)]) }
 }
 
-fn recipients(grants: [Grant]) -> List<ControllerId> { grants.map(grant => grant.to) }
+fn recipients(grants: [Grant]) -> List<ControllerId> {
+  grants.flat_map(grant => grant.to.map(id => id))
+}
 
 test "controllers behind one hop take turns from round to round, the farthest first" {
   known = at_routes([(1, []), (2, [1]), (3, [1, 2])])
@@ -35,7 +37,8 @@ test "only the latest request counts, and each of its blocks is granted once" {
   var queue = Queue()
   queue.ask(2, second, :listed([7, 3]))
   queue.ask(2, first, blocks(9))
-  expect queue.share(known, limited(1, 1)) == [Grant { to: 2, block: 7 }, Grant { to: 2, block: 3 }]
+  expect queue.share(known, limited(1, 1))
+    == [Grant { to: [2], block: 7 }, Grant { to: [2], block: 3 }]
   expect queue.share(known, limited(1, 1)).is_empty()
 }
 
@@ -84,7 +87,7 @@ test "no hop is overloaded, and nobody is left short unless a hop on its way is 
   grants = queue.share(at_routes(reported), allowances)
   for grant in grants {
     for hop in 0..7 {
-      if passed[grant.to][hop] { carried[hop] += 1 }
+      if grant.to.any(id => passed[id][hop]) { carried[hop] += 1 }
     }
   }
 
@@ -92,6 +95,6 @@ test "no hop is overloaded, and nobody is left short unless a hop on its way is 
 
   for id, (_, count) in asks {
     is_blocked = any hop in 0..7 { passed[id][hop] and carried[hop] == limits[hop] }
-    expect is_blocked or grants.count(grant => grant.to == id) == count
+    expect is_blocked or grants.count(grant => grant.to == [id]) == count
   }
 }

@@ -4,6 +4,7 @@ import tasks
 import server/rules
 import server/saved_state
 import ./allowance { Allowances, Grant, Hop, load }
+import ./build { delivers }
 import ./config { Config }
 import ./downloads { Queue }
 import ./link { Key, Received }
@@ -41,7 +42,7 @@ fn Dispatcher.next_round(
 
   @queue.drop_lapsed(now)
   @queue.share(known, allowances).map(grant => {
-    (@addresses.get(grant.to) else panic("whoever asked has an address"), grant)
+    (@addresses.get(grant.to[0]) else panic("whoever asked has an address"), grant)
   })
 }
 
@@ -107,19 +108,14 @@ fn Server.deliver_rounds(self) {
 }
 
 fn Server.send_round(self, round: [(net.Peer, Grant)]) {
-  // Each block that's sent uses up one grant, which is for that block and that controller.
+  // Each copy that's sent uses up one grant, which is for that block and those controllers.
   claim before Server.send(_, _, message) {
-    round.get(Server.send.calls.size) is some((_, grant))
-      and message is :block(block)
-      and block.id == grant.to
-      and block.number == grant.block
+    round.get(Server.send.calls.size) is some((_, grant)) and delivers(message, grant)
   }
 
   claim Server.send.calls.size == round.size
 
-  for (address, grant) in round {
-    @send(address, :block(@config.build.block_for(grant.to, grant.block)))
-  }
+  for (address, grant) in round { @send(address, @config.build.message_for(grant)) }
 }
 
 fn Server.handle_requests(self) {
