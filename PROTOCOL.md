@@ -63,6 +63,11 @@ seconds after their check-in.
 It's like kind 3, with a list of 2 to 255 u16 ids, ascending, in place of the one id. It counts once
 against the office, each controller that it names, and each relay that any of them counts as behind.
 
+A controller *can share* if it, and every relay that it counts as behind, is a sharer. Only those are
+ever named. A copy names controllers that want its block and last called from the same address and
+port, and is sent there once. A block for one controller alone goes as kind 3, so a sharer has to
+take both kinds.
+
 ## Status (kinds 4 and 5)
 These are between the `status` command and the server, and controllers needn't know them. Kind 4 has
 a u16, and asks for the controllers whose ids are above it. Kind 5 is the `Page` of src/status.stet,

@@ -5,8 +5,9 @@
 must only panic explicitly
 
 import ./allowance { Allowances, Grant, Hop, Round, is_full, load }
-import ./messages { ControllerId, Stamp }
+import ./messages { ControllerId, Recipients, Stamp, max_controllers, max_recipients }
 import ./routes { Controllers }
+import ./sharing { sharers_among }
 import ./wanted { Wanted, nothing }
 
 type Request { stamp: Stamp, wanted: Wanted, last_turn: Int }
@@ -67,8 +68,13 @@ pub fn Queue.drop_lapsed(edit self, now: MonotonicTime) {
 }
 
 // Shares out one round. Controllers take turns at one block each, until each has all that it asked
-// for or a hop on its way is full.
-pub fn Queue.share(edit self, known: Controllers, allowances: Allowances) -> List<Grant> {
+// for or a hop on its way is full. `addresses` has where each last called from.
+pub fn Queue.share<A: Equal + Plain>(
+  edit self,
+  known: Controllers,
+  allowances: Allowances,
+  addresses: Map<ControllerId, A>,
+) -> List<Grant> {
   claim every hop: Hop { load(known, result, hop) <= allowances.of_hop(hop) }
 
   // A block is granted only if it's owed, and is owed until it's granted.
@@ -83,6 +89,7 @@ pub fn Queue.share(edit self, known: Controllers, allowances: Allowances) -> Lis
 
   var line = @line(known)
   var round = Round(known, allowances, line)
+  sharers = sharers_among(line, known, addresses)
   while not line.is_empty() {
     invariant every due: Due {
       granted(round.grants, due) + owed(self, due) == owed(old self, due)
@@ -96,7 +103,7 @@ pub fn Queue.share(edit self, known: Controllers, allowances: Allowances) -> Lis
         served.has(each) or line[at..].has(each) or is_done(self, round, each)
       }
 
-      if @take_turn(id, edit round) { served.push(id) }
+      if @take_turn(id, sharers, edit round) { served.push(id) }
     }
 
     line = served
@@ -115,8 +122,14 @@ fn Queue.line(self, known: Controllers) -> List<ControllerId> {
     .sorted_by(id => (@requests[id].last_turn, -(known.get(id)?.report.route.size else 0)))
 }
 
-// Returns whether the controller got a block.
-fn Queue.take_turn(edit self, id: ControllerId, edit round: Round) -> Bool {
+// Returns whether the controller got a block. Those that join its copy keep their places in line.
+fn Queue.take_turn<A: Equal + Plain>(
+  edit self,
+  id: ControllerId,
+  sharers: [A?],
+  edit round: Round,
+) -> Bool {
+  require sharers.size == max_controllers + 1
   claim identical(round.known, (old round).known)
   claim identical(round.allowances, (old round).allowances)
   claim every due: Due {
@@ -129,14 +142,53 @@ fn Queue.take_turn(edit self, id: ControllerId, edit round: Round) -> Bool {
     if is_done(old self, old round, other) { is_done(self, round, other) }
   }
 
-  edit request = @requests.get(id) else panic("everyone in line has a request")
+  request = @requests.get(id) else panic("everyone in line has a request")
   block = request.wanted.next() else return false
   if not round.has_room(id) { return false }
-  round.add(Grant { to: [id], block })
-  request.wanted.remove(block)
+  grant = Grant { to: @recipients(id, block, sharers, round), block }
+  @settle(grant)
+  round.add(grant)
   @turns_taken += 1
-  request.last_turn = @turns_taken
+  @requests[id].last_turn = @turns_taken
   true
+}
+
+// Returns the controller whose turn it is, and those that join its copy. That copy isn't counted
+// yet, so the hops that it passes anyway still have room, and only the others can keep one out.
+fn Queue.recipients<A: Equal + Plain>(
+  self,
+  id: ControllerId,
+  block: u16,
+  sharers: [A?],
+  round: Round,
+) -> Recipients {
+  require sharers.size == max_controllers + 1
+
+  address = sharers[id] else return [id]
+  var ids = List<ControllerId>(), places = max_recipients - 1
+  for other in 1..=max_controllers {
+    if other == id {
+      ids.push(id)
+    } else if places > 0
+        and sharers[other] == address
+        and @wants(other, block)
+        and round.has_room(other) {
+      ids.push(other)
+      places -= 1
+    }
+  }
+
+  ids
+}
+
+fn Queue.wants(self, id: ControllerId, block: u16) -> Bool {
+  @requests.get(id) is some(request) and request.wanted.has(block)
+}
+
+fn Queue.settle(edit self, grant: Grant) {
+  for id in grant.to {
+    if edit @requests.get(id) is some(request) { request.wanted.remove(grant.block) }
+  }
 }
 
 // ## The terms of the claims

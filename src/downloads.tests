@@ -13,15 +13,20 @@ fn recipients(grants: [Grant]) -> List<ControllerId> {
   grants.flat_map(grant => grant.to.map(id => id))
 }
 
+// A round in which nobody has an address in common.
+fn Queue.share_alone(edit self, known: Controllers, allowances: Allowances) -> List<Grant> {
+  @share(known, allowances, Map.of(known.keys(), id => (id, id)))
+}
+
 test "controllers behind one hop take turns from round to round, the farthest first" {
   known = at_routes([(1, []), (2, [1]), (3, [1, 2])])
   var queue = Queue()
   for id in 1..=3 { queue.ask(id, first, blocks(9)) }
 
-  expect recipients(queue.share(known, limited(1, 4))) == [3, 2, 1, 3]
+  expect recipients(queue.share_alone(known, limited(1, 4))) == [3, 2, 1, 3]
 
   queue.ask(3, second, blocks(9))
-  expect recipients(queue.share(known, limited(1, 4))) == [2, 1, 3, 2]
+  expect recipients(queue.share_alone(known, limited(1, 4))) == [2, 1, 3, 2]
 }
 
 test "what one controller can't use goes to the others" {
@@ -29,7 +34,8 @@ test "what one controller can't use goes to the others" {
   queue.ask(2, first, blocks(9))
   queue.ask(3, first, blocks(9))
   allowances = Allowances { usual: 6, exceptions: Map.of_pairs([(2, 1)]) }
-  expect recipients(queue.share(at_routes([(2, [1]), (3, [1])]), allowances)) == [2, 3, 3, 3, 3, 3]
+  expect recipients(queue.share_alone(at_routes([(2, [1]), (3, [1])]), allowances))
+    == [2, 3, 3, 3, 3, 3]
 }
 
 test "only the latest request counts, and each of its blocks is granted once" {
@@ -37,9 +43,9 @@ test "only the latest request counts, and each of its blocks is granted once" {
   var queue = Queue()
   queue.ask(2, second, :listed([7, 3]))
   queue.ask(2, first, blocks(9))
-  expect queue.share(known, limited(1, 1))
+  expect queue.share_alone(known, limited(1, 1))
     == [Grant { to: [2], block: 7 }, Grant { to: [2], block: 3 }]
-  expect queue.share(known, limited(1, 1)).is_empty()
+  expect queue.share_alone(known, limited(1, 1)).is_empty()
 }
 
 test "a controller whose request is dropped has to ask again" {
@@ -48,10 +54,10 @@ test "a controller whose request is dropped has to ask again" {
   queue.ask(3, first, blocks(2))
   queue.ask(4, first, blocks(2))
   queue.drop_requests(Set.of([2, 3]))
-  expect recipients(queue.share(known, limited(5, 1))) == [4, 4]
+  expect recipients(queue.share_alone(known, limited(5, 1))) == [4, 4]
 
   queue.ask(3, second, blocks(2))
-  expect recipients(queue.share(known, limited(5, 1))) == [3]
+  expect recipients(queue.share_alone(known, limited(5, 1))) == [3]
 }
 
 type Few = Int where 1 <= it <= 6
@@ -84,7 +90,7 @@ test "no hop is overloaded, and nobody is left short unless a hop on its way is 
   }
 
   var carried = [0; 7]
-  grants = queue.share(at_routes(reported), allowances)
+  grants = queue.share_alone(at_routes(reported), allowances)
   for grant in grants {
     for hop in 0..7 {
       if grant.to.any(id => passed[id][hop]) { carried[hop] += 1 }

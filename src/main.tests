@@ -353,6 +353,107 @@ test "a list of blocks doesn't lapse" {
   })
 }
 
+// ## Shared blocks
+
+// A block's number, and those that it names.
+type Sent = (u16, List<ControllerId>)
+
+const gateway = 0
+
+// They call from one address, before the same round, and are all offered the release.
+fn call_together(sequence: u32, reports: [(ControllerId, Report)]) {
+  for (id, report) in reports {
+    expect check_in(id, sequence, report, address: gateway) is some(:download(_))
+  }
+}
+
+// Listens until a second and a half brings nothing, and checks each block's bytes.
+fn next_rounds(address: Int = gateway) -> List<List<Sent>> {
+  var rounds = List<List<Sent>>(), last_at = 0
+  while exchange(address, [], 1.5s) is some(message) {
+    (ids, version, number, bytes): (List<ControllerId>, u32, u16, List<u8>) = match message {
+      :block(block) => ([block.id], block.version, block.number, block.bytes)
+      :shared_block(block) => (block.ids, block.version, block.number, block.bytes)
+      else => panic("only blocks are expected")
+    }
+
+    expect version == 2 and bytes == List.filled_by(512, i => u8((Int(number) * 512 + i) % 251))
+    if rounds.is_empty() or checkpoint().at - last_at > 500 { rounds.push([]) }
+    last_at = checkpoint().at
+    rounds[rounds.size - 1].push((number, ids))
+  }
+
+  rounds
+}
+
+// Each block from `first` to `last`, for these controllers.
+fn copies(first: u16, last: u16, ids: [ControllerId]) -> List<Sent> {
+  List.filled_by(last - first + 1, i => (first + u16(i), copy ids))
+}
+
+fn trunk_allows(count: Int) -> Text { `[{"id": 1, "allowance": ` + "{count}" + "}]" }
+
+test "one copy of each block serves a relay and those behind it" {
+  with_blocks(10, trunk_allows(4), offered => {
+    all = sharer(offered, [(0, 10)])
+    call_together(1, [(1, Report { ..all, route: [] }), (2, all), (3, all)])
+    everyone: [ControllerId] = [1, 2, 3]
+    expect next_rounds() == [copies(0, 3, everyone), copies(4, 7, everyone), copies(8, 9, everyone)]
+  })
+}
+
+test "old firmware gets its own copies, and takes turns with the sharers" {
+  with_blocks(10, trunk_allows(6), offered => {
+    all = sharer(offered, [(0, 10)])
+    download = Download { digest: offered.digest, blocks_held: 0, wanted: all_blocks[..10] }
+    plain = Report { ..via([1]), image: :partial(download) }
+    call_together(1, [(1, sharer(offered, [], [])), (2, all), (3, all), (4, plain)])
+    expect next_rounds()[0].sorted() == (copies(0, 3, [2, 3]) + copies(0, 1, [4])).sorted()
+  })
+}
+
+test "nothing is shared through old firmware, and a sharer is remembered through a start" {
+  with_blocks(10, trunk_allows(4), offered => {
+    all = sharer(offered, [(0, 10)])
+    call_together(1, [(1, old_report), (2, all), (3, all)])
+    expect next_rounds()[0].sorted() == (copies(0, 1, [2]) + copies(0, 1, [3])).sorted()
+
+    call_together(2, [(1, sharer(offered, [], []))])
+    power_loss()
+    start([])
+    rest = sharer(offered, [(2, 8)])
+    call_together(2, [(2, rest), (3, rest)])
+    expect next_rounds()[0] == copies(2, 5, [2, 3])
+  })
+}
+
+test "a slow controller joins only as it has room, and holds nobody back" {
+  with_blocks(10, `[{"id": 3, "allowance": 1}]`, offered => {
+    all = sharer(offered, [(0, 10)])
+    call_together(1, [(1, sharer(offered, [], [])), (2, all), (3, all)])
+    rounds = next_rounds()
+    expect rounds[0] == copies(0, 0, [2, 3]) + copies(1, 9, [2])
+    expect rounds[1..] == copies(1, 9, [3]).chunks(1).map(round => copy round)
+  })
+}
+
+test "a late starter picks up what another is getting, and catches up on its own turns" {
+  with_blocks(10, trunk_allows(2), offered => {
+    call_together(1, [
+      (1, sharer(offered, [], [])),
+      (2, sharer(offered, [(6, 4)])),
+      (3, sharer(offered, [(0, 10)])),
+    ])
+    expect next_rounds().map(round => round.sorted()) == [
+      [(0, [3]), (6, [2, 3])],
+      [(1, [3]), (7, [2, 3])],
+      [(2, [3]), (8, [2, 3])],
+      [(3, [3]), (9, [2, 3])],
+      [(4, [3]), (5, [3])],
+    ]
+  })
+}
+
 // ## Relays that move
 
 const narrow_hop = `[{"id": 4, "allowance": 2}]`

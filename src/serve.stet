@@ -41,7 +41,7 @@ fn Dispatcher.next_round(
   }
 
   @queue.drop_lapsed(now)
-  @queue.share(known, allowances).map(grant => {
+  @queue.share(known, allowances, @addresses).map(grant => {
     (@addresses.get(grant.to[0]) else panic("whoever asked has an address"), grant)
   })
 }

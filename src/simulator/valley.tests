@@ -78,7 +78,11 @@ fn roll_out(setups: [Setup], seed: u64) -> Bool {
     for check_in in valley.advance(now) { radio.send(:check_in(check_in), now) }
 
     if radio.rng.below(40) == 0 { office.queue = Queue() }  // The server is restarted.
-    for grant in office.queue.share(office.state.known(), Allowances { usual: 2 }) {
+    for grant in office.queue.share(
+      office.state.known(),
+      Allowances { usual: 2 },
+      Map<ControllerId, Int>(),
+    ) {
       var block = offered.block_for(grant.to[0], grant.block)
       if radio.rng.below(20) == 0 { block.bytes = [0] }
       radio.send(:block(block), now)
