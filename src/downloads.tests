@@ -1,3 +1,4 @@
+import bitset { BitSet }
 import ./helpers { at_routes }
 
 const first = Stamp { boot: 1, sequence: 1 }
@@ -102,5 +103,138 @@ test "no hop is overloaded, and nobody is left short unless a hop on its way is 
   for id, (_, count) in asks {
     is_blocked = any hop in 0..7 { passed[id][hop] and carried[hop] == limits[hop] }
     expect is_blocked or grants.count(grant => grant.to == [id]) == count
+  }
+}
+
+// ## Shared blocks
+
+test "a copy names the one whose turn it is, and the lowest 254 of the others" {
+  // 300 is the farthest, so it goes first.
+  var known = at_routes(List.filled_by(299, i => (i + 1, [])) + [(300, [1])]), queue = Queue()
+  for id, edit controller in known {
+    controller.report.shares = true
+    queue.ask(id, first, :runs(BitSet.of([0]), Clock.monotonic()))
+  }
+
+  grants = queue.share(known, limited(1, 9), Map.of(known.keys(), id => (id, 0)))
+  expect grants.map(grant => grant.to.map(id => Int(id)))
+    == [List.filled_by(254, i => i + 1) + [300], List.filled_by(45, i => i + 255)]
+}
+
+// What the model knows of a controller. It's written from the rules, and uses none of the code.
+type Modeled {
+  route: List<Int>,
+  shares: Bool,
+  address: Int,
+  wanted: List<u16>,
+  asked_at: Duration,
+  last_turn: Int,
+}
+
+type Model { controllers: Map<Int, Modeled> = Map(), turns: Int = 0, now: Duration = 0s }
+
+// The controller, and every relay that some chain of routes puts ahead of it.
+fn Model.way(self, id: Int) -> Set<Int> {
+  var way = Set.of([id])
+  for _ in 0..6 {
+    for hop in way.keys() {
+      if @controllers.get(hop) is some(relay) { way.extend(relay.route) }
+    }
+  }
+
+  way
+}
+
+fn Model.can_share(self, id: Int) -> Bool {
+  @way(id).all(hop => @controllers.get(hop) is some(each) and each.shares)
+}
+
+// `room` has each hop's allowance, the office's first.
+fn Model.round(edit self, take room: List<Int>) -> List<(u16, List<Int>)> {
+  for _, edit each in @controllers {
+    if each.shares and @now - each.asked_at >= 60s { each.wanted = [] }
+  }
+
+  var copies = List<(u16, List<Int>)>()
+  line =
+    @controllers.keys().sorted_by(id => (@controllers[id].last_turn, -@controllers[id].route.size))
+  for _ in 0..8 {
+    for id in line {
+      block = @controllers[id].wanted.first() else continue
+      var way = @way(id), named: List<Int> = [id]
+      way.add(0)
+      if way.any(hop => room[hop] == 0) { continue }
+      for hop in way { room[hop] -= 1 }
+
+      for other in @controllers.keys().sorted() {
+        added = @way(other).difference(way)
+        joins = other != id
+          and @can_share(id)
+          and @can_share(other)
+          and @controllers[other].wanted.has(block)
+          and @controllers[other].address == @controllers[id].address
+          and added.all(hop => room[hop] > 0)
+        if not joins { continue }
+        for hop in added { room[hop] -= 1 }
+
+        way.add_all(added)
+        named.push(other)
+      }
+
+      for each in named { @controllers[each].wanted.retain(number => number != block) }
+
+      @turns += 1
+      @controllers[id].last_turn = @turns
+      copies.push((block, named.sorted()))
+    }
+  }
+
+  copies
+}
+
+// Most controllers are sharers at one address, with short routes, so that copies are often shared.
+type Oddity = Int where 0 <= it <= 7
+data Call { id: Few, relay: Few?, wanted: [Bool; 8], oddity: Oddity }
+data Spell { calls: [Call; 4], is_long: Bool }
+
+test "rounds agree with a plain model, in groves that mix old firmware and new" (
+  spells: [Spell; 8],
+  limits: [Few; 7],
+) {
+  var queue = Queue(), model = Model {}, allowances = Allowances { usual: 1 }
+  for hop, limit in limits { allowances.exceptions[hop] = limit }
+
+  var known = Controllers(), addresses = Map<ControllerId, Int>(), stamp = first
+  started = Clock.monotonic()
+  for spell in spells {
+    for Call { id, relay, wanted, oddity } in spell.calls {
+      route: messages.Route = if relay is some(hop) and hop != id { [hop] } else { [] }
+      shares = oddity != 7
+      address = Int(oddity == 6)
+      lacking = List.filled_by(8, i => u16(i)).filter(number => not wanted[number])
+      numbers = if shares { lacking } else { lacking.reversed() }
+
+      known[id] = at_routes([(id, route)])[id]
+      known[id].report.shares = shares
+      addresses[id] = address
+      stamp.sequence += 1
+      in_runs: Wanted = :runs(BitSet.of(numbers.map(number => number)), started + model.now)
+      queue.ask(id, stamp, if shares { in_runs } else { :listed(numbers) })
+
+      model.controllers[id] = Modeled {
+        route: route.map(hop => hop),
+        shares,
+        address,
+        wanted: numbers,
+        asked_at: model.now,
+        last_turn: model.controllers.get(id)?.last_turn else 0,
+      }
+    }
+
+    model.now += if spell.is_long { 30s } else { 1s }
+    queue.drop_lapsed(started + model.now)
+    grants = queue.share(known, allowances, addresses)
+    expect grants.map(grant => (grant.block, grant.to.map(id => Int(id))))
+      == model.round(limits.map(limit => Int(limit)))
   }
 }

@@ -454,6 +454,45 @@ test "a late starter picks up what another is getting, and catches up on its own
   })
 }
 
+test "sharing stops as soon as a saved check-in puts old firmware, or a stranger, on the way" {
+  with_blocks(10, offered => {
+    all = sharer(offered, [(0, 10)], [1, 5])
+    call_together(1, [(1, sharer(offered, [], [])), (5, sharer(offered, [])), (2, all), (3, all)])
+
+    // Either 5 is back on old firmware, or another's route shows that it has moved behind 9.
+    call_together(2, [each((5, via([1])), (4, sharer(offered, [], [1, 9, 5])))])
+    expect next_rounds().map(round => round.sorted())
+      == [(copies(0, 9, [2]) + copies(0, 9, [3])).sorted()]
+  })
+}
+
+test "once a relay has moved, those behind it join no copy until they call in again" {
+  with_blocks(10, offered => {
+    call_together(1, [
+      (1, sharer(offered, [], [])),
+      (2, sharer(offered, [(0, 10)])),
+      (3, sharer(offered, [(0, 10)], [])),
+      (4, sharer(offered, [], [])),
+    ])
+
+    call_together(2, [(1, sharer(offered, [], [4]))])
+    expect next_rounds() == [copies(0, 9, [3])]
+  })
+}
+
+test "when two check-ins race from different addresses, the later one says who shares" {
+  with_blocks(10, offered => {
+    all = sharer(offered, [(0, 10)], [])
+    call_together(1, [(2, all)])
+    answers = simulate(only: [], () => {
+      tasks.map_index(2, address => check_in(3, u32(2 - address), all, address: address))
+    })
+
+    expect answers[gateway] == :download(offered)
+    expect next_rounds() == [copies(0, 9, [2, 3])] and next_rounds(address: 1).is_empty()
+  })
+}
+
 // ## Relays that move
 
 const narrow_hop = `[{"id": 4, "allowance": 2}]`
