@@ -417,6 +417,7 @@ test "nothing is shared through old firmware, and a sharer is remembered through
     all = sharer(offered, [(0, 10)])
     call_together(1, [(1, old_report), (2, all), (3, all)])
     expect next_rounds()[0].sorted() == (copies(0, 1, [2]) + copies(0, 1, [3])).sorted()
+    expect report().contains("2 on version 1 has 0 of 10 blocks, unshared because of 1\n")
 
     call_together(2, [(1, sharer(offered, [], []))])
     power_loss()
@@ -424,6 +425,8 @@ test "nothing is shared through old firmware, and a sharer is remembered through
     rest = sharer(offered, [(2, 8)])
     call_together(2, [(2, rest), (3, rest)])
     expect next_rounds()[0] == copies(2, 5, [2, 3])
+    expect report().contains("2 on version 1 has 0 of 10 blocks\n")
+      and not report().contains("unshared")
   })
 }
 

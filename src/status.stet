@@ -4,6 +4,7 @@ import ./grove { Grove, Hold, Progress }
 import ./messages { ControllerId, Release, max_controllers }
 import ./pauses { Pause, Reason }
 import ./routes { way_to }
+import ./sharing { lowest_non_sharer }
 
 // A branch is named after its first controller, the one that reaches the office directly.
 pub data Standing {
@@ -13,6 +14,7 @@ pub data Standing {
   progress: Progress,
   hold: Hold?,
   dead_relay: DeadRelay? = none,
+  unshared_by: ControllerId? = none,  // the relay that keeps a downloading sharer from sharing
 }
 
 // The silent relay at which a controller's own silence begins.
@@ -51,6 +53,7 @@ fn standing_of(grove: Grove, id: ControllerId) -> Standing? {
   controller = try grove.controllers.get(id)
   report = controller.report
   progress = grove.progress(id)
+  would_share = report.shares and progress is :downloading(_)
   Standing {
     branch: report.route.first() else id,
     relays: way_to(grove.controllers, id).size - 1,
@@ -58,6 +61,7 @@ fn standing_of(grove: Grove, id: ControllerId) -> Standing? {
     progress,
     hold: if progress is :updated | :restarting { none } else { grove.hold_on(id) },
     dead_relay: if progress is :silent(_) { dead_relay_of(grove, id) } else { none },
+    unshared_by: if would_share { lowest_non_sharer(grove.controllers, id) } else { none },
   }
 }
 
@@ -141,8 +145,9 @@ fn end_of_wait(first: Hold, everyone: [Member]) -> Hold {
 }
 
 fn describe_member(release: Release, member: Member) -> Text {
-  Standing { version, progress, hold, .. } = member.standing
-  text = "{"{member.id}".pad_start(6)} on version {version} {describe(release, progress)}"
+  Standing { version, progress, hold, unshared_by, .. } = member.standing
+  var text = "{"{member.id}".pad_start(6)} on version {version} {describe(release, progress)}"
+  if unshared_by is some(relay) { text.add(", unshared because of {relay}") }
   if hold is some(Hold { by, .. }) { "{text}, and restarts after {by}" } else { text }
 }
 

@@ -88,6 +88,37 @@ test "the report follows a relay's move, though the one behind it still gives th
     """
 }
 
+test "a downloading sharer that can't share has the lowest relay in its way on its own line" {
+  partial = Download { digest: release.digest, blocks_held: 4, wanted: [] }
+  sharer = Report { ..verified, image: :partial(partial), shares: true }
+  found = grove_of([
+    heard(updated, [2]),
+    heard(Report { ..sharer, shares: false }),
+    heard(sharer, [2, 1]),
+    heard(Report { ..verified, shares: true }, [2, 1, 3]),
+    heard(sharer),
+    heard(Report { ..sharer, image: :empty }, [5, 9]),  // 9 was retired, and has no record.
+    heard(sharer, [6]),                                 // It's behind 9 only by way of 6's route.
+  ])
+
+  expect report_on(found) == """
+    Version 2: 1 of 7 controllers updated
+
+    Branch 2: held up by 4, which has verified its image
+         4 on version 1 has verified its image
+         3 on version 1 has 4 of 10 blocks, unshared because of 1, and restarts after 4
+         1 on version 2 is up to date
+         2 on version 1 has 4 of 10 blocks, and restarts after 4
+
+    Branch 5: held up by 7, which has 4 of 10 blocks
+         6 on version 1 has 0 of 10 blocks, unshared because of 9, and restarts after 7
+         5 on version 1 has 4 of 10 blocks, and restarts after 6
+
+    Branch 6: held up by 7, which has 4 of 10 blocks
+         7 on version 1 has 4 of 10 blocks, unshared because of 9
+    """
+}
+
 test "a dead relay is blamed, and not the controllers that it has cut off" {
   found = grove_of([
     heard(verified),

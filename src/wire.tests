@@ -153,6 +153,7 @@ test "the largest page fits in a datagram with its seal" {
     progress: each(:watering(Moment.from_seconds(9_999_999_999) + 1us), :downloading(65535)),
     hold: grove.Hold { by: 1000, cause: :too_old },
     dead_relay: status.DeadRelay { id: 1000, since: Moment.from_seconds(9_999_999_999) + 1us },
+    unshared_by: 1000,
   }
 
   firmware = Firmware { version: u32.max_value(), oldest_relayed: u32.max_value() }
