@@ -4,6 +4,7 @@ import sha256
 import ./allowance { Grant }
 import ./messages {
   Block, ControllerId, Firmware, ImageSize, Message, Release, Report, Run, SharedBlock, block_size,
+  covers,
 }
 import ./wanted { Wanted, nothing }
 
@@ -41,7 +42,7 @@ fn blocks_in(runs: [Run], block_count: Int) -> BitSet {
 
   var blocks = BitSet(), reached = 0
   for run in runs.sorted_by(run => run.first) {
-    end = min(Int(run.first) + run.count, block_count)
+    end = min(run.end(), block_count)
     for number in max(run.first, reached)..end { blocks.add(number) }
 
     reached = max(reached, end)
@@ -55,10 +56,6 @@ spec fn asks_for(report: Report, release: Release, number: u16) -> Bool {
     and download.digest == release.digest
     and (if report.shares { covers(download.runs, number) } else { download.wanted.has(number) })
     and Int(number) * 512 < release.size
-}
-
-spec fn covers(runs: [Run], number: Int) -> Bool {
-  any run in runs { run.first <= number < Int(run.first) + run.count }
 }
 
 // A block for one controller alone goes as a plain one, which any firmware can take.

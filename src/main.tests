@@ -1144,6 +1144,26 @@ test "a branch is updated from its far end, through lost datagrams and power cut
   })
 }
 
+test "24 sharers that come on a second apart download through one trunk in two minutes" {
+  with_blocks(1000, _ => {
+    restart_with(config_text().replace(": 50,", ": 40,").replace(": 30,", ": 40,"))
+    var controllers: List<Text> = [`{"id": 1, "shares": true}`]
+    for id in 2..=24 {
+      controllers.push(
+        `{"id": ID, "route": [1], "shares": true, "power_cuts": [{"starts_at": 0, "lasts": LATE}]}`
+          .replace("ID", "{id}")
+          .replace("LATE", "{id - 1}")
+      )
+    }
+
+    simulator = start_simulator("[{controllers.join(", ")}]", "--loss 5")
+    wait(120s)
+    finished = simulator.stdout().lines().filter(line => line.contains("has its whole image"))
+    expect Set.of(finished.map(line => line.words().get(2))).size == 24
+    expect simulator.wait_for_exit(1m) == 0
+  })
+}
+
 test "the simulator refuses a valley that makes no sense" {
   (controllers, complaint) = each(
     (`[{"id": 1}, {"id": 1}]`, "twice"),

@@ -34,7 +34,13 @@ pub type WantedBlocks = List<u16> where it.size <= max_wanted_blocks
 // Blocks in a row. It may go past the end of the image, and past the highest u16.
 pub data Run { first: u16, count: u16 } where count >= 1
 
+pub fn Run.end(self) -> Int { Int(@first) + @count }
+
 pub type Runs = List<Run> where it.size <= max_runs
+
+pub spec fn covers(runs: [Run], number: Int) -> Bool {
+  any run in runs { run.first <= number < Int(run.first) + run.count }
+}
 
 // `digest` names the image, as the server offered it. A sharer asks by `runs`, and any other
 // controller by `wanted`.

@@ -1,6 +1,6 @@
 // A simulated controller: the other end of PROTOCOL.md. Times count from the simulation's start.
 import ../messages {
-  Answer, Block, CheckIn, ControllerId, Firmware, Image, Report, Route, Stamp, Watering,
+  Answer, Block, CheckIn, ControllerId, Download, Firmware, Image, Report, Route, Stamp, Watering,
   max_waterings,
 }
 import ./flash { Flash }
@@ -25,6 +25,7 @@ pub data Setup {
   restart_seconds: u16 = 3,
   waterings: List<Period> = [],
   power_cuts: List<Period> = [],
+  shares: Bool = false,  // on both its old firmware and its new
 }
   where not route.has(id), "a controller can't be on its own route",
     oldest_relayed <= version, "oldest_relayed can't be above version"
@@ -64,17 +65,27 @@ pub fn Device.advance(edit self, now: Duration) -> CheckIn? {
   @stamp.sequence += 1
   @called_at = now
   @next_call = now + call_interval
-  image: Image = @flash?.image() else :empty
-  @awaited = if image is :partial(download) { Set.of(download.wanted) } else { Set() }
+  image: Image = @flash?.image(@setup.shares) else :empty
+  @awaited = if image is :partial(download) { blocks_asked_for(download) } else { Set() }
   report = Report {
     firmware: @firmware,
     restart_seconds: @setup.restart_seconds,
     route: @setup.route,
     waterings: @next_waterings(now),
     image,
+    shares: @setup.shares,
   }
 
   CheckIn { id: @setup.id, stamp: @stamp, report }
+}
+
+fn blocks_asked_for(download: Download) -> Set<u16> {
+  var blocks = Set.of(download.wanted)
+  for run in download.runs {
+    for number in run.first..run.first + run.count { blocks.add(number) }
+  }
+
+  blocks
 }
 
 // Each is rounded outward to whole seconds.

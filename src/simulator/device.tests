@@ -1,5 +1,5 @@
 import ../build { Build }
-import ../messages { Advice }
+import ../messages { Advice, Run }
 
 const image_bytes: List<u8> = List.filled_by(1200, i => u8(i % 251))
 
@@ -28,6 +28,32 @@ test "after a power cut, it asks only for the blocks that it lacks" {
   check_in = device.call(11s)
   expect check_in.stamp == Stamp { boot: 2, sequence: 1 }
   expect check_in.report.image is :partial(download) and download.wanted == [0, 2]
+}
+
+test "a sharer asks for all that it lacks, and calls again once that has come" {
+  var device = downloading([1], Setup { id: 1, shares: true })
+  report = device.call(1s).report
+  expect report.shares
+    and report.image is :partial(download)
+    and download.runs == [Run { first: 0, count: 1 }, Run { first: 2, count: 1 }]
+
+  device.take_block(three_blocks().block_for(1, 2), 2s)
+  expect device.advance(2s) is none
+  device.take_block(three_blocks().block_for(1, 0), 2s)
+  expect device.call(2s).report.image is :whole(_)
+}
+
+test "a sharer asks for the lowest 128 runs of what it lacks, each whole" {
+  release = messages.Release { ..three_blocks().release, size: messages.max_image_size }
+  var flash = Flash(release)
+  expect flash.image(shares: true) is :partial(all) and all.runs == [Run { first: 0, count: 32768 }]
+
+  for number in 0..600 by 3 {
+    flash.store(Block { id: 1, version: 2, number: u16(number), bytes: [0] })
+  }
+
+  expect flash.image(shares: true) is :partial(download)
+    and download.runs == List.filled_by(128, i => Run { first: u16(3 * i + 1), count: 2 })
 }
 
 test "a damaged image is downloaded again, and a sound one is kept" {

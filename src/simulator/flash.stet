@@ -1,6 +1,8 @@
 // A simulated controller's spare flash, which keeps its blocks through a restart or a power cut.
 import sha256
-import ../messages { Block, Digest, Download, Image, Release, max_wanted_blocks }
+import ../messages {
+  Block, Digest, Download, Image, Release, Run, Runs, covers, max_runs, max_wanted_blocks,
+}
 
 pub type Flash {
   pub readonly release: Release,
@@ -23,25 +25,63 @@ pub fn Flash.store(edit self, block: Block) {
   @digest = hash.digest()
 }
 
-pub fn Flash.image(self) -> Image {
+pub fn Flash.image(self, shares: Bool) -> Image {
   // A download goes on from the blocks that it has: it asks for none that it holds, and for as many
   // of the others as a check-in can list.
   claim if result is :partial(download) {
     every number in download.wanted { not @blocks.has(number) }
   }
 
-  claim if result is :partial(download) {
+  claim if result is :partial(download) { lacks_all(self, download.runs) }
+  claim if result is :partial(download) and shares { asks_for_the_rest(self, download.runs) }
+  claim if result is :partial(download) and not shares {
     download.wanted.size == 128 or every number in 0..@release.block_count() {
       @blocks.has(u16(number)) or download.wanted.has(u16(number))
     }
   }
 
   if @digest is some(computed) { return :whole(computed) }
+  digest = @release.digest
+  blocks_held = u16(@blocks.size)
+  if shares {
+    return :partial(Download { digest, blocks_held, wanted: [], runs: @lowest_gaps() })
+  }
+
   var wanted = List<u16>()
   for number in 0..u16(@release.block_count()) {
     if wanted.size == max_wanted_blocks { break }
     if not @blocks.has(number) { wanted.push(number) }
   }
 
-  :partial(Download { digest: @release.digest, blocks_held: u16(@blocks.size), wanted })
+  :partial(Download { digest, blocks_held, wanted })
+}
+
+fn Flash.lowest_gaps(self) -> Runs {
+  claim lacks_all(self, result) and asks_for_the_rest(self, result)
+
+  var runs = List<Run>()
+  for number in 0..u16(@release.block_count()) {
+    if @blocks.has(number) { continue }
+    if edit runs.last() is some(run) and run.end() == number {
+      run.count += 1
+    } else if runs.size < max_runs {
+      runs.push(Run { first: number, count: 1 })
+    } else {
+      break
+    }
+  }
+
+  runs
+}
+
+spec fn lacks_all(flash: Flash, runs: [Run]) -> Bool {
+  every number: u16 {
+    if covers(runs, number) { not flash.blocks.has(number) }
+  }
+}
+
+spec fn asks_for_the_rest(flash: Flash, runs: [Run]) -> Bool {
+  runs.size == 128 or every number in 0..flash.release.block_count() {
+    flash.blocks.has(u16(number)) or covers(runs, number)
+  }
 }

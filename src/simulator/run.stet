@@ -43,9 +43,7 @@ pub fn simulate_valley(setups: [Setup], socket: net.Socket, key: Key, loss: Perc
 
     listened = tasks.within(tick, () => {
       while key.receive(socket) is some(received) {
-        if Random.below(100) >= loss {
-          world.deliver(received.message, Clock.monotonic() - started)
-        }
+        world.deliver(received.message, Clock.monotonic() - started, () => Random.below(100) < loss)
       }
     })
 

@@ -1,6 +1,7 @@
 // Simulated controllers and the radio between them. A datagram gets through only if every relay on
-// its way is up, and can relay for the controller's version.
-import ../messages { CheckIn, ControllerId, Message }
+// its way is up, and can relay for the controller's version. A shared block also needs the
+// controller and all those relays to share.
+import ../messages { Block, CheckIn, ControllerId, Message, SharedBlock }
 import ./device { Device, Setup }
 
 pub type Valley { pub readonly devices: Map<ControllerId, Device> }
@@ -19,12 +20,29 @@ pub fn Valley.advance(edit self, now: Duration) -> List<CheckIn> {
   sent.filter(check_in => @is_reachable(check_in.id))
 }
 
-pub fn Valley.deliver(edit self, message: Message, now: Duration) {
+// `is_lost` is asked separately for each controller that the message would reach.
+pub fn Valley.deliver(edit self, message: Message, now: Duration, is_lost: fn() -> Bool) {
   match message {
-    :answer(answer) => if @is_reachable(answer.id) { @devices[answer.id].take_answer(answer, now) }
-    :block(block) => if @is_reachable(block.id) { @devices[block.id].take_block(block, now) }
-    :check_in(_) | :shared_block(_) | :status_request(_) | :status_page(_) => {}
+    :answer(answer) => if @is_reachable(answer.id) and not is_lost() {
+      @devices[answer.id].take_answer(answer, now)
+    }
+    :block(block) => if @is_reachable(block.id) and not is_lost() {
+      @devices[block.id].take_block(block, now)
+    }
+    :shared_block(SharedBlock { ids, version, number, bytes }) => {
+      for id in ids {
+        if @is_reachable(id) and @can_share(id) and not is_lost() {
+          @devices[id].take_block(Block { id, version, number, bytes: copy bytes }, now)
+        }
+      }
+    }
+    :check_in(_) | :status_request(_) | :status_page(_) => {}
   }
+}
+
+fn Valley.can_share(self, id: ControllerId) -> Bool {
+  setup = @devices[id].setup
+  setup.shares and setup.route.all(hop => @devices[hop].setup.shares)
 }
 
 fn Valley.is_reachable(self, id: ControllerId) -> Bool {

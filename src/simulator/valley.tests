@@ -2,7 +2,7 @@
 // datagrams. Harm is judged from what the controllers really do, and not from what the server
 // knows.
 import random
-import ../allowance { Allowances }
+import ../allowance { Allowances, Grant }
 import ../build { Build }
 import ../downloads { Queue }
 import ../messages { Answer, Firmware, Route }
@@ -27,6 +27,39 @@ test "a relay that's down, or too new, cuts off those behind it" {
 
 const image: List<u8> = List.filled_by(1100, i => u8(i % 251))
 const tick = 500ms
+
+test "a shared block reaches only those whose whole way shares, and is lost for each separately" {
+  var valley = Valley([
+    Setup { id: 1, shares: true, power_cuts: [Period { starts_at: 2, lasts: 9 }] },
+    Setup { id: 2, shares: true, route: [1] },
+    Setup { id: 3 },
+    Setup { id: 4, shares: true, route: [3] },
+    Setup { id: 5, shares: true },
+    Setup { id: 6, shares: true, route: [5] },
+    Setup { id: 7, shares: true, route: [5] },
+    Setup { id: 8, shares: true },
+  ])
+
+  offered = Build.of(Firmware { version: 2, oldest_relayed: 1 }, [7]) else panic("it isn't empty")
+  for CheckIn { id, stamp, .. } in valley.advance(1s) {
+    valley.deliver(
+      :answer(Answer { id, stamp, advice: :download(offered.release) }),
+      1s,
+      () => false,
+    )
+  }
+
+  _ = valley.advance(2s)
+
+  // The first draw is for 1, which is down. The second is for 5, which still passes the copy on.
+  var draws = 0
+  valley.deliver(offered.message_for(Grant { to: [1, 2, 3, 4, 5, 6, 7, 9], block: 0 }), 2s, () => {
+    draws += 1
+    draws == 2
+  })
+
+  expect valley.devices.keys().filter(id => valley.devices[id].flash?.digest is not none) == [6, 7]
+}
 
 type Office { build: Build, rollout: Rollout, state: State = State(), queue: Queue = Queue() }
 
@@ -67,25 +100,39 @@ fn expect_no_harm(valley: Valley, setup: Setup, now: Duration) {
   }
 }
 
+fn expect_no_old_firmware(setups: [Setup], named: [ControllerId]) {
+  for setup in setups {
+    if setup.shares { continue }
+    expect not named.has(setup.id)
+    expect not setups.any(other => named.has(other.id) and other.route.has(setup.id))
+  }
+}
+
+fn damage(edit message: Message) {
+  match edit message {
+    :block(block) => block.bytes = [0]
+    :shared_block(block) => block.bytes = [0]
+    else => panic("only blocks are damaged")
+  }
+}
+
 // Returns whether every controller was updated within nine minutes, before any counts as silent.
 fn roll_out(setups: [Setup], seed: u64) -> Bool {
   offered = Build.of(Firmware { version: 2, oldest_relayed: 2 }, image) else panic("it isn't empty")
   rollout = Rollout { release: offered.release, listed: setups.map(setup => setup.id) }
   var valley = Valley(setups), office = Office { build: offered, rollout }
   var radio = Radio { rng: random.new(seed) }
+  addresses = Map.of(setups, setup => (setup.id, 0))
   for step in 0..9 * 60 * 2 {
     now = tick * step
     for check_in in valley.advance(now) { radio.send(:check_in(check_in), now) }
 
     if radio.rng.below(40) == 0 { office.queue = Queue() }  // The server is restarted.
-    for grant in office.queue.share(
-      office.state.known(),
-      Allowances { usual: 2 },
-      Map<ControllerId, Int>(),
-    ) {
-      var block = offered.block_for(grant.to[0], grant.block)
-      if radio.rng.below(20) == 0 { block.bytes = [0] }
-      radio.send(:block(block), now)
+    for grant in office.queue.share(office.state.known(), Allowances { usual: 2 }, addresses) {
+      var message = offered.message_for(grant)
+      if message is :shared_block(block) { expect_no_old_firmware(setups, block.ids) }
+      if radio.rng.below(20) == 0 { damage(edit message) }
+      radio.send(message, now)
     }
 
     for message in radio.arrivals(now) {
@@ -103,9 +150,9 @@ fn roll_out(setups: [Setup], seed: u64) -> Bool {
 }
 
 fn deliver_and_watch(edit valley: Valley, message: Message, now: Duration, offered: Build) {
-  :answer(answer) = message else return valley.deliver(message, now)
+  :answer(answer) = message else return valley.deliver(message, now, () => false)
   before = copy valley.devices[answer.id]
-  valley.deliver(message, now)
+  valley.deliver(message, now, () => false)
   if valley.devices[answer.id].firmware == before.firmware { return }
   expect before.flash?.digest == offered.release.digest
   expect_no_harm(valley, before.setup, now)
@@ -119,6 +166,7 @@ data Sketch {
   restart_seconds: Brief,
   waterings: [(Brief, Brief); 2],
   power_cut: (Brief, Brief),
+  is_old: Bool,
 }
 
 fn period(times: (Brief, Brief)) -> Period { Period { starts_at: times.0, lasts: times.1 } }
@@ -140,6 +188,7 @@ test "any small valley is updated in the end, and nobody is harmed on the way" (
       restart_seconds: u16(sketch.restart_seconds / 3),
       waterings: sketch.waterings.map(period),
       power_cuts: [period(sketch.power_cut)],
+      shares: not sketch.is_old,
     })
   }
 
