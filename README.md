@@ -4,12 +4,13 @@ A UDP firmware server for irrigation controllers that reach the office through o
 
 Controllers call in with their routes, versions and watering times. The server shares each hop's
 allowance among the downloads that pass it, and approves restarts from the far end of each branch,
-so that no update cuts off a controller that's still waiting. Downloads resume after an outage at
-either end. One program has three commands: `serve`, `status`, and `simulate`, which plays a valley
-of controllers. PROTOCOL.md has the datagrams, and NOTES.md the rules.
+so that no update cuts off a controller that's still waiting. Where the firmware allows, one copy of
+a block serves all who want it. Downloads resume after an outage at either end. One program has
+three commands: `serve`, `status`, and `simulate`, which plays a valley of controllers. PROTOCOL.md
+has the datagrams, and NOTES.md the rules.
 
 ## Try it
-This updates six simulated controllers in about 35 seconds.
+This updates six simulated controllers in about 40 seconds.
 
     stet build
     export GROVE_KEY=$(head -c 24 /dev/urandom | base64)
@@ -21,17 +22,20 @@ This updates six simulated controllers in about 35 seconds.
 
 The report lists each branch in its order of restarts, and looks like this:
 
-    Version 2: 3 of 6 controllers updated
+    Version 2: 0 of 6 controllers updated
 
-    Branch 1: held up by 3, which has a watering that ends at 2027-01-09T08:37:19Z
-         3 on version 1 has a watering that ends at 2027-01-09T08:37:19Z
-         2 on version 1 has verified its image, and restarts after 3
-         4 on version 2 is up to date
-         1 on version 1 has verified its image, and restarts after 3
+    Branch 1: held up by 3, which has 43 of 59 blocks
+         3 on version 1 has 43 of 59 blocks
+         2 on version 1 has 47 of 59 blocks, and restarts after 3
+         4 on version 1 has 20 of 59 blocks
+         1 on version 1 has 48 of 59 blocks, and restarts after 3
 
-    Branch 5: updated
-         6 on version 2 is up to date
-         5 on version 2 is up to date
+    Branch 5: held up by 6, which has 35 of 59 blocks
+         6 on version 1 has 35 of 59 blocks, unshared because of 5
+         5 on version 1 has 17 of 59 blocks, and restarts after 6
+
+Each branch has 10 blocks a second. The four controllers of branch 1 share their copies, so they
+download as fast as the two of branch 5, where 5 has old firmware.
 
 The simulator ends once every controller is up to date. Stop the server with `kill %1`.
 
@@ -51,8 +55,25 @@ them.
 | `retired` | Optional. The ids of controllers that were taken out, and mustn't hold up a branch any more |
 
 In the simulator's file (see demo/valley.json), a controller has an `id`, and may have a `route` from
-the office outward, `version` (1), `oldest_relayed` (0), `restart_seconds` (3), `waterings` and
-`power_cuts`. Their times are in seconds from the start of the simulation.
+the office outward, `version` (1), `oldest_relayed` (0), `restart_seconds` (3), `shares` (false),
+`waterings` and `power_cuts`. Their times are in seconds from the start of the simulation. `shares`
+covers both its old firmware and its new. `--loss` is drawn separately for each controller that a
+shared block names.
+
+## Sharing
+Newer firmware calls in as a *sharer*, and can pass one copy of a block on to several controllers.
+A sharer *can share* if every relay that it's behind is a sharer too. Those that can share, want the
+same block and call from the same address get one copy, for up to 255 of them, which counts once
+against each hop. Everyone else gets copies of their own. There's nothing to set in the config.
+
+- "Unshared because of N" in the report gives the lowest id among a sharer's relays that aren't
+  sharers. That may be one that has never called in, or was retired.
+- A sharer can ask for the whole image at once. What's left of that lapses after 60 seconds without
+  a new check-in.
+- The server goes by the last check-in that it saved. If a relay falls back to old firmware, shared
+  blocks are sent its way until a check-in that says so is saved. Those behind it then ask again.
+- Data from before sharing opens, with no sharers in it. An earlier build can't read it afterward,
+  so take a backup first. `status` must be as new as the server.
 
 ## Pauses
 The server may have missed a move, so it approves no restart:
