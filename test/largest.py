@@ -1,32 +1,37 @@
 #!/usr/bin/env python3
 """Runs the built server at its limits, with a client that's written from PROTOCOL.md alone.
 
-There are 1,000 controllers, routes of 32 relays and an image of 16 MiB.
+There are 1,000 controllers, routes of 32 relays and an image of 16 MiB. They're updated once on old
+firmware, and then start a download as sharers.
 """
-import hashlib, hmac, json, os, socket, struct, subprocess, time
+import hashlib, hmac, json, os, shutil, socket, struct, subprocess, time
 
 PROGRAM, ADDRESS = os.environ["PROGRAM"], "127.0.0.1:" + os.environ["PORT"]
 KEY = os.environ["GROVE_KEY"] = "a key for the largest grove"
 WAIT, UP_TO_DATE, DOWNLOAD, RESTART = 0, 2, 3, 4
 TRUNK = list(range(1, 33))  # Every other controller is behind all of these.
-ALLOWANCE = 40
+ALLOWANCE, SHARED_ALLOWANCE = 40, 200
 
 image = os.urandom(16 << 20)
 digest = hashlib.sha256(image).digest()
 with open("image.bin", "wb") as file:
     file.write(image)
-with open("grove.json", "w") as file:
-    json.dump({
-        "release": {"image": "image.bin", "version": 2, "oldest_relayed": 2},
-        "office_allowance": 100_000,
-        "allowance": 100_000,
-        "controllers": [{"id": 1, "allowance": ALLOWANCE}] + [{"id": i} for i in range(2, 1001)],
-    }, file)
 
 radio = socket.socket(socket.AF_INET, socket.SOCK_DGRAM)
 radio.connect(("127.0.0.1", int(os.environ["PORT"])))
 radio.settimeout(20)
+radio.setsockopt(socket.SOL_SOCKET, socket.SO_RCVBUF, 4 << 20)  # A round comes in one burst.
 sequence = 0
+
+
+def write_config(trunk_allowance, other_allowance):
+    with open("grove.json", "w") as file:
+        json.dump({
+            "release": {"image": "image.bin", "version": 2, "oldest_relayed": 2},
+            "office_allowance": other_allowance,
+            "allowance": other_allowance,
+            "controllers": [{"id": 1, "allowance": trunk_allowance}] + [{"id": i} for i in range(2, 1001)],
+        }, file)
 
 
 def start_server():
@@ -50,16 +55,19 @@ def counted(layout, items):
     return bytes([len(items)]) + b"".join(struct.pack(layout, *item) for item in items)
 
 
-def check_in(controller, version=1, flash=b"\x02" + digest):
-    """Returns the advice's number and its fields."""
+def check_in(controller, version=1, flash=b"\x02" + digest, kind=1, blocks=None):
+    """Returns the advice's number and its fields. Any blocks that come first go in `blocks`."""
     global sequence
     sequence += 1
     sender = struct.pack(">HII", controller, 1, sequence)
     route = counted(">H", [(hop,) for hop in TRUNK[:controller - 1]])
     waterings = counted(">II", [(3600 * hour, 600) for hour in range(1, 9)])
-    body = b"\x01" + sender + struct.pack(">IIH", version, 1, 30) + route + waterings + flash
+    body = bytes([kind]) + sender + struct.pack(">IIH", version, 1, 30) + route + waterings + flash
     radio.send(body + seal(body))
     answer = receive()
+    while blocks is not None and answer[0] != 2:
+        blocks.append((time.monotonic(), answer))
+        answer = receive()
     assert answer[:11] == b"\x02" + sender
     return answer[11], answer[12:]
 
@@ -68,6 +76,26 @@ def status():
     return subprocess.check_output([PROGRAM, "status", "--server", ADDRESS], text=True)
 
 
+def named_by(datagram):
+    """Checks a block of either kind, and returns its number and the ids that it names."""
+    count, at = {3: (1, 1), 7: (datagram[1], 2)}[datagram[0]]
+    *ids, version, number, size = struct.unpack_from(f">{count}HIHH", datagram, at)
+    assert ids == sorted(set(ids)) and (count > 1) == (datagram[0] == 7)
+    assert (version, size) == (2, 512) and datagram[at + 2 * count + 8:] == image[number * 512:][:512]
+    return number, ids
+
+
+def rounds_in(blocks):
+    rounds, last_at = [], 0
+    for at, datagram in blocks:
+        if at - last_at > 0.5:
+            rounds.append([])
+        rounds[-1].append(named_by(datagram))
+        last_at = at
+    return rounds
+
+
+write_config(ALLOWANCE, 100_000)
 server = start_server()
 try:
     for controller in range(1, 1000):
@@ -104,5 +132,36 @@ try:
     assert status().startswith("Version 2: 1000 of 1000 controllers updated\n\nBranch 1: updated\n")
     server.terminate()
     assert server.wait(10) == 0
+
+    # Everyone asks for the whole image, in 128 runs that overlap.
+    shutil.rmtree("data")
+    write_config(SHARED_ALLOWANCE, SHARED_ALLOWANCE)
+    server = start_server()
+    runs = counted(">HH", [(first, 65535) for first in reversed(range(128))])
+    everything = b"\x01" + digest + struct.pack(">H", 0) + runs
+    blocks = []
+
+    def ask_promptly(controller):
+        asked_at = time.monotonic()
+        assert check_in(controller, flash=everything, kind=6, blocks=blocks)[0] == DOWNLOAD
+        assert time.monotonic() - asked_at < 1
+
+    for controller in range(1, 1001):
+        ask_promptly(controller)
+
+    # One keeps calling through five more rounds. The last may be cut short, and isn't counted.
+    until = time.monotonic() + 30
+    enough = len(blocks) + 5 * SHARED_ALLOWANCE
+    while len(blocks) <= enough:
+        assert time.monotonic() < until
+        ask_promptly(1000)
+        time.sleep(0.01)
+
+    rounds = rounds_in(blocks)[:-1]
+    assert len(rounds) >= 5 and all(len(copies) == SHARED_ALLOWANCE for copies in rounds)
+    assert max(len(ids) for _, ids in rounds[-1]) == 255
+    sent = [(number, each) for copies in rounds for number, ids in copies for each in ids if each < 1000]
+    assert len(sent) == len(set(sent))
+    assert "unshared" not in status()
 finally:
     server.kill()
