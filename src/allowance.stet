@@ -48,12 +48,14 @@ pub type Round {
   pub readonly known: Controllers,
   pub readonly allowances: Allowances,
   pub readonly grants: List<Grant> = [],
-  used: List<Int> = List.filled(max_controllers + 1, 0),
+  left: List<Int>,  // what each hop has left of its allowance
   hops: Map<ControllerId, List<Hop>>,
 }
-  claim @used.size == max_controllers + 1
+  claim @left.size == max_controllers + 1
   claim every to, hops in @hops { lists_hops(@known, to, hops) }
-  claim every hop: Hop { @used[hop] == load(@known, @grants, hop) }
+  claim every hop: Hop {
+    @left[hop] == @allowances.of_hop(hop) - load(@known, @grants, hop)
+  }
   // The copies that pass a hop never exceed its allowance.
   claim every hop: Hop { load(@known, @grants, hop) <= @allowances.of_hop(hop) }
 
@@ -65,7 +67,8 @@ pub fn Round.new(known: Controllers, allowances: Allowances, ids: [ControllerId]
   var hops = Map<ControllerId, List<Hop>>()
   for id in ids { hops[id] = hops_to(known, id) }
 
-  Round { known, allowances, hops }
+  left = List.filled_by(max_controllers + 1, hop => Int(allowances.of_hop(hop)))
+  Round { known, allowances, left, hops }
 }
 
 // Returns whether one more copy can go to a controller.
@@ -73,7 +76,7 @@ pub fn Round.has_room(self, to: ControllerId) -> Bool {
   claim result == not is_full(@known, @allowances, @grants, to)
 
   hops = @hops.get(to) else panic("the round was made for this controller")
-  hops.all(hop => @used[hop] < @allowances.of_hop(hop))
+  hops.all(hop => @left[hop] > 0)
 }
 
 pub fn Round.add(edit self, take grant: Grant) {
@@ -81,28 +84,28 @@ pub fn Round.add(edit self, take grant: Grant) {
   claim @grants == old @grants + [old grant]
   claim identical(@known, old @known) and identical(@allowances, old @allowances)
 
-  count_copy(edit @used, @hops, grant.to)
+  count_copy(edit @left, @hops, grant.to)
   @grants.push(grant)
 }
 
 // A hop counts the copy once, however many of its recipients are behind it.
 fn count_copy(
-  edit used: List<Int>,
+  edit left: List<Int>,
   hops: Map<ControllerId, List<Hop>>,
   recipients: [ControllerId],
 ) {
-  require used.size == max_controllers + 1
-  claim used.size == (old used).size
+  require left.size == max_controllers + 1
+  claim left.size == (old left).size
   claim every hop: Hop {
-    used[hop]
-      == (old used)[hop] + Int(any to in recipients { hops.get(to) is some(way) and way.has(hop) })
+    left[hop]
+      == (old left)[hop] - Int(any to in recipients { hops.get(to) is some(way) and way.has(hop) })
   }
 
   var is_counted = [false; max_controllers + 1]
   for to in recipients {
     way = hops.get(to) else panic("the round was made for this controller")
     for hop in way {
-      if not is_counted[hop] { used[hop] += 1 }
+      if not is_counted[hop] { left[hop] -= 1 }
       is_counted[hop] = true
     }
   }

@@ -41,9 +41,12 @@ fn Dispatcher.next_round(
   }
 
   @queue.drop_lapsed(now)
-  @queue.share(known, allowances, @addresses).map(grant => {
-    (@addresses.get(grant.to[0]) else panic("whoever asked has an address"), grant)
-  })
+  var round = List<(net.Peer, Grant)>()
+  for grant in take @queue.share(known, allowances, @addresses) {
+    round.push((@addresses.get(grant.to[0]) else panic("whoever asked has an address"), grant))
+  }
+
+  round
 }
 
 shared port Pausing = Pauses { note_saved, note_unsaved, in_force }

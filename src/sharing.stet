@@ -13,7 +13,11 @@ pub fn lowest_non_sharer(known: Controllers, id: ControllerId) -> ControllerId? 
     }
   }
 
-  way_to(known, id).keys().filter(hop => known.get(hop)?.report.shares != true).min()
+  way_to(known, id).keys().filter(hop => not called_as_sharer(known, hop)).min()
+}
+
+fn called_as_sharer(known: Controllers, id: ControllerId) -> Bool {
+  known.get(id)?.report.shares == true
 }
 
 // Returns a list that's indexed by id, with the address of each of `ids` that can share.
@@ -29,7 +33,10 @@ pub fn sharers_among<A: Equal + Plain>(
 
   var sharers = List<A?>.filled(max_controllers + 1, none)
   for id in ids {
-    if lowest_non_sharer(known, id) is none { sharers[id] = addresses.get(id) }
+    // Its own record is looked at first, so that old firmware costs no search of its relays.
+    if called_as_sharer(known, id) and lowest_non_sharer(known, id) is none {
+      sharers[id] = addresses.get(id)
+    }
   }
 
   sharers
