@@ -83,6 +83,9 @@ pub fn Round.add(edit self, take grant: Grant) {
   proved require every to in grant.to { not is_full(@known, @allowances, @grants, to) }
   claim @grants == old @grants + [old grant]
   claim identical(@known, old @known) and identical(@allowances, old @allowances)
+  claim every to: ControllerId {
+    if is_full(@known, @allowances, old @grants, to) { is_full(@known, @allowances, @grants, to) }
+  }
 
   count_copy(edit @left, @hops, grant.to)
   @grants.push(grant)
@@ -97,18 +100,32 @@ fn count_copy(
   require left.size == max_controllers + 1
   claim left.size == (old left).size
   claim every hop: Hop {
-    left[hop]
-      == (old left)[hop] - Int(any to in recipients { hops.get(to) is some(way) and way.has(hop) })
+    left[hop] == (old left)[hop] - Int(is_on_any_way(hops, recipients, hop))
   }
 
   var is_counted = [false; max_controllers + 1]
-  for to in recipients {
+  for at, to in recipients {
+    invariant every hop: Hop { left[hop] == (old left)[hop] - Int(is_counted[hop]) }
+    invariant every hop: Hop {
+      is_counted[hop] == is_on_any_way(hops, recipients[..at], hop)
+    }
+
     way = hops.get(to) else panic("the round was made for this controller")
-    for hop in way {
+    spec counted_before = is_counted
+    for step, hop in way {
+      invariant every each: Hop { left[each] == (old left)[each] - Int(is_counted[each]) }
+      invariant every each: Hop {
+        is_counted[each] == (counted_before[each] or way[..step].has(each))
+      }
+
       if not is_counted[hop] { left[hop] -= 1 }
       is_counted[hop] = true
     }
   }
+}
+
+spec fn is_on_any_way(hops: Map<ControllerId, List<Hop>>, ids: [ControllerId], hop: Hop) -> Bool {
+  any id in ids { hops.get(id) is some(way) and way.has(hop) }
 }
 
 fn hops_to(known: Controllers, to: ControllerId) -> List<Hop> {

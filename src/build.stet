@@ -41,9 +41,27 @@ fn blocks_in(runs: [Run], block_count: Int) -> BitSet {
   }
 
   var blocks = BitSet(), reached = 0
-  for run in runs.sorted_by(run => run.first) {
+  in_order = runs.sorted_by(run => run.first)
+  for at, run in in_order {
+    invariant every number: Int {
+      blocks.has(number) == (number < block_count and covers(in_order[..at], number))
+    }
+
+    // What a later run has below `reached` is there already.
+    invariant every later in in_order[at..] {
+      every number in Int(later.first)..reached { blocks.has(number) }
+    }
+
+    start = max(Int(run.first), reached)
     end = min(run.end(), block_count)
-    for number in max(run.first, reached)..end { blocks.add(number) }
+    spec before = blocks
+    for number in start..end {
+      invariant every each: Int {
+        blocks.has(each) == (before.has(each) or start <= each < number)
+      }
+
+      blocks.add(number)
+    }
 
     reached = max(reached, end)
   }

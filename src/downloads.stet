@@ -5,9 +5,9 @@
 must only panic explicitly
 
 import ./allowance { Allowances, Grant, Hop, Round, is_full, load }
-import ./messages { ControllerId, Recipients, Stamp, max_controllers, max_recipients }
+import ./messages { ControllerId, Recipients, Stamp, is_ascending, max_controllers, max_recipients }
 import ./routes { Controllers }
-import ./sharing { sharers_among }
+import ./sharing { can_share, sharers_among }
 import ./wanted { Wanted, nothing }
 
 type Request { stamp: Stamp, wanted: Wanted, last_turn: Int }
@@ -87,6 +87,13 @@ pub fn Queue.share<A: Equal + Plain>(
     owed(self, due) == 0 or is_full(known, allowances, result, due.to)
   }
 
+  // A shared block names only controllers that can share, and that called from one address.
+  claim every grant in result {
+    grant.to.size == 1 or every id in grant.to {
+      can_share(known, id) and addresses.get(id) == addresses.get(grant.to[0])
+    }
+  }
+
   var line = @line(known)
   var round = Round(known, allowances, line)
   sharers = sharers_among(line, known, addresses)
@@ -96,9 +103,11 @@ pub fn Queue.share<A: Equal + Plain>(
     }
 
     invariant every id: ControllerId { line.has(id) or is_done(self, round, id) }
+    invariant are_in_company(sharers, round.grants)
 
     var served = List<ControllerId>()
     for at, id in line {
+      invariant are_in_company(sharers, round.grants)
       invariant every each: ControllerId {
         served.has(each) or line[at..].has(each) or is_done(self, round, each)
       }
@@ -137,6 +146,7 @@ fn Queue.take_turn<A: Equal + Plain>(
       == granted((old round).grants, due) + owed(old self, due)
   }
 
+  claim if are_in_company(sharers, (old round).grants) { are_in_company(sharers, round.grants) }
   claim result or is_done(self, round, id)
   claim every other: ControllerId {
     if is_done(old self, old round, other) { is_done(self, round, other) }
@@ -163,10 +173,35 @@ fn Queue.recipients<A: Equal + Plain>(
   round: Round,
 ) -> Recipients {
   require sharers.size == max_controllers + 1
+  claim result.has(id)
+  claim every other in result {
+    other == id or may_join(self, id, other, block, sharers, round)
+  }
+
+  // One that may join is left out only if the copy is full of lower ids.
+  claim every other: ControllerId {
+    if may_join(self, id, other, block, sharers, round) and not result.has(other) {
+      result.size == 255 and every each in result { each == id or each < other }
+    }
+  }
 
   address = sharers[id] else return [id]
   var ids = List<ControllerId>(), places = max_recipients - 1
-  for other in 1..=max_controllers {
+  for other in 1..max_controllers + 1 {
+    invariant 0 <= places and ids.size + places == max_recipients - Int(other <= id)
+    invariant ids.has(id) == (id < other) and is_ascending(ids)
+    invariant every each in ids {
+      each < other and (each == id or may_join(self, id, each, block, sharers, round))
+    }
+
+    invariant every passed: ControllerId {
+      if passed < other
+          and may_join(self, id, passed, block, sharers, round)
+          and not ids.has(passed) {
+        places == 0 and every each in ids { each == id or each < passed }
+      }
+    }
+
     if other == id {
       ids.push(id)
     } else if places > 0
@@ -186,6 +221,11 @@ fn Queue.wants(self, id: ControllerId, block: u16) -> Bool {
 }
 
 fn Queue.settle(edit self, grant: Grant) {
+  claim every due: Due {
+    owed(self, due)
+      == if due.block == grant.block and grant.to.has(due.to) { 0 } else { owed(old self, due) }
+  }
+
   for id in grant.to {
     if edit @requests.get(id) is some(request) { request.wanted.remove(grant.block) }
   }
@@ -206,6 +246,36 @@ spec fn owed(queue: Queue, due: Due) -> Int {
   Int(request.wanted.has(due.block))
 }
 
+spec fn may_join<A: Equal + Plain>(
+  queue: Queue,
+  id: ControllerId,
+  other: ControllerId,
+  block: u16,
+  sharers: [A?],
+  round: Round,
+) -> Bool {
+  are_together(sharers, id, other)
+    and owed(queue, Due { to: other, block }) == 1
+    and not is_full(round.known, round.allowances, round.grants, other)
+}
+
+// Both can share, and they have one address.
+spec fn are_together<A: Equal + Plain>(
+  sharers: [A?],
+  id: ControllerId,
+  other: ControllerId,
+) -> Bool {
+  sharers.get(id) is some(some(address))
+    and sharers.get(other) is some(some(same))
+    and same == address
+}
+
+spec fn are_in_company<A: Equal + Plain>(sharers: [A?], grants: [Grant]) -> Bool {
+  every grant in grants {
+    grant.to.size == 1 or every id in grant.to { are_together(sharers, grant.to[0], id) }
+  }
+}
+
 // It asked by runs, a minute ago or more.
 spec fn is_stale(queue: Queue, id: ControllerId, now: MonotonicTime) -> Bool {
   queue.requests.get(id) is some(request)
@@ -215,8 +285,6 @@ spec fn is_stale(queue: Queue, id: ControllerId, now: MonotonicTime) -> Bool {
 
 // It can get nothing more in this round.
 spec fn is_done(queue: Queue, round: Round, id: ControllerId) -> Bool {
-  if queue.requests.get(id) is some(request) {
-    (every block: u16 { not request.wanted.has(block) })
-      or is_full(round.known, round.allowances, round.grants, id)
-  }
+  (every block: u16 { owed(queue, Due { to: id, block }) == 0 })
+    or is_full(round.known, round.allowances, round.grants, id)
 }

@@ -11,6 +11,7 @@ import ./link { Key, Received }
 import ./messages { Advice, Answer, CheckIn, ControllerId, Message }
 import ./pauses { Pauses }
 import ./routes { Controllers }
+import ./sharing { can_share }
 import ./state { State, database }
 import ./status
 import ./wanted { Wanted, nothing }
@@ -38,6 +39,13 @@ fn Dispatcher.next_round(
 ) -> List<(net.Peer, Grant)> {
   claim every hop: Hop {
     load(known, result.map(((_, grant)) => grant), hop) <= allowances.of_hop(hop)
+  }
+
+  // A copy goes to where all that it names last called from, and is shared only if they can share.
+  claim every (address, grant) in result {
+    every id in grant.to {
+      @addresses.get(id) == address and (grant.to.size == 1 or can_share(known, id))
+    }
   }
 
   @queue.drop_lapsed(now)
