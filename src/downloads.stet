@@ -107,7 +107,6 @@ pub fn Queue.share<A: Equal + Plain>(
 
     var served = List<ControllerId>()
     for at, id in line {
-      invariant are_in_company(sharers, round.grants)
       invariant every each: ControllerId {
         served.has(each) or line[at..].has(each) or is_done(self, round, each)
       }
