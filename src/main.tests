@@ -964,7 +964,7 @@ test "an approval is held back if a pause begins while it's being saved" {
 
 type Few = Int where 1 <= it <= 4
 type Stage = downloading | verified | done
-type Step = call(Few, Set<Few>, Stage) | cut_power
+type Step = call(Few, Set<Few>, Stage, shares: Bool) | cut_power
 type Steps = List<Step> where it.size <= 16
 type Call { id: ControllerId, route: Route, stage: Stage }
 
@@ -997,7 +997,7 @@ test "the server agrees with a plain model, as controllers move and the power fa
   with_server(() => {
     var calls = List<Call>()
     for sequence, step in steps {
-      :call(id, relays, stage) = step else {
+      :call(id, relays, stage, shares) = step else {
         power_loss()
         start([])
         sit_out_pause()
@@ -1012,7 +1012,7 @@ test "the server agrees with a plain model, as controllers move and the power fa
         :done => (updated(route), :up_to_date)
       }
 
-      expect check_in(id, u32(sequence), report) == expected
+      expect check_in(id, u32(sequence), Report { ..report, shares }) == expected
     }
   })
 }
@@ -1053,7 +1053,11 @@ fn pause_after(events: [Event]) -> Text? {
   "after a start of the server"
 }
 
-test "restarts are paused exactly while the server may have missed something" (events: Events) {
+test "restarts are paused exactly while the server may have missed something" (
+  events: Events,
+  shares: Bool,
+) {
+  verified = Report { ..ready(), shares }
   with_server(() => {
     var past: List<Event> = [:started(Set())]
     for sequence, event in events {
@@ -1061,16 +1065,16 @@ test "restarts are paused exactly while the server may have missed something" (e
       match event {
         :saved(id) => {
           expected: Advice = if pause_after(past) is none { approval } else { :wait }
-          expect check_in(id, u32(sequence), ready()) == expected
+          expect check_in(id, u32(sequence), verified) == expected
         }
         :unsaved(id) => {
           scenarios.set_disk_fault(:full)
-          expect check_in(id, u32(sequence), ready()) is none
+          expect check_in(id, u32(sequence), verified) is none
           scenarios.set_disk_fault(:ok)
         }
         :repeated(id) => if remembered(past).has(id) {
           last = events[..sequence].find_last(:saved(id)) else panic("it has called in")
-          expect check_in(id, u32(last), ready()) is none
+          expect check_in(id, u32(last), verified) is none
         }
         :started(retired) => restart_with(config_text(`[], "retired": ` + "{retired.keys()}"))
         :idle => wait(idle_spell)
