@@ -66,7 +66,7 @@ against the office, each controller that it names, and each relay that any of th
 A controller *can share* if it, and every relay that it counts as behind, is a sharer. Only those are
 ever named. A copy names controllers that want its block and last called from the same address and
 port, and is sent there once. A block for one controller alone goes as kind 3, so a sharer has to
-take both kinds.
+take both kinds. With its seal, a shared block has up to 1,064 bytes.
 
 ## Status (kinds 4 and 5)
 These are between the `status` command and the server, and controllers needn't know them. Kind 4 has

@@ -133,12 +133,15 @@ since it last called in, and whatever those relays are behind.
   restart.
 
 **Blocks:**
-- In each round, the blocks granted through a hop don't exceed its allowance. A block counts against
-  the office, its own controller and every relay that it's behind, by the routes that are saved when
-  the round begins.
-- The server sends one block for each grant, and no others. It waits a second before each round,
-  including the first.
-- A queued block is granted once, and is left for a later round only if a hop on its way is full.
+- In each round, the copies that pass a hop don't exceed its allowance. A copy counts once against
+  the office, each controller that it names and every relay that any of them is behind, by the routes
+  that are saved when the round begins.
+- A shared block names only controllers that can share, by the check-ins that are saved when the
+  round begins. Each has that block queued, and the server has the same address for them all.
+- The server sends one copy for each grant, which names just that grant's controllers, and no others.
+  It waits a second before each round, including the first.
+- A queued block is granted once to each controller that wants it, and a round leaves it for later
+  only if a hop on its way is full.
 
 **Interruptions:**
 - A check-in is answered only once the store has accepted it, and only with what the rules decided,
@@ -148,24 +151,31 @@ since it last called in, and whatever those relays are behind.
 - A late check-in never replaces a newer one. Retiring takes out only the controllers that the
   config names.
 - A controller that still needs the release, and lacks any of the image, is offered it again. The
-  blocks picked for it are exactly those of the image that it asks for, each once.
+  blocks picked for it are exactly those of the image that it asks for, by a list or by runs.
 - A simulated controller keeps its blocks through a power cut, and asks only for those that it
   lacks.
 
-The proofs are about calls that return, and assume that Stet's store and timer work as documented.
+The proofs are about calls that return, and assume that Stet's store, timer and bit sets work as
+documented.
 
 ## What's only tested
 - That what the store accepted is still there after a crash, a power failure or a failing disk, and
-  that a whole download resumes. That a record from an earlier build keeps its failures.
+  that a whole download resumes. That a record from an earlier build keeps its failures. That
+  it opens as no sharer's was tried by hand.
 - Reading the config, looking up a hop's allowance in it, and giving the rules the clock's time.
 - That the pause after a start is given the right controllers to wait for, and that the rules for a
   check-in are told of a pause only when there is one.
 - That the blocks picked for a check-in are the ones queued, and go to its address with the right
   bytes. That a relay's move empties the queue behind it, and that controllers take fair turns.
+- That on its turn a sharer gets its lowest block, that all who may join a copy do, lowest id first,
+  and that runs lapse after 60 seconds. Each step has a claim, but the rounds that put them together
+  are only compared with a plain model.
 - The datagrams and their seals. The proofs begin with a decoded check-in, and end before its answer
   is encoded.
 - The report, including its order and whom it blames, and the rest of the simulator.
 - That a controller keeps its side of the protocol, and that a rollout finishes. Random valleys are
   updated over a radio that loses, repeats, delays and damages datagrams. Simulated controllers
   don't move, so the server's answers to moves are also compared with a plain model.
-- The largest sizes: 1,000 controllers, 32 relays deep, and a 16 MiB image.
+- The largest sizes: 1,000 controllers, 32 relays deep, and a 16 MiB image. With all of them sharing
+  at an allowance of 200, check-ins are answered within a second. None is answered while a round is
+  worked out, which by hand took 0.04 seconds at that allowance, 0.6 at 10,000 and 4 at 100,000.
