@@ -28,10 +28,10 @@
 - A relay waits for those behind it that still call in for the update, even if the new firmware could
   relay for them. One that's silent or has given up holds it back only if the new firmware can't.
 - Controllers behind a hop take turns at one block each. Among newcomers, the farthest goes first.
-- On its turn, a sharer is granted the lowest block that it still wants. If it can share, others join
-  that copy, lowest id first, up to 255 in all. One joins if it can share, still wants the block, last
-  called from the same address and port, and has room on every hop that it adds to the copy's way.
-  Joining doesn't use a turn, or change its place in line.
+- On its turn, a sharer is granted the lowest block that it still wants. If it can share, others
+  join that copy, lowest id first, up to 255 in all. One joins if it can share, still wants the
+  block, last called from the same address and port, and has room on every hop that it adds to the
+  copy's way. Joining doesn't use a turn, or change its place in line.
 - What's left of a sharer's runs lapses 60 real seconds after their check-in arrived. A second copy
   of that check-in doesn't renew them.
 - Nobody restarts until every listed controller, and every relay on a reported route, has called in

@@ -60,8 +60,9 @@ A sharer is sent the blocks of its runs in the same way, lowest first. What's le
 seconds after their check-in.
 
 ## Shared block (kind 7, from the server)
-It's like kind 3, with a list of 2 to 255 u16 ids, ascending, in place of the one id. It counts once
-against the office, each controller that it names, and each relay that any of them counts as behind.
+It's like kind 3, with a list of 2 to 255 u16 ids, ascending, in place of the one id. It counts
+once against the office, each controller that it names, and each relay that any of them counts as
+behind.
 
 A controller *can share* if it, and every relay that it counts as behind, is a sharer. Only those are
 ever named. A copy names controllers that want its block and last called from the same address and

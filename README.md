@@ -134,8 +134,8 @@ since it last called in, and whatever those relays are behind.
 
 **Blocks:**
 - In each round, the copies that pass a hop don't exceed its allowance. A copy counts once against
-  the office, each controller that it names and every relay that any of them is behind, by the routes
-  that are saved when the round begins.
+  the office, each controller that it names and every relay that any of them is behind, by the
+  routes that are saved when the round begins.
 - A shared block names only controllers that can share, by the check-ins that are saved when the
   round begins. Each has that block queued, and the server has the same address for them all.
 - The server sends one copy for each grant, which names just that grant's controllers, and no others.

@@ -25,12 +25,13 @@ sequence = 0
 
 
 def write_config(trunk_allowance, other_allowance):
+    trunk = {"id": 1, "allowance": trunk_allowance}
     with open("grove.json", "w") as file:
         json.dump({
             "release": {"image": "image.bin", "version": 2, "oldest_relayed": 2},
             "office_allowance": other_allowance,
             "allowance": other_allowance,
-            "controllers": [{"id": 1, "allowance": trunk_allowance}] + [{"id": i} for i in range(2, 1001)],
+            "controllers": [trunk] + [{"id": i} for i in range(2, 1001)],
         }, file)
 
 
@@ -81,7 +82,8 @@ def named_by(datagram):
     count, at = {3: (1, 1), 7: (datagram[1], 2)}[datagram[0]]
     *ids, version, number, size = struct.unpack_from(f">{count}HIHH", datagram, at)
     assert ids == sorted(set(ids)) and (count > 1) == (datagram[0] == 7)
-    assert (version, size) == (2, 512) and datagram[at + 2 * count + 8:] == image[number * 512:][:512]
+    assert (version, size) == (2, 512)
+    assert datagram[at + 2 * count + 8:] == image[number * 512:][:512]
     return number, ids
 
 
@@ -160,7 +162,10 @@ try:
     rounds = rounds_in(blocks)[:-1]
     assert len(rounds) >= 5 and all(len(copies) == SHARED_ALLOWANCE for copies in rounds)
     assert max(len(ids) for _, ids in rounds[-1]) == 255
-    sent = [(number, each) for copies in rounds for number, ids in copies for each in ids if each < 1000]
+
+    # Nobody is sent a block twice, except the one that kept asking afresh.
+    everything_sent = [copy for copies in rounds for copy in copies]
+    sent = [(number, each) for number, ids in everything_sent for each in ids if each != 1000]
     assert len(sent) == len(set(sent))
     assert "unshared" not in status()
 finally:
