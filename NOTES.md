@@ -1,9 +1,16 @@
 # Notes
 
+## Open question
+Should a relay restart even if the release can't relay for a kept controller behind it? The ticket
+for `keep` says that its relays go ahead without it, but that would cut it off for good, against
+rule 1. So in just that case they wait, and the report says why. They go on once the mark is taken
+off and it's updated, or once the release is one that relays for its version.
+
 ## Rules that must always hold
 1. No restart is approved that would leave another controller without a compatible route to the
    server.
-2. No relay is restarted while a controller behind it is still calling in for its update.
+2. No relay is restarted while a controller behind it is still calling in for its update. One that's
+   kept back isn't calling in for it.
 3. A controller never restarts while it's watering.
 4. A controller never restarts before its whole image is verified.
 5. The copies of blocks that pass a hop never exceed its allowance, and a wanted block is left for a
@@ -15,9 +22,14 @@
 8. No controller is approved for an image after three failures with it.
 9. A shared block names only controllers that can share and that asked for it, so old firmware is
    never sent one, or made to relay one.
+10. A controller that's kept back is never named in a block, or told to restart.
+11. With nobody marked, `keep` changes no answer and no report.
 
 ## Other rules
 - A controller that runs the release's version or a later one is left alone. Nothing is downgraded.
+- A controller is kept back while the config marks it, and its last saved check-in gives a version
+  below the release's. It's told to wait, whatever is in its flash, and what it asks for is ignored.
+  The mark isn't saved, and neither adds a failure nor takes one away.
 - A controller is a sharer while its last saved check-in is of kind 6, also across starts of the
   server. It can share if it and every relay that it counts as behind are sharers. A relay with no
   record isn't one, even if it's retired.
@@ -26,7 +38,8 @@
   controller that it names, and each relay that any of them counts as behind.
 - A controller has one route at a time, which may change.
 - A relay waits for those behind it that still call in for the update, even if the new firmware could
-  relay for them. One that's silent or has given up holds it back only if the new firmware can't.
+  relay for them. One that's silent, has given up or is kept back holds it up only if the new
+  firmware can't.
 - Controllers behind a hop take turns at one block each. Among newcomers, the farthest goes first.
 - On its turn, a sharer is granted the lowest block that it still wants. If it can share, others
   join that copy, lowest id first, up to 255 in all. One joins if it can share, still wants the
@@ -36,7 +49,8 @@
   of that check-in doesn't renew them.
 - Nobody restarts until every listed controller, and every relay on a reported route, has called in
   once. Until then it could be behind anyone. A controller that isn't listed is served and protected
-  from its first check-in.
+  from its first check-in. One that's marked is waited for too, here and in the pause after a start,
+  since it may be too old for the release.
 - When a relay reports a new route, those behind it count as behind both its old relays and its new
   ones, for restarts and for allowances, for as long as they give the old route. They get no more
   blocks until they call in again. One that then gives its old route gets blocks at the pace of the
@@ -71,7 +85,9 @@
 - A new board inherits its id's failures, and the highest boot number locks an id out. Retiring the
   id for one start clears both.
 - If a branch is held up by a silent controller whose relay is silent too, the report names the
-  relay where the silence begins, even one that's up to date.
+  relay where the silence begins, even one that's up to date or kept back.
+- If a branch is held up by a kept controller that the release can't relay for, the heading names
+  that controller and says so, even if it's silent.
 - On the line of a downloading sharer that can't share, the report names the lowest id among the
   relays that it counts as behind and that aren't sharers.
 - The report is fetched a few controllers at a time, so its lines may be moments apart.
