@@ -9,7 +9,7 @@ import ./state { Rollout }
 data ReleaseFile { image: Path, version: u32, oldest_relayed: u32 }
   where oldest_relayed <= version, "oldest_relayed can't be above version"
 
-data ControllerEntry { id: ControllerId, allowance: Allowance? }
+data ControllerEntry { id: ControllerId, allowance: Allowance?, keep: Bool = false }
 
 data ConfigFile is Json {
   release: ReleaseFile,
@@ -35,7 +35,13 @@ pub fn read_config(path: Path) -> Config {
   }
 
   offered = read_build(file.release)
-  rollout = Rollout { release: offered.release, listed: listed.keys(), retired: file.retired }
+  rollout = Rollout {
+    release: offered.release,
+    listed: listed.keys(),
+    retired: file.retired,
+    marked: Set.of(file.controllers.filter(entry => entry.keep).map(entry => entry.id)),
+  }
+
   Config { build: offered, allowances, rollout }
 }
 

@@ -113,6 +113,9 @@ test "the server won't start with a bad config" {
     (config_text().replace("image.bin", "missing.bin"), "missing.bin"),
     (config_text(`[{"id": 1, "colour": 1}]`), "isn't allowed here"),
     (config_text(`[{"id": 1, "allowance": 0}]`), "allowance"),
+    (config_text(`[{"id": 1, "keep": "yes"}]`), "keep"),
+    (config_text(`[{"id": 1, "keep": 1}]`), "keep"),
+    (config_text(`[{"id": 1, "keep": null}]`), "keep"),
     (config_text(`[{"id": 1}, {"id": 1}]`), "twice"),
     (config_text(`[{"id": 1}], "retired": [1]`), "also in controllers"),
   )
@@ -957,6 +960,112 @@ test "an approval is held back if a pause begins while it's being saved" {
     scenarios.set_disk_fault(:full)
     expect check_in(2, 2, via([1])) is none
     expect exchange(1, [], 3s) is some(:answer(answer)) and answer.advice == :wait
+  })
+}
+
+// ## Controllers that are kept back
+
+const ten_blocks: List<u8> = List.filled_by(10 * 512, i => u8(i % 251))
+
+// It can relay for the old firmware.
+const mild_release = Release {
+  firmware: Firmware { version: 2, oldest_relayed: 1 },
+  size: ten_blocks.size,
+  digest: sha256.sha256(ten_blocks),
+}
+
+const mild_offer: Advice = :download(mild_release)
+
+// It lists 1, 2 and 3, and one of them has these settings.
+fn chain_config(id: ControllerId, settings: Str = `"keep": true`) -> Text {
+  config_text(`[{"id": 1}, {"id": 2}, {"id": 3}]`.replace(": {id}\}", ": {id}, {settings}\}"))
+    .replace(`"oldest_relayed": 2`, `"oldest_relayed": 1`)
+    .replace(": 50,", ": 100,")
+    .replace(": 30,", ": 100,")
+}
+
+// Each is behind all those with lower ids.
+fn call_in_chain(id: ControllerId, sequence: u32, report: Report = old_report) -> Advice? {
+  route: Route = List.filled_by(id - 1, i => i + 1)
+  check_in(id, sequence, Report { ..report, route })
+}
+
+// All three call in once with an empty flash, and the scene is given their answers.
+fn with_chain(config: Str, scene: fn([Advice?])) {
+  with_server(() => {
+    write_file("image.bin", ten_blocks)
+    restart_with(config)
+    scene([1, 2, 3].map(id => call_in_chain(id, 1)))
+  })
+}
+
+const with_four_blocks = Report {
+  ..old_report,
+  image: :partial(Download {
+    digest: mild_release.digest,
+    blocks_held: 4,
+    wanted: [4, 5, 6, 7, 8, 9],
+  }),
+}
+
+const with_whole_image = Report { ..old_report, image: :whole(mild_release.digest) }
+
+test "a kept controller is told to wait whatever is in its flash, and gets no blocks" {
+  with_chain(chain_config(3), first => {
+    expect first == [mild_offer, mild_offer, :wait]
+    expect call_in_chain(3, 2, with_four_blocks) == :wait and receive_blocks(3).is_empty()
+    expect call_in_chain(3, 3, with_whole_image) == :wait
+    expect call_in_chain(3, 4, Report { ..old_report, image: :whole([8; 32]) }) == :wait
+    expect call_in_chain(3, 4) is none and call_in_chain(3, 3) == :outdated(1)
+  })
+}
+
+test "a mark that's false keeps nobody back" {
+  with_chain(chain_config(3, `"keep": false`), first => { expect first[2] == mild_offer })
+}
+
+test "a marked controller that runs the release is up to date, until it falls back" {
+  with_chain(chain_config(3), _ => {
+    expect call_in_chain(3, 2, updated()) == :up_to_date
+    expect report().starts_with("Version 2: 1 of 3 controllers updated\n")
+    expect report().contains("     3 on version 2 is up to date\n")
+    expect call_in_chain(3, 3, with_whole_image) == :wait
+  })
+}
+
+test "a kept relay passes shared blocks on within its allowance, and is named in none" {
+  with_chain(chain_config(2, `"keep": true, "allowance": 4`), _ => {
+    sim.set_max_delay(0s)
+    all = sharer(mild_release, [(0, 10)])
+    expect check_in(1, 2, Report { ..all, route: [] }, address: gateway) == mild_offer
+    expect check_in(2, 2, all, address: gateway) == :wait
+    expect check_in(3, 2, Report { ..all, route: [1, 2] }, address: gateway) == mild_offer
+    expect next_rounds()
+      == [copies(0, 3, [1, 3]) + copies(4, 9, [1]), copies(4, 7, [3]), copies(8, 9, [3])]
+  })
+}
+
+test "a kept relay that isn't a sharer keeps those behind it from sharing" {
+  with_chain(chain_config(2), _ => {
+    sim.set_max_delay(0s)
+    all = sharer(mild_release, [(0, 10)], [])
+    call_together(2, [(1, all), (3, Report { ..all, route: [1, 2] })])
+    expect next_rounds()[0].sorted() == (copies(0, 9, [1]) + copies(0, 9, [3])).sorted()
+    expect report().contains("3 on version 1 has 0 of 10 blocks, unshared because of 2\n")
+  })
+}
+
+test "a controller keeps its failures while it's marked" {
+  with_server(() => {
+    for boot in 1..=2 { expect check_in(1, 1, ready(), boot: u32(boot)) == approval }
+
+    // Its second failure comes to light while it's kept back, and later boots add none.
+    restart_with(config_text(`[{"id": 1, "keep": true}]`))
+    for boot in 3..=5 { expect check_in(1, 1, ready(), boot: u32(boot)) == :wait }
+
+    restart_with(config_text(`[{"id": 1}]`))
+    expect check_in(1, 2, ready(), boot: 5) == approval
+    expect check_in(1, 1, ready(), boot: 6) == :wait
   })
 }
 

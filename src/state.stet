@@ -13,6 +13,7 @@ pub data Rollout {
   release: Release,
   listed: List<ControllerId> = [],
   retired: List<ControllerId> = [],
+  marked: Set<ControllerId> = Set(),  // those that are to stay on their old firmware
 }
 
 pub type State { pub readonly controllers: store.Table<ControllerId, Controller> = store.Table() }
@@ -149,7 +150,7 @@ pub fn State.check_in(
 
   release = rollout.release
   if report.firmware.version >= release.firmware.version { return :up_to_date }
-  if controller.has_given_up(release) { return :wait }
+  if rollout.marked.has(id) or controller.has_given_up(release) { return :wait }
   if report.image != :whole(release.digest) { return :download(release) }
   if is_paused { return :wait }
   if @try_approve(id, rollout, now) { :restart(release.digest, approval_seconds) } else { :wait }
