@@ -115,6 +115,7 @@ pub data Grove {
   controllers: Controllers,
   // Controllers that are known to exist, but have never called in. They could be behind anyone.
   unheard: List<ControllerId> = [],
+  marked: Set<ControllerId> = Set(),  // those that the operator keeps on their old firmware
 }
 
 // How far a controller has got, leaving aside the others.
@@ -126,6 +127,7 @@ pub type Progress =
   | updated
   | silent(since: Moment)
   | gave_up
+  | kept_back
 
 pub fn Grove.progress(self, id: ControllerId) -> Progress {
   require @controllers.has(id)
@@ -133,6 +135,7 @@ pub fn Grove.progress(self, id: ControllerId) -> Progress {
   controller = @controllers[id]
   report = controller.report
   if report.firmware.version >= @release.firmware.version { return :updated }
+  if @marked.has(id) { return :kept_back }
   if controller.has_given_up(@release) { return :gave_up }
   if @is_silent(id) { return :silent(controller.heard_at) }
   if controller.approved is not none { return :restarting }
@@ -213,7 +216,7 @@ fn Grove.objection(self, id: ControllerId) -> Cause? {
   match @progress(id) {
     :updated => none
     :downloading(_) | :watering(_) | :ready | :restarting => :waiting
-    :silent(_) | :gave_up => {
+    :silent(_) | :gave_up | :kept_back => {
       is_relayed = @release.firmware.oldest_relayed <= @controllers[id].report.firmware.version
       if is_relayed { none } else { :too_old }
     }

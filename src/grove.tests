@@ -131,6 +131,16 @@ test "a controller that needs a visit is named before a farther one that's busy"
   expect grove.hold_on(1) == Hold { by: 2, cause: :too_old }
 }
 
+test "a kept controller holds its relay only if the release can't relay for it" {
+  ago = each(0s, 1h)
+  marked = Set<ControllerId>.of([2])
+  expect Grove { ..with_quiet_one(ago, oldest: 1), marked }.approvable() == [1]
+
+  stranding = Grove { ..with_quiet_one(ago, oldest: 2), marked }
+  expect stranding.approvable().is_empty()
+  expect stranding.hold_on(1) == Hold { by: 2, cause: :too_old }
+}
+
 test "a record from older data keeps its failures, and its approval can still fail" {
   Controller { stamp, report, heard_at, in_touch_since, .. } = ready()
   failures = Failures { digest: release.digest, count: 2 }

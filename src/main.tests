@@ -1009,6 +1009,7 @@ const with_four_blocks = Report {
 }
 
 const with_whole_image = Report { ..old_report, image: :whole(mild_release.digest) }
+const upgraded = Report { ..old_report, firmware: mild_release.firmware }
 
 test "a kept controller is told to wait whatever is in its flash, and gets no blocks" {
   with_chain(chain_config(3), first => {
@@ -1020,13 +1021,82 @@ test "a kept controller is told to wait whatever is in its flash, and gets no bl
   })
 }
 
+const mild_approval: Advice = :restart(mild_release.digest, 5)
+
+test "a relay goes ahead without a kept controller, but waits for one behind that" {
+  with_chain(chain_config(2), _ => {
+    expect call_in_chain(3, 2, with_four_blocks) == mild_offer and receive_blocks(3).size == 6
+    expect call_in_chain(1, 2, with_whole_image) == :wait
+    expect call_in_chain(3, 3, with_whole_image) == mild_approval
+    expect call_in_chain(3, 4, upgraded) == :up_to_date
+    expect call_in_chain(1, 3, with_whole_image) == mild_approval
+  })
+}
+
+test "a branch is updated around a kept controller, which goes on once its mark is off" {
+  with_chain(chain_config(3), _ => {
+    expect call_in_chain(1, 2, with_whole_image) == :wait
+    expect call_in_chain(2, 2, with_whole_image) == mild_approval
+    expect call_in_chain(2, 3, upgraded) == :up_to_date
+    expect call_in_chain(1, 3, with_whole_image) == mild_approval
+    expect call_in_chain(1, 4, upgraded) == :up_to_date
+
+    restart_with(chain_config(3).replace(`, "keep": true`, ""))
+    for id in [1, 2] { expect call_in_chain(id, 5, upgraded) == :up_to_date }
+
+    expect call_in_chain(3, 2, with_four_blocks) == mild_offer
+    expect numbers_sent_to(3) == [4, 5, 6, 7, 8, 9]
+    expect call_in_chain(3, 3, with_whole_image) == mild_approval
+  })
+}
+
+test "no relay restarts into a release that would strand a kept controller" {
+  with_chain(chain_config(3).replace(`"oldest_relayed": 1`, `"oldest_relayed": 2`), _ => {
+    for sequence in 2..30 {
+      for id in [2, 1] {
+        expect call_in_chain(id, u32(sequence), with_whole_image) == :wait
+      }
+
+      wait(30s)  // By the end, 3 is silent.
+    }
+
+    restart_with(chain_config(3))
+    sit_out_pause()
+    expect call_in_chain(2, 30, with_whole_image) == mild_approval
+  })
+}
+
+test "a marked controller is waited for until it has called in, and after each start" {
+  with_server(() => {
+    write_file("image.bin", ten_blocks)
+    restart_with(chain_config(3))
+    for sequence in [u32(1), 3] {
+      expect call_in_chain(1, sequence) == mild_offer
+      expect call_in_chain(2, sequence, with_whole_image) == :wait
+      expect call_in_chain(3, sequence) == :wait
+      expect call_in_chain(2, sequence + 1, with_whole_image) == mild_approval
+      restart_with(chain_config(3))
+    }
+  })
+}
+
+test "when a whole branch calls in at once, only the farthest that isn't kept back is approved" {
+  with_chain(chain_config(3), _ => {
+    answers = simulate(only: [], () => {
+      tasks.map_index(3, i => call_in_chain(i + 1, 2, with_whole_image))
+    })
+
+    expect answers == [:wait, mild_approval, :wait]
+  })
+}
+
 test "a mark that's false keeps nobody back" {
   with_chain(chain_config(3, `"keep": false`), first => { expect first[2] == mild_offer })
 }
 
 test "a marked controller that runs the release is up to date, until it falls back" {
   with_chain(chain_config(3), _ => {
-    expect call_in_chain(3, 2, updated()) == :up_to_date
+    expect call_in_chain(3, 2, upgraded) == :up_to_date
     expect report().starts_with("Version 2: 1 of 3 controllers updated\n")
     expect report().contains("     3 on version 2 is up to date\n")
     expect call_in_chain(3, 3, with_whole_image) == :wait

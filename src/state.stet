@@ -250,7 +250,7 @@ pub fn State.grove(self, rollout: Rollout, now: Moment) -> Grove {
     missing.has(first) and not has_heard_all(self, rollout)
   }
 
-  Grove { release: rollout.release, now, controllers, unheard: missing }
+  Grove { release: rollout.release, now, controllers, unheard: missing, marked: rollout.marked }
 }
 
 // A relay on someone's route exists, whether or not the operator listed it, unless it was retired.

@@ -160,6 +160,7 @@ fn describe(release: Release, progress: Progress) -> Text {
     :updated => "is up to date"
     :silent(since) => "has been silent since {to_the_second(since)}"
     :gave_up => "can't boot the release"
+    :kept_back => "is kept back"
   }
 }
 
