@@ -1027,6 +1027,15 @@ test "a relay goes ahead without a kept controller, but waits for one behind tha
   with_chain(chain_config(2), _ => {
     expect call_in_chain(3, 2, with_four_blocks) == mild_offer and receive_blocks(3).size == 6
     expect call_in_chain(1, 2, with_whole_image) == :wait
+    expect report().trim_end() == """
+      Version 2: 0 of 3 controllers updated
+
+      Branch 1: held up by 3, which has 4 of 10 blocks
+           3 on version 1 has 4 of 10 blocks
+           2 on version 1 is kept back
+           1 on version 1 has verified its image, and restarts after 3
+      """
+
     expect call_in_chain(3, 3, with_whole_image) == mild_approval
     expect call_in_chain(3, 4, upgraded) == :up_to_date
     expect call_in_chain(1, 3, with_whole_image) == mild_approval
@@ -1040,6 +1049,14 @@ test "a branch is updated around a kept controller, which goes on once its mark 
     expect call_in_chain(2, 3, upgraded) == :up_to_date
     expect call_in_chain(1, 3, with_whole_image) == mild_approval
     expect call_in_chain(1, 4, upgraded) == :up_to_date
+    expect report().trim_end() == """
+      Version 2: 2 of 3 controllers updated
+
+      Branch 1: updated, except for those kept back
+           3 on version 1 is kept back
+           2 on version 2 is up to date
+           1 on version 2 is up to date
+      """
 
     restart_with(chain_config(3).replace(`, "keep": true`, ""))
     for id in [1, 2] { expect call_in_chain(id, 5, upgraded) == :up_to_date }

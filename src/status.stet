@@ -59,7 +59,7 @@ fn standing_of(grove: Grove, id: ControllerId) -> Standing? {
     relays: way_to(grove.controllers, id).size - 1,
     version: report.firmware.version,
     progress,
-    hold: if progress is :updated | :restarting { none } else { grove.hold_on(id) },
+    hold: if progress is :updated | :restarting | :kept_back { none } else { grove.hold_on(id) },
     dead_relay: if progress is :silent(_) { dead_relay_of(grove, id) } else { none },
     unshared_by: if would_share { lowest_non_sharer(grove.controllers, id) } else { none },
   }
@@ -109,7 +109,11 @@ table cause_of(reason: Reason) -> Str {
 }
 
 fn summary(release: Release, branch: [Member], everyone: [Member]) -> Text {
-  hold = holder_of(branch) else return "updated"
+  hold = holder_of(branch) else {
+    has_kept = branch.any(member => member.standing.progress is :kept_back)
+    return if has_kept { "updated, except for those kept back" } else { "updated" }
+  }
+
   Hold { by, cause } = end_of_wait(hold, everyone)
   holder = everyone.first_where(member => member.id == by)
     else return "held up by {by}, which has never called in"
@@ -129,7 +133,7 @@ fn summary(release: Release, branch: [Member], everyone: [Member]) -> Text {
 fn holder_of(branch: [Member]) -> Hold? {
   holds = branch.filter_map(member => member.standing.hold)
   if holds.first_where(hold => hold.cause is :too_old) is some(hold) { return hold }
-  last = try branch.last_where(member => member.standing.progress is not :updated)
+  last = try branch.last_where(member => member.standing.progress is not :updated | :kept_back)
   last.standing.hold else Hold { by: last.id, cause: :waiting }
 }
 

@@ -127,7 +127,7 @@ test "a dead relay is blamed, and not the controllers that it has cut off" {
     heard(verified, [1, 2, 3], ago: 121m),
   ])
 
-  expect report_on(found).lines()[2]
+  expect report_on(Grove { ..found, marked: each(Set(), Set.of([2])) }).lines()[2]
     == "Branch 1: held up by 2, which has been silent since 2027-01-15T06:00:00Z, and relays for 4, "
       + "whose version 1 the release can't relay for"
 }
@@ -136,6 +136,51 @@ test "a dead relay is found beyond one that was retired" {
   found = grove_of([heard(updated, ago: 1h), heard(verified, [1, 9], ago: 1h)])
   expect report_on(found).lines()[2]
     == "Branch 1: held up by 1, which has been silent since 2027-01-15T07:00:00Z, and relays for 2"
+}
+
+test "a kept controller's line has nothing after it, whatever else is so" {
+  sharer = Report { ..verified, image: :empty, shares: true }
+  kept = each(
+    heard(sharer, [1]),
+    heard(verified, [1], ago: 1h),
+    Controller { ..heard(verified, [1]), approved: release },
+    Controller { ..heard(verified, [1]), failures: List.filled(3, release.digest) },
+  )
+
+  found = grove_of([heard(updated), kept, heard(verified, [1, 2])])
+  expect report_on(Grove { ..found, marked: Set.of([2]) }) == """
+    Version 2: 1 of 3 controllers updated
+
+    Branch 1: held up by 3, which has verified its image
+         3 on version 1 has verified its image
+         2 on version 1 is kept back
+         1 on version 2 is up to date
+    """
+}
+
+test "a kept controller is blamed only by a relay that would strand it" {
+  found = grove_of([
+    heard(verified),
+    heard(verified, [1], ago: each(0s, 1h)),
+    heard(verified),
+    heard(verified, [3]),
+    heard(updated),
+  ])
+
+  expect report_on(Grove { ..found, marked: Set.of([2, 3, 4, 5]) }) == """
+    Version 2: 1 of 5 controllers updated
+
+    Branch 1: held up by 2, which is kept back, and whose version 1 the release can't relay for
+         2 on version 1 is kept back
+         1 on version 1 has verified its image, and restarts after 2
+
+    Branch 3: updated, except for those kept back
+         4 on version 1 is kept back
+         3 on version 1 is kept back
+
+    Branch 5: updated
+         5 on version 2 is up to date
+    """
 }
 
 test "controllers that wait for each other are both named" {
@@ -232,5 +277,28 @@ test "a silence is blamed on the controller where it begins" (sketches: [Sketch;
       expect routes.cut_off_by(found.controllers, id)
         .any(other => found.progress(other) is :silent(_))
     }
+  }
+}
+
+test "a branch is updated except for those kept back just when they're all that's left in it" (
+  sketches: [Sketch; 5],
+  marks: Set<Few>,
+) {
+  found = Grove { ..grove_like(sketches, each(1, 2)), marked: Set.of(marks.map(id => id)) }
+  for branch in report_on(found).split_text("\n\n").list()[1..] {
+    lines = branch.lines()
+    var left = 0, kept = 0
+    for line in lines[1..] {
+      id = id_at_start(line)
+      is_old = sketches[id - 1].stage is not :updated
+      is_kept = is_old and found.marked.has(id)
+      expect line.ends_with("{id} on version 1 is kept back") == is_kept
+      left += Int(is_old)
+      kept += Int(is_kept)
+    }
+
+    expect lines[0].ends_with(": updated") == (left == 0)
+    expect lines[0].ends_with(": updated, except for those kept back") == (0 < kept == left)
+    expect lines[0].contains(": held up by") == (kept < left)
   }
 }
