@@ -1179,21 +1179,30 @@ fn depends_on(calls: [Call], id: ControllerId, relay: ControllerId, links: Int =
     .any(hop => { hop == relay or depends_on(calls, hop, relay, links - 1) })
 }
 
-fn may_go(calls: [Call], id: ControllerId) -> Bool {
+fn may_go(calls: [Call], id: ControllerId, marked: [Few], offered: Release) -> Bool {
   latest = Map.of(calls, call => (call.id, call))
-  latest.all((other, call) => {
+  marked.all(other => latest.has(other)) and latest.all((other, call) => {
+    can_be_left = marked.any(each => each == other) and offered.firmware.oldest_relayed == 1
     call.route.all(hop => latest.has(hop))
-      and (other == id or call.stage is :done or not depends_on(calls, other, id))
+      and (other == id or call.stage is :done or can_be_left or not depends_on(calls, other, id))
   })
 }
 
-test "the server agrees with a plain model, as controllers move and the power fails" (
-  steps: Steps,
-) {
+fn config_marking(marked: [Few], offered: Release) -> Text {
+  entries = marked.map(id => `{"keep": true, "id": ` + "{id}\}")
+  config_text("[{entries.join(", ")}]")
+    .replace(`"oldest_relayed": 2`, `"oldest_relayed": ` + "{offered.firmware.oldest_relayed}")
+}
+
+// At each power cut, the marks are taken off, or put back on.
+fn expect_as_model(steps: Steps, marks: [Few], offered: Release) {
   with_server(() => {
-    var calls = List<Call>()
+    var calls = List<Call>(), marked = copy marks
+    restart_with(config_marking(marked, offered))
     for sequence, step in steps {
       :call(id, relays, stage, shares) = step else {
+        marked = if marked.is_empty() { copy marks } else { [] }
+        write_file("grove.json", config_marking(marked, offered))
         power_loss()
         start([])
         sit_out_pause()
@@ -1203,14 +1212,34 @@ test "the server agrees with a plain model, as controllers move and the power fa
       route: Route = relays.keys().filter(hop => hop != id).map(hop => hop)
       calls.push(Call { id, route, stage })
       (report, expected): (Report, Advice) = match stage {
-        :downloading => (via(route), :download(release))
-        :verified => (ready(route), if may_go(calls, id) { approval } else { :wait })
+        :downloading => (via(route), if marked.has(id) { :wait } else { :download(offered) })
+        :verified => {
+          is_approved = not marked.has(id) and may_go(calls, id, marked, offered)
+          (ready(route), if is_approved { approval } else { :wait })
+        }
         :done => (updated(route), :up_to_date)
       }
 
       expect check_in(id, u32(sequence), Report { ..report, shares }) == expected
     }
   })
+}
+
+test "the server agrees with a plain model, as controllers move and the power fails" (
+  steps: Steps,
+) {
+  expect_as_model(steps, [], release)
+}
+
+test "the server agrees with a plain model, as marks come and go" (
+  steps: Steps,
+  mark: Few,
+  more: Few?,
+  relays_for_old: Bool,
+) {
+  marks: List<Few> = if more is some(other) and other != mark { [mark, other] } else { [mark] }
+  firmware = if relays_for_old { mild_release.firmware } else { release.firmware }
+  expect_as_model(steps, marks, Release { ..release, firmware })
 }
 
 // Every controller here is ready and reaches the office directly, so only a pause can hold it up.

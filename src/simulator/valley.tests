@@ -87,7 +87,7 @@ fn Radio.arrivals(edit self, now: Duration) -> List<Message> {
 }
 
 // Looks at a controller that has just begun to restart.
-fn expect_no_harm(valley: Valley, setup: Setup, now: Duration) {
+fn expect_no_harm(valley: Valley, setup: Setup, now: Duration, rollout: Rollout) {
   back_at = now + Duration.from_seconds(setup.restart_seconds)
   for watering in setup.waterings {
     starts_at = Duration.from_seconds(watering.starts_at)
@@ -96,7 +96,10 @@ fn expect_no_harm(valley: Valley, setup: Setup, now: Duration) {
   }
 
   for _, other in valley.devices {
-    if other.setup.route.has(setup.id) { expect other.firmware.version == 2 }
+    if other.setup.route.has(setup.id) {
+      expect other.firmware.version == 2 or rollout.marked.has(other.setup.id)
+      expect other.firmware.version >= rollout.release.firmware.oldest_relayed
+    }
   }
 }
 
@@ -117,9 +120,20 @@ fn damage(edit message: Message) {
 }
 
 // Returns whether every controller was updated within nine minutes, before any counts as silent.
-fn roll_out(setups: [Setup], seed: u64) -> Bool {
-  offered = Build.of(Firmware { version: 2, oldest_relayed: 2 }, image) else panic("it isn't empty")
-  rollout = Rollout { release: offered.release, listed: setups.map(setup => setup.id) }
+// That leaves out those that are marked, and their relays if the release would strand them.
+fn roll_out(
+  setups: [Setup],
+  seed: u64,
+  marked: Set<ControllerId> = Set(),
+  oldest_relayed: u32 = 2,
+) -> Bool {
+  offered = Build.of(Firmware { version: 2, oldest_relayed }, image) else panic("it isn't empty")
+  rollout = Rollout { release: offered.release, listed: setups.map(setup => setup.id), marked }
+  var left_out = copy marked
+  for setup in setups {
+    if marked.has(setup.id) and setup.version < oldest_relayed { left_out.extend(setup.route) }
+  }
+
   var valley = Valley(setups), office = Office { build: offered, rollout }
   var radio = Radio { rng: random.new(seed) }
   addresses = Map.of(setups, setup => (setup.id, 0))
@@ -139,23 +153,27 @@ fn roll_out(setups: [Setup], seed: u64) -> Bool {
       if message is :check_in(check_in) {
         if office.answer(check_in, now) is some(reply) { radio.send(reply, now) }
       } else {
-        deliver_and_watch(edit valley, message, now, offered)
+        deliver_and_watch(edit valley, message, now, rollout)
       }
     }
 
-    if valley.is_up_to_date() { return true }
+    for id in marked {
+      expect valley.devices[id].flash is none and valley.devices[id].firmware.version == 1
+    }
+
+    if valley.devices.all((id, device) => device.is_up_to_date or left_out.has(id)) { return true }
   }
 
   false
 }
 
-fn deliver_and_watch(edit valley: Valley, message: Message, now: Duration, offered: Build) {
+fn deliver_and_watch(edit valley: Valley, message: Message, now: Duration, rollout: Rollout) {
   :answer(answer) = message else return valley.deliver(message, now, () => false)
   before = copy valley.devices[answer.id]
   valley.deliver(message, now, () => false)
   if valley.devices[answer.id].firmware == before.firmware { return }
-  expect before.flash?.digest == offered.release.digest
-  expect_no_harm(valley, before.setup, now)
+  expect before.flash?.digest == rollout.release.digest
+  expect_no_harm(valley, before.setup, now, rollout)
 }
 
 type Brief = Int where 1 <= it <= 60
@@ -171,10 +189,7 @@ data Sketch {
 
 fn period(times: (Brief, Brief)) -> Period { Period { starts_at: times.0, lasts: times.1 } }
 
-test "any small valley is updated in the end, and nobody is harmed on the way" (
-  sketches: [Sketch; 5],
-  seed: u64,
-) {
+fn setups_like(sketches: [Sketch]) -> List<Setup> {
   var setups = List<Setup>()
   for i, sketch in sketches {
     route: Route = match setups.get(Int(sketch.parent) % (i + 1)) {
@@ -192,5 +207,24 @@ test "any small valley is updated in the end, and nobody is harmed on the way" (
     })
   }
 
-  expect roll_out(setups, seed)
+  setups
+}
+
+test "any small valley is updated in the end, and nobody is harmed on the way" (
+  sketches: [Sketch; 5],
+  seed: u64,
+) {
+  expect roll_out(setups_like(sketches), seed)
+}
+
+type Few = Int where 1 <= it <= 5
+
+test "any small valley is updated around those that are kept back, and none is stranded" (
+  sketches: [Sketch; 5],
+  seed: u64,
+  marks: [Few; 2],
+  relays_for_old: Bool,
+) {
+  marked = Set<ControllerId>.of(marks.map(id => id))
+  expect roll_out(setups_like(sketches), seed, marked, if relays_for_old { 1 } else { 2 })
 }
