@@ -131,6 +131,7 @@ pub type Progress =
 
 pub fn Grove.progress(self, id: ControllerId) -> Progress {
   require @controllers.has(id)
+  claim (result is :ready) == is_ready(self, id)
 
   controller = @controllers[id]
   report = controller.report
@@ -236,6 +237,9 @@ pub fn Grove.may_restart(self, id: ControllerId) -> Bool {
     @controllers[id].report.firmware.version < @release.firmware.version
   }
 
+  // The operator hasn't marked it.
+  claim if result { not @marked.has(id) }
+
   // No controller is unaccounted for.
   claim if result { @unheard.is_empty() }
 
@@ -305,10 +309,12 @@ pub spec fn is_ready(grove: Grove, id: ControllerId) -> Bool {
     and stays_dry(controller.report)
 }
 
-// It needs the update, is still calling in, and hasn't failed to boot the image three times.
+// It needs the update, isn't kept back, is still calling in, and hasn't failed to boot the image
+// three times.
 pub spec fn is_waiting(grove: Grove, id: ControllerId) -> Bool {
   grove.controllers.get(id) is some(controller)
     and controller.report.firmware.version < grove.release.firmware.version
+    and not grove.marked.has(id)
     and is_in_touch(grove, id)
     and failed_boots(controller, grove.release) < 3
 }

@@ -73,6 +73,7 @@ pub fn Server.run(self) {
   claim never uses Server.send_round except [Server.deliver_rounds]
   claim Server.deliver_rounds.calls.size <= 1
   claim never uses saved_state.Database.change except [Server.handle_check_in]
+  claim never uses Deliveries.ask except [Server.handle_check_in]
   claim never uses Pausing except [Server.handle_check_in, Server.send_status]
 
   remembered = database.state().known().keys()
@@ -156,6 +157,19 @@ fn Server.handle_check_in(self, sender: net.Peer, check_in: CheckIn) {
       and any State.check_in(_, heard, given, _, _) returned advice {
         heard == check_in and given == @config.rollout and is_sent_as(advice, answer.advice)
       }
+  }
+
+  // A marked controller is never told to download or restart, and no block is queued for it.
+  claim before Server.send(_, _, message) {
+    if @config.rollout.marked.has(check_in.id) and message is :answer(answer) {
+      answer.advice is not :download(_) | :restart(_, _)
+    }
+  }
+
+  claim before Deliveries.ask(_, heard, blocks) {
+    if @config.rollout.marked.has(heard.id) {
+      every number: u16 { not blocks.has(number) }
+    }
   }
 
   // An approval that was saved leaves unless there's a pause just then.

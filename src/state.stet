@@ -67,9 +67,16 @@ pub fn State.check_in(
     result == :wait
   }
 
+  // A marked controller is never told to download or restart. It waits until it runs the release.
+  claim if rollout.marked.has(check_in.id) { result is not some(:download(_) | :restart(_, _)) }
+  claim if rollout.marked.has(check_in.id) and is_news(old self, check_in) {
+    is_old = check_in.report.firmware.version < rollout.release.firmware.version
+    result == if is_old { :wait } else { :up_to_date }
+  }
+
   // It's never a downgrade, or a fourth try at an image that won't boot.
   claim if result is some(:restart(_, _)) {
-    @controllers.row(check_in.id) is some(caller) and needs(caller, rollout.release)
+    @controllers.row(check_in.id) is some(caller) and needs(check_in.id, caller, rollout)
   }
 
   // The release can relay for every controller whose route passes through this one.
@@ -87,9 +94,7 @@ pub fn State.check_in(
   claim if result is some(:restart(_, _)) { has_heard_all(self, rollout) }
 
   // No controller that names it as a relay, and is calling in, is left without its update.
-  claim if result is some(:restart(_, _)) {
-    has_none_waiting(self, check_in.id, rollout.release, now)
-  }
+  claim if result is some(:restart(_, _)) { has_none_waiting(self, check_in.id, rollout, now) }
 
   // Nor is any that's behind it through a chain of routes left waiting, or too old.
   claim if @grove(rollout, now) returns after {
@@ -100,7 +105,7 @@ pub fn State.check_in(
   claim if @grove(rollout, now) returns after {
     if is_news(old self, check_in)
         and not is_paused
-        and needs(after.controllers[check_in.id], rollout.release)
+        and needs(check_in.id, after.controllers[check_in.id], rollout)
         and check_in.report.image == :whole(rollout.release.digest)
         and stays_dry(check_in.report)
         and is_clear(after, check_in.id) {
@@ -111,7 +116,7 @@ pub fn State.check_in(
   // One that lacks any of the image is offered the same release again, so its download goes on.
   claim if is_news(old self, check_in)
       and @controllers.row(check_in.id) is some(caller)
-      and needs(caller, rollout.release)
+      and needs(check_in.id, caller, rollout)
       and check_in.report.image != :whole(rollout.release.digest) {
     result == :download(rollout.release)
   }
@@ -187,7 +192,7 @@ fn State.try_approve(edit self, id: ControllerId, rollout: Rollout, now: Moment)
     if result { is_clear(after, id) }
   }
 
-  claim if result { has_none_waiting(self, id, rollout.release, now) }
+  claim if result { has_none_waiting(self, id, rollout, now) }
 
   // It records the approval, and changes nothing else.
   claim if not result { identical(self, old self) }
@@ -241,6 +246,7 @@ pub fn State.known(self) -> Controllers {
 
 pub fn State.grove(self, rollout: Rollout, now: Moment) -> Grove {
   claim result.release == rollout.release and result.now == now
+  claim identical(result.marked, rollout.marked)
   claim every id: ControllerId { result.controllers.get(id) == @controllers.row(id) }
   claim result.unheard.is_empty() == has_heard_all(self, rollout)
 
@@ -367,16 +373,17 @@ spec fn only_follows_route(
     and every relay in now.seen_behind { was.seen_behind.has(relay) or route[..at].has(relay) }
 }
 
-// It runs something older, and hasn't given up on the release.
-spec fn needs(controller: Controller, release: Release) -> Bool {
-  controller.report.firmware.version < release.firmware.version
-    and failed_boots(controller, release) < 3
+// It runs something older, isn't kept back, and hasn't given up on the release.
+spec fn needs(id: ControllerId, controller: Controller, rollout: Rollout) -> Bool {
+  controller.report.firmware.version < rollout.release.firmware.version
+    and not rollout.marked.has(id)
+    and failed_boots(controller, rollout.release) < 3
 }
 
-spec fn has_none_waiting(state: State, relay: ControllerId, release: Release, now: Moment) -> Bool {
+spec fn has_none_waiting(state: State, relay: ControllerId, rollout: Rollout, now: Moment) -> Bool {
   every id: ControllerId {
     if state.controllers.row(id) is some(other) and id != relay and other.report.route.has(relay) {
-      now - other.heard_at >= 10m or not needs(other, release)
+      now - other.heard_at >= 10m or not needs(id, other, rollout)
     }
   }
 }

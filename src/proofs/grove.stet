@@ -47,6 +47,7 @@ proof fn has_first_behind(grove: Grove, id: ControllerId, next: ControllerId) {
 // Recording an approval doesn't change who holds up whom.
 pub proof fn approval_changes_no_hold(before: Grove, after: Grove, id: ControllerId) {
   require after.release == before.release, after.now == before.now
+  require identical(after.marked, before.marked)
   require after.unheard.is_empty(), is_clear(before, id)
   require every each: ControllerId {
     is_same_but_approval(before.controllers.get(each), after.controllers.get(each))
