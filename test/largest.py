@@ -2,7 +2,7 @@
 """Runs the built server at its limits, with a client that's written from PROTOCOL.md alone.
 
 There are 1,000 controllers, routes of 32 relays and an image of 16 MiB. They're updated once on old
-firmware, and then start a download as sharers.
+firmware, and then start a download as sharers. Last, all but one of them are kept back.
 """
 import hashlib, hmac, json, os, shutil, socket, struct, subprocess, time
 
@@ -17,21 +17,27 @@ digest = hashlib.sha256(image).digest()
 with open("image.bin", "wb") as file:
     file.write(image)
 
-radio = socket.socket(socket.AF_INET, socket.SOCK_DGRAM)
-radio.connect(("127.0.0.1", int(os.environ["PORT"])))
-radio.settimeout(20)
-radio.setsockopt(socket.SOL_SOCKET, socket.SO_RCVBUF, 4 << 20)  # A round comes in one burst.
+
+def connect():
+    link = socket.socket(socket.AF_INET, socket.SOCK_DGRAM)
+    link.connect(("127.0.0.1", int(os.environ["PORT"])))
+    link.settimeout(20)
+    link.setsockopt(socket.SOL_SOCKET, socket.SO_RCVBUF, 4 << 20)  # A round comes in one burst.
+    return link
+
+
+radio = connect()
 sequence = 0
 
 
-def write_config(trunk_allowance, other_allowance):
+def write_config(trunk_allowance, other_allowance, keep=False, oldest_relayed=2):
     trunk = {"id": 1, "allowance": trunk_allowance}
     with open("grove.json", "w") as file:
         json.dump({
-            "release": {"image": "image.bin", "version": 2, "oldest_relayed": 2},
+            "release": {"image": "image.bin", "version": 2, "oldest_relayed": oldest_relayed},
             "office_allowance": other_allowance,
             "allowance": other_allowance,
-            "controllers": [trunk] + [{"id": i} for i in range(2, 1001)],
+            "controllers": [trunk] + [{"id": i, "keep": keep} for i in range(2, 1001)],
         }, file)
 
 
@@ -168,5 +174,24 @@ try:
     sent = [(number, each) for number, ids in everything_sent for each in ids if each != 1000]
     assert len(sent) == len(set(sent))
     assert "unshared" not in status()
+
+    # Controller 1 goes ahead without the other 999, but only if the release can relay for them.
+    for oldest_relayed, advice in [(2, WAIT), (1, RESTART)]:
+        server.terminate()
+        assert server.wait(10) == 0
+        radio = connect()  # Blocks from the last server may still be waiting in the old socket.
+        write_config(100_000, 100_000, keep=True, oldest_relayed=oldest_relayed)
+        server = start_server()
+        for controller in range(2, 1001):
+            assert check_in(controller, flash=everything, kind=6) == (WAIT, b"")
+
+        time.sleep(1.5)  # A round goes by, and a block in it would come before this answer.
+        assert check_in(1)[0] == advice
+        assert status().count(" on version 1 is kept back\n") == 999
+
+    assert check_in(1, version=2, flash=b"\x00") == (UP_TO_DATE, b"")
+    assert status().startswith(
+        "Version 2: 1 of 1000 controllers updated\n\nBranch 1: updated, except for those kept back\n"
+    )
 finally:
     server.kill()
