@@ -37,8 +37,8 @@ off and it's updated, or once the release is one that relays for its version.
   too, and the office's radio has one. A shared block counts once against the office, each
   controller that it names, and each relay that any of them counts as behind.
 - A controller has one route at a time, which may change.
-- A relay waits for those behind it that still call in for the update, even if the new firmware could
-  relay for them. One that's silent, has given up or is kept back holds it up only if the new
+- A relay waits for those behind it that still call in for the update, even if the new firmware
+  could relay for them. One that's silent, has given up or is kept back holds it up only if the new
   firmware can't.
 - Controllers behind a hop take turns at one block each. Among newcomers, the farthest goes first.
 - On its turn, a sharer is granted the lowest block that it still wants. If it can share, others

@@ -51,7 +51,7 @@ them.
 | `release.image` | The firmware's file, of up to 16 MiB. A relative path starts from the working folder |
 | `release.version`, `release.oldest_relayed` | Its version, and the oldest version that it can relay for |
 | `allowance`, `office_allowance` | Blocks of 512 bytes a second, 1 to 100,000, through each controller and through the office's radio |
-| `controllers` | Each one's `id`, from 1 to 1,000, and its own `allowance` if that differs. List them all, since the server can't protect one that it has never heard of |
+| `controllers` | Each one's `id`, from 1 to 1,000, its own `allowance` if that differs, and `keep` (false) to keep it on its old firmware. List them all, since the server can't protect one that it has never heard of |
 | `retired` | Optional. The ids of controllers that were taken out, and mustn't hold up a branch any more |
 
 In the simulator's file (see demo/valley.json), a controller has an `id`, and may have a `route` from
@@ -74,6 +74,35 @@ against each hop. Everyone else gets copies of their own. There's nothing to set
   blocks are sent its way until a check-in that says so is saved. Those behind it then ask again.
 - Data from before sharing opens, with no sharers in it. An earlier build can't read it afterward,
   so take a backup first. `status` must be as new as the server.
+
+## Keeping a controller back
+To have one controller sit out a release, mark its entry in `controllers` and start the server again:
+
+    { "id": 3, "keep": true }
+
+It's *kept back* while it runs a version below the release's, and otherwise it's up to date. It's
+told to wait, whatever is in its flash, and gets no blocks. Its relays restart without it. It still
+relays, so its allowance, and whether it's a sharer, count for those behind it. Once you take the
+mark off and start the server again, it goes on from the blocks that it has, and keeps its failures.
+
+    Version 2: 2 of 3 controllers updated
+
+    Branch 1: updated, except for those kept back
+         3 on version 1 is kept back
+         2 on version 2 is up to date
+         1 on version 2 is up to date
+
+**Its relays do wait if the release can't relay for its version,** since their restarts would cut it
+off for good. The report then says:
+
+    Branch 1: held up by 3, which is kept back, and whose version 1 the release can't relay for
+
+- Like any listed controller, it must have called in once before anyone restarts, and the pause
+  after a start waits for it.
+- The mark can't take back an approval that was sent before that start.
+- The mark goes with the entry, so a controller that's moved to `retired` is served if it calls in.
+- The simulator doesn't end by itself while one of its controllers is kept back.
+- `status` from an earlier build can't read a report that has a kept controller.
 
 ## Pauses
 The server may have missed a move, so it approves no restart:
@@ -115,10 +144,12 @@ since it last called in, and whatever those relays are behind.
 
 **Restarts,** as the answer to a check-in gives them:
 - No approval takes away another controller's compatible route. The new firmware can relay for every
-  controller behind the one that restarts. Nothing is approved until every listed controller has
-  called in, and every relay on a route, unless it's retired.
-- No relay is approved while a controller behind it needs the update, isn't silent, and hasn't
-  failed to boot the image three times. Silence and failures are counted as NOTES.md says.
+  controller behind the one that restarts, even one that's kept back. Nothing is approved until
+  every listed controller has called in, and every relay on a route, unless it's retired.
+- No relay is approved while a controller behind it needs the update, isn't kept back or silent, and
+  hasn't failed to boot the image three times. Silence and failures are counted as NOTES.md says.
+- A marked controller is never told to restart or to download. A new check-in from it is answered
+  "wait" while it's below the release's version, and "up to date" otherwise.
 - No controller is approved for an image after three failures with it. A fall back counts once, even
   after check-ins on the new firmware, and no check-in takes a failure away.
 - A restart is approved only if the controller reports the SHA-256 of the release's whole image, and
@@ -126,8 +157,8 @@ since it last called in, and whatever those relays are behind.
   its 5 seconds it begins.
 - No approval is sent during a pause. A pause is in force for just the times that are given above,
   and begins whenever the store refuses a check-in.
-- Outside a pause, a controller that meets all of those, and hasn't itself failed three times, is
-  approved, whatever other branches are doing.
+- Outside a pause, a controller that meets all of those, isn't marked, and hasn't itself failed
+  three times, is approved, whatever other branches are doing.
 - Ready controllers can't deadlock, so long as each relay's route is shorter than the routes of
   those behind it. If a ready controller is held up only by ready ones, it or one behind it may
   restart.
@@ -142,6 +173,7 @@ since it last called in, and whatever those relays are behind.
   It waits a second before each round, including the first.
 - A queued block is granted once to each controller that wants it, and a round leaves it for later
   only if a hop on its way is full.
+- A marked controller's check-in queues no block for it, and a round grants only what's queued.
 
 **Interruptions:**
 - A check-in is answered only once the store has accepted it, and only with what the rules decided,
@@ -150,8 +182,9 @@ since it last called in, and whatever those relays are behind.
   as behind those that come before, and nothing else changes for any other controller.
 - A late check-in never replaces a newer one. Retiring takes out only the controllers that the
   config names.
-- A controller that still needs the release, and lacks any of the image, is offered it again. The
-  blocks picked for it are exactly those of the image that it asks for, by a list or by runs.
+- A controller that still needs the release, isn't kept back, and lacks any of the image, is offered
+  it again. The blocks picked for it are exactly those of the image that it asks for, by a list or
+  by runs.
 - A simulated controller keeps its blocks through a power cut, and asks only for those that it
   lacks.
 
@@ -162,7 +195,12 @@ documented.
 - That what the store accepted is still there after a crash, a power failure or a failing disk, and
   that a whole download resumes. That a record from an earlier build keeps its failures. That
   it opens as no sharer's was tried by hand.
-- Reading the config, looking up a hop's allowance in it, and giving the rules the clock's time.
+- Reading the config, including who is marked, looking up a hop's allowance in it, and giving the
+  rules the clock's time.
+- That no block names a kept controller. Its check-ins and the rounds each have a claim, as above,
+  but the queue's passing from one to the other is only tested. That the answers and the report are
+  as before with nobody marked rests on the earlier tests, and was compared by hand with the build
+  from before marks.
 - That the pause after a start is given the right controllers to wait for, and that the rules for a
   check-in are told of a pause only when there is one.
 - That the blocks picked for a check-in are the ones queued, and go to its address with the right

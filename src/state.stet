@@ -93,7 +93,7 @@ pub fn State.check_in(
   // Every listed controller, and every relay that isn't retired, has said where it is.
   claim if result is some(:restart(_, _)) { has_heard_all(self, rollout) }
 
-  // No controller that names it as a relay, and is calling in, is left without its update.
+  // No controller that names it as a relay, and is calling in for its update, is left without it.
   claim if result is some(:restart(_, _)) { has_none_waiting(self, check_in.id, rollout, now) }
 
   // Nor is any that's behind it through a chain of routes left waiting, or too old.
