@@ -98,6 +98,7 @@ pub fn Queue.share<A: Equal + Plain>(
   var round = Round(known, allowances, line)
   sharers = sharers_among(line, known, addresses)
   while not line.is_empty() {
+    // Each block that was owed is either granted or still owed, and no other is granted.
     invariant every due: Due {
       granted(round.grants, due) + owed(self, due) == owed(old self, due)
     }
