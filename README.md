@@ -137,15 +137,22 @@ even for a whole pause, or be answered "outdated", as a new board's first is.
 
 ## What's proved
 These hold for the check-ins that the server has saved, since it can't know of a change until it's
-told.
+told. A controller can still be cut off if it falls back to old firmware after a relay is approved,
+or if the config's `release.oldest_relayed` is wrong. Nothing checks that number against the image,
+or against what updated controllers report.
+
+Where a rule says that a controller is answered, approved or given a block, what's proved is the
+decision. That every answer goes out, and that a round has just the blocks that were picked for it,
+is only tested.
 
 A controller is *behind* each relay on its route, each that another's route has put ahead of it
 since it last called in, and whatever those relays are behind.
 
 **Restarts,** as the answer to a check-in gives them:
 - No approval takes away another controller's compatible route. The new firmware can relay for every
-  controller behind the one that restarts, even one that's kept back. Nothing is approved until
-  every listed controller has called in, and every relay on a route, unless it's retired.
+  controller behind the one that restarts, even one that's kept back.
+- Nothing is approved until every listed controller has called in, and so has every relay that's on
+  a route and isn't retired.
 - No relay is approved while a controller behind it needs the update, isn't kept back or silent, and
   hasn't failed to boot the image three times. Silence and failures are counted as NOTES.md says.
 - A marked controller is never told to restart or to download. A new check-in from it is answered
@@ -155,36 +162,36 @@ since it last called in, and whatever those relays are behind.
 - A restart is approved only if the controller reports the SHA-256 of the release's whole image, and
   is never a downgrade. It neither begins nor goes on in a reported watering, however late within
   its 5 seconds it begins.
-- No approval is sent during a pause. A pause is in force for just the times that are given above,
-  and begins whenever the store refuses a check-in.
+- No approval is sent during a pause. A pause begins whenever a check-in can't be saved, and each
+  kind lasts just as long as "Pauses" says.
 - Outside a pause, a controller that meets all of those, isn't marked, and hasn't itself failed
   three times, is approved, whatever other branches are doing.
-- Ready controllers can't deadlock, so long as each relay's route is shorter than the routes of
-  those behind it. If a ready controller is held up only by ready ones, it or one behind it may
-  restart.
+- Controllers that are ready to restart can't wait for each other for ever: if one is held up only
+  by ready ones, it or one behind it may go. This needs each relay's route to be shorter than the
+  routes of those behind it.
 
-**Blocks:**
+**Blocks,** which are queued by check-ins and sent in rounds:
 - In each round, the copies that pass a hop don't exceed its allowance. A copy counts once against
   the office, each controller that it names and every relay that any of them is behind, by the
   routes that are saved when the round begins.
 - A shared block names only controllers that can share, by the check-ins that are saved when the
-  round begins. Each has that block queued, and the server has the same address for them all.
-- The server sends one copy for each grant, which names just that grant's controllers, and no others.
-  It waits a second before each round, including the first.
-- A queued block is granted once to each controller that wants it, and a round leaves it for later
-  only if a hop on its way is full.
-- A marked controller's check-in queues no block for it, and a round grants only what's queued.
+  round begins. The server has the same address for them all.
+- The server waits a second before each round, including the first. It sends each of the round's
+  copies once, naming just the controllers that the copy is for.
+- A round picks a block for a controller only if it's queued for that one, and takes it off the
+  queue. It leaves a queued block for later only if a hop on its way is full.
+- A marked controller's check-in queues no block for it.
 
 **Interruptions:**
-- A check-in is answered only once the store has accepted it, and only with what the rules decided,
-  except that a pause which has begun meanwhile turns an approval into "wait".
-- Its report is recorded whole. Each relay on its route that the server has a record of then counts
+- A new check-in is answered only once it's saved, and only with what the rules decided. If a pause
+  has begun meanwhile, an approval becomes "wait".
+- All that it says is recorded. Each relay on its route that the server has a record of then counts
   as behind those that come before, and nothing else changes for any other controller.
 - A late check-in never replaces a newer one. Retiring takes out only the controllers that the
   config names.
-- A controller that still needs the release, isn't kept back, and lacks any of the image, is offered
-  it again. The blocks picked for it are exactly those of the image that it asks for, by a list or
-  by runs.
+- A controller that needs the release and lacks any of the image is offered it again, unless it's
+  kept back or has failed to boot it three times. The blocks picked for it are exactly those of the
+  image that it asks for, by a list or by runs.
 - A simulated controller keeps its blocks through a power cut, and asks only for those that it
   lacks.
 
@@ -217,3 +224,4 @@ documented.
 - The largest sizes: 1,000 controllers, 32 relays deep, and a 16 MiB image. With all of them sharing
   at an allowance of 200, check-ins are answered within a second. None is answered while a round is
   worked out, which by hand took 0.04 seconds at that allowance, 0.6 at 10,000 and 4 at 100,000.
+  Those tests use one trunk. Where routes cross, an outage slows the server badly (see REVIEWS.md).
