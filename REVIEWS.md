@@ -69,3 +69,78 @@ cut a controller off for good.
   work again.
 - The demo, and simulated rollouts of 1,000 controllers and of a 16 MiB image. With 1,000 sharers at
   an allowance of 100,000, a round held up answers for 2 seconds, as README.md warns.
+
+## 2027-01-09, a second look
+Three minor bugs, two of them in the simulator. None breaks a rule for restarts or allowances. All
+of this was seen in the built program, with no code changed since the review above.
+
+### Bugs
+**1. The simulator says "Every controller is up to date" while one is still downloading.**
+- Input: the config lists 1, with an allowance of 2, and 2. The release is version 2, with 1 block.
+  The simulator has `{"id": 1}` and `{"id": 2, "waterings": [{"starts_at": 0, "lasts": 15}]}`. After
+  10 seconds, start the server again with version 3, of 100 blocks.
+- Right answer: it runs until both are on version 3. README.md says that it "ends once every
+  controller is up to date".
+- At 18 seconds it printed that line and exited with 0. Its last word on 1 was "is downloading, on
+  version 2", and `status` said `1 on version 2 has 12 of 100 blocks`.
+
+**2. `status` counts controllers as updated to a release that none of them runs.**
+- Input: 1,000 controllers have called in on the release, version 2, by the routes above with
+  `L = 32`. Halfway through a `status`, which takes 0.4 seconds, stop the server and start it again
+  with version 3.
+- Right answer: `Version 3: 0 of 1000`, the report for version 2, or a failure. NOTES.md lets lines
+  be moments apart, but nobody ran version 3 at any moment.
+- It printed `Version 3: 736 of 1000 controllers updated`, with 736 lines of "on version 2 is up to
+  date", and exited with 0. The next `status` was right.
+
+**3. A simulated controller throws away its blocks, though the image hasn't changed.**
+- Input: one controller, an allowance of 5 and an image of 100 blocks. Once it has 50, change only
+  `release.oldest_relayed`, from 2 to 1, and start the server again.
+- Right answer: it goes on. PROTOCOL.md says "Carry on if this is the image in flash", and the size
+  and SHA-256 are the same. Rule 6 says so too.
+- Three seconds later it had 10 blocks. After the same start with no change, it had 65.
+
+### Gaps for the owner to decide
+The release is version 2. In the first two it relays only for version 2, and a controller is cut off
+for good.
+
+1. **Should an outage of the office's radio pause restarts, as a start does?** Relay 1 had its image
+   and was watering. Then nobody called for 4 minutes, while 3, on version 1, moved behind it. Its
+   first check-in afterward was approved, just before 3's came. README.md warns of missed moves, but
+   here the server could see that it had heard nobody.
+2. **Should clearing failures leave an id open to replays?** Controller 2, behind 1, had fallen back
+   three times. It was retired for one start and put back, as README.md says. Before it next called,
+   one of its old check-ins on version 2 was replayed, with no key. The report called it up to date,
+   and 1 was approved. README.md says only that such a replay may hold a relay up.
+3. **Should an allowance outlast retiring?** Relay 1 had an allowance of 2, and the usual one was
+   100. In the start that retired it to clear its failures, it still called in and relayed, and a
+   round sent 100 blocks through it.
+4. **Should the config give the image's size or SHA-256?** The server was started while the file had
+   only 1,000 of its 5,120 bytes, as during a copy. It served those as the whole image, with no
+   warning, and approved a restart into them after the file was complete.
+5. **Should a controller that never gets anywhere be given up on, or at least pointed out?** One
+   kept finishing with the wrong SHA-256, as with bad flash, and another passed up every approval.
+   After 11 minutes and 66 tries each, both still held their relays, which could have relayed for
+   them. The report said only "has 0 of 10 blocks" and "is restarting".
+6. **Should the report say when controllers wait for each other?** Relay 2 moved ahead of 1, and 3,
+   which was up to date, kept giving [1, 2] for its route, against PROTOCOL.md. Calling in the order
+   2, 3, 1, both relays waited in all 20 turns. Each "restarts after" the other, and nothing points
+   to 3. Its right route freed them.
+7. **Is "can't boot the release" right for one that never tried it?** Three lost approvals, each
+   followed by a power cut, gave that, as README.md warns, and held its relay. Likewise, the fourth
+   run of the simulator against one server and image hung, without saying why.
+8. **Are the largest allowances meant for groves whose routes cross?** With no outage, 1,000 sharers
+   at `L = 32` each asked for a 16 MiB image. A round held up answers for 22 seconds at an allowance
+   of 100,000, and for up to 5 at 10,000. README.md has 4 and 0.6, for one trunk. At 200, with a
+   1 MiB image, it was 0.7.
+
+### Tried, with nothing found
+- The blocks themselves, in 100 random groves with moves, both kinds of check-in, two ports and
+  marks. Each of 2,564 copies had the right bytes and address, was asked for, and was shared only by
+  those that can share. No round was over an allowance, or left a block that had room.
+- 300,000 check-ins from 1,000 controllers. The data stayed under 6 MB and memory under 12 MB, and
+  the server started again at once after a kill.
+- 1,000 simulated sharers with a 512 KiB image, to the end, and with 16 MiB, for 90 seconds.
+- A captured request for `status`, replayed 500 times a second at one trunk of 1,000.
+- `keep` as null, twice or misspelled, an image inside the data folder, a second server on the same
+  port, IPv6, waterings that overlap or last 136 years, and a restart that takes 15 minutes.
