@@ -1156,6 +1156,72 @@ test "a controller keeps its failures while it's marked" {
   })
 }
 
+// ## A wrong `oldest_relayed`
+
+const plain_image: List<u8> = List.filled(5120, u8('x'))
+const plain_release = Release { ..mild_release, digest: sha256.sha256(plain_image) }
+const plain_approval: Advice = :restart(plain_release.digest, 5)
+const with_plain_image = Report { ..old_report, image: :whole(plain_release.digest) }
+
+// 2 and 3 are behind 1, and 3 is kept back. 2 is approved, and comes up on `firmware`.
+fn with_2_running(firmware: Firmware, config: Str = chain_config(3), scene: fn(Report)) {
+  with_server(() => {
+    write_file("image.bin", plain_image)
+    restart_with(config)
+    expect check_in(1, 1) is not none
+    for id in [2, 3] { expect check_in(id, 1, via([1])) is not none }
+
+    expect check_in(2, 2, Report { ..with_plain_image, route: [1] }) == plain_approval
+    running = Report { ..via([1]), firmware }
+    expect check_in(2, 1, running, boot: 2) == :up_to_date
+    scene(running)
+  })
+}
+
+const slip_line =
+  "Controller 2 runs the release and relays only from version 2, but the config says 1"
+
+test "a relay waits if a controller on the release says that it can't relay for one behind" {
+  expected = """
+    Version 2: 1 of 3 controllers updated
+    {slip_line}
+
+    Branch 1: held up by 3, which is kept back, and whose version 1 the release can't relay for
+         2 on version 2 is up to date
+         3 on version 1 is kept back
+         1 on version 1 has verified its image, and restarts after 3
+    """
+
+  with_2_running(Firmware { version: 2, oldest_relayed: 2 }, running => {
+    expect check_in(1, 2, with_plain_image) == :wait and report().trim_end() == expected
+
+    restart_with(chain_config(3))
+    expect report().lines()[1].starts_with("Restarts are paused")
+    expect report().lines()[2] == slip_line
+    expect check_in(2, 2, running, boot: 2) == :up_to_date and check_in(3, 2, via([1])) == :wait
+    expect check_in(1, 3, with_plain_image) == :wait and report().trim_end() == expected
+
+    // The offer keeps the config's number, and the relay goes once 3 has moved away.
+    expect check_in(1, 4) == :download(plain_release)
+    expect check_in(3, 3) == :wait and check_in(1, 5, with_plain_image) == plain_approval
+  })
+}
+
+test "a controller that agrees with the config, or runs another version, holds up no relay" {
+  firmware =
+    each(Firmware { version: 2, oldest_relayed: 1 }, Firmware { version: 3, oldest_relayed: 3 })
+  with_2_running(firmware, _ => {
+    expect check_in(1, 2, with_plain_image) == plain_approval and report().lines()[1] == ""
+  })
+}
+
+test "a controller's lower number doesn't overrule the config's" {
+  config = chain_config(3).replace(`"oldest_relayed": 1`, `"oldest_relayed": 2`)
+  with_2_running(Firmware { version: 2, oldest_relayed: 0 }, config, _ => {
+    expect check_in(1, 2, with_plain_image) == :wait and report().lines()[1] == ""
+  })
+}
+
 // ## Against a model
 
 type Few = Int where 1 <= it <= 4
