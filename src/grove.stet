@@ -252,6 +252,15 @@ pub fn Grove.may_restart(self, id: ControllerId) -> Bool {
     }
   }
 
+  // No controller that runs that firmware has said otherwise.
+  claim if result {
+    every other, behind in @controllers {
+      if other != id and is_behind(@controllers, other, id) {
+        not is_said_to_strand(self, behind.report.firmware.version)
+      }
+    }
+  }
+
   // Nothing behind it is still waiting for the update.
   claim if result {
     every other, _ in @controllers {
@@ -295,10 +304,19 @@ spec fn holds_up(grove: Grove, other: ControllerId, id: ControllerId) -> Bool {
     and (is_waiting(grove, other) or is_too_old(grove, other))
 }
 
-// The release can't relay for it.
+// The release can't relay for it, by the config's word or a controller's.
 spec fn is_too_old(grove: Grove, id: ControllerId) -> Bool {
   grove.controllers.get(id) is some(controller)
-    and controller.report.firmware.version < grove.release.firmware.oldest_relayed
+    and (controller.report.firmware.version < grove.release.firmware.oldest_relayed
+      or is_said_to_strand(grove, controller.report.firmware.version))
+}
+
+// A controller that runs the release has reported that it can't relay for this version.
+spec fn is_said_to_strand(grove: Grove, version: u32) -> Bool {
+  any _, witness in grove.controllers {
+    witness.report.firmware.version == grove.release.firmware.version
+      and version < witness.report.firmware.oldest_relayed
+  }
 }
 
 pub spec fn is_ready(grove: Grove, id: ControllerId) -> Bool {

@@ -1222,10 +1222,47 @@ test "a controller's lower number doesn't overrule the config's" {
   })
 }
 
+type Version = u32 where it <= 4
+type Witness = Int where 4 <= it <= 6
+
+// The release is version 3, and 3 is kept back behind 1. Three others call from another branch.
+test "restarts and the report go by the highest number that the config or the release gives" (
+  configured: Version,
+  kept: Version,
+  calls: [(Witness, Version, Version); 5],
+) {
+  in_config = min(configured, 3)
+  config = config_text(`[{"id": 3, "keep": true}]`)
+    .replace(`2, "oldest_relayed": 2`, `3, "oldest_relayed": ` + "{in_config}")
+  with_server(() => {
+    restart_with(config)
+    behind = Report { ..via([1]), firmware: Firmware { version: kept, oldest_relayed: 0 } }
+    expect check_in(3, 1, behind) is not none
+
+    var latest = Map<Witness, Firmware>()
+    for sequence, (id, version, oldest) in calls {
+      latest[id] = Firmware { version, oldest_relayed: min(oldest, version) }
+      expect check_in(id, u32(sequence), Report { ..old_report, firmware: latest[id] }) is not none
+
+      var highest = in_config, line = ""
+      for each_id in latest.keys().sorted() {
+        if latest[each_id].version == 3 and latest[each_id].oldest_relayed > highest {
+          highest = latest[each_id].oldest_relayed
+          line = "Controller {each_id} runs the release and relays only from version {highest}, "
+            + "but the config says {in_config}"
+        }
+      }
+
+      expect check_in(1, u32(sequence), ready()) == if kept >= highest { approval } else { :wait }
+      expect report().lines()[1] == line
+    }
+  })
+}
+
 // ## Against a model
 
 type Few = Int where 1 <= it <= 4
-type Stage = downloading | verified | done
+type Stage = downloading | verified | done(relays_for_old: Bool)
 type Step = call(Few, Set<Few>, Stage, shares: Bool) | cut_power
 type Steps = List<Step> where it.size <= 16
 type Call { id: ControllerId, route: Route, stage: Stage }
@@ -1247,10 +1284,12 @@ fn depends_on(calls: [Call], id: ControllerId, relay: ControllerId, links: Int =
 
 fn may_go(calls: [Call], id: ControllerId, marked: [Few], offered: Release) -> Bool {
   latest = Map.of(calls, call => (call.id, call))
+  relays_for_old =
+    offered.firmware.oldest_relayed == 1 and latest.all((_, call) => call.stage != :done(false))
   marked.all(other => latest.has(other)) and latest.all((other, call) => {
-    can_be_left = marked.any(each => each == other) and offered.firmware.oldest_relayed == 1
+    can_be_left = marked.any(each => each == other) and relays_for_old
     call.route.all(hop => latest.has(hop))
-      and (other == id or call.stage is :done or can_be_left or not depends_on(calls, other, id))
+      and (other == id or call.stage is :done(_) or can_be_left or not depends_on(calls, other, id))
   })
 }
 
@@ -1283,7 +1322,8 @@ fn expect_as_model(steps: Steps, marks: [Few], offered: Release) {
           is_approved = not marked.has(id) and may_go(calls, id, marked, offered)
           (ready(route), if is_approved { approval } else { :wait })
         }
-        :done => (updated(route), :up_to_date)
+        :done(true) => (Report { ..upgraded, route }, :up_to_date)
+        :done(false) => (updated(route), :up_to_date)
       }
 
       expect check_in(id, u32(sequence), Report { ..report, shares }) == expected

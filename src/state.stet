@@ -90,6 +90,16 @@ pub fn State.check_in(
     }
   }
 
+  // So can every controller that already runs it, by its own word.
+  claim if result is some(:restart(_, _)) {
+    every id: ControllerId {
+      if @controllers.row(id) is some(witness)
+          and witness.report.firmware.version == rollout.release.firmware.version {
+        has_none_below(self, check_in.id, witness.report.firmware.oldest_relayed)
+      }
+    }
+  }
+
   // Every listed controller, and every relay that isn't retired, has said where it is.
   claim if result is some(:restart(_, _)) { has_heard_all(self, rollout) }
 
@@ -384,6 +394,14 @@ spec fn has_none_waiting(state: State, relay: ControllerId, rollout: Rollout, no
   every id: ControllerId {
     if state.controllers.row(id) is some(other) and id != relay and other.report.route.has(relay) {
       now - other.heard_at >= 10m or not needs(id, other, rollout)
+    }
+  }
+}
+
+spec fn has_none_below(state: State, relay: ControllerId, version: u32) -> Bool {
+  every id: ControllerId {
+    if state.controllers.row(id) is some(other) and id != relay and other.report.route.has(relay) {
+      version <= other.report.firmware.version
     }
   }
 }
