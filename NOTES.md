@@ -1,11 +1,5 @@
 # Notes
 
-## Open question
-Should a relay restart even if the release can't relay for a kept controller behind it? The ticket
-for `keep` says that its relays go ahead without it, but that would cut it off for good, against
-rule 1. So in just that case they wait, and the report says why. They go on once the mark is taken
-off and it's updated, or once the release is one that relays for its version.
-
 ## Rules that must always hold
 1. No restart is approved that would leave another controller without a compatible route to the
    server.
@@ -24,6 +18,8 @@ off and it's updated, or once the release is one that relays for its version.
    never sent one, or made to relay one.
 10. A controller that's kept back is never named in a block, or told to restart.
 11. With nobody marked, `keep` changes no answer and no report.
+12. No relay is told to restart if a controller that's running the release has reported that it
+    can't relay for the version of one behind that relay.
 
 ## Other rules
 - A controller that runs the release's version or a later one is left alone. Nothing is downgraded.
@@ -40,6 +36,9 @@ off and it's updated, or once the release is one that relays for its version.
 - A relay waits for those behind it that still call in for the update, even if the new firmware
   could relay for them. One that's silent, has given up or is kept back holds it up only if the new
   firmware can't.
+- A controller's word on what the release relays for counts while its last saved check-in gives
+  exactly the release's version, even if it's silent or marked. It ends if that one falls back or is
+  retired.
 - Controllers behind a hop take turns at one block each. Among newcomers, the farthest goes first.
 - On its turn, a sharer is granted the lowest block that it still wants. If it can share, others
   join that copy, lowest id first, up to 255 in all. One joins if it can share, still wants the
@@ -90,4 +89,5 @@ off and it's updated, or once the release is one that relays for its version.
   that controller and says so, even if it's silent.
 - On the line of a downloading sharer that can't share, the report names the lowest id among the
   relays that it counts as behind and that aren't sharers.
-- The report is fetched a few controllers at a time, so its lines may be moments apart.
+- The report is fetched a few controllers at a time, so its lines may be moments apart. The lines
+  about a pause and about the config's `oldest_relayed` are as of the last few.

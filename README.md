@@ -60,6 +60,18 @@ the office outward, `version` (1), `oldest_relayed` (0), `restart_seconds` (3), 
 covers both its old firmware and its new. `--loss` is drawn separately for each controller that a
 shared block names.
 
+## If `oldest_relayed` is wrong
+Restarts and the report go by the highest of the config's number and those in the last saved
+check-ins of controllers that run exactly the release's version. The download offer keeps the
+config's. While a controller's number is higher, the report says so after its first line, and after
+any line about a pause. It gives the highest number, and the lowest id that reports it:
+
+    Controller 2 runs the release and relays only from version 2, but the config says 1
+
+**Nothing catches the slip while no controller runs the release,** so a relay that's approved before
+then can still cut others off. Correct the config when you see that line, since a controller's word
+stops counting if it falls back or is retired. `status` must be from the same build as the server.
+
 ## Sharing
 Newer firmware calls in as a *sharer*, and can pass one copy of a block on to several controllers.
 A sharer *can share* if every relay that it's behind is a sharer too. Those that can share, want the
@@ -138,8 +150,8 @@ even for a whole pause, or be answered "outdated", as a new board's first is.
 ## What's proved
 These hold for the check-ins that the server has saved, since it can't know of a change until it's
 told. A controller can still be cut off if it falls back to old firmware after a relay is approved,
-or if the config's `release.oldest_relayed` is wrong. Nothing checks that number against the image,
-or against what updated controllers report.
+or if the config's `release.oldest_relayed` is too low and no controller runs the release. Nothing
+checks that number against the image.
 
 Where a rule says that a controller is answered, approved or given a block, what's proved is the
 decision. That every answer goes out, and that a round has just the blocks that were picked for it,
@@ -150,7 +162,8 @@ since it last called in, and whatever those relays are behind.
 
 **Restarts,** as the answer to a check-in gives them:
 - No approval takes away another controller's compatible route. The new firmware can relay for every
-  controller behind the one that restarts, even one that's kept back.
+  controller behind the one that restarts, even one that's kept back. That's so by the config's
+  `oldest_relayed`, and by the number from each controller that runs exactly the release's version.
 - Nothing is approved until every listed controller has called in, and so has every relay that's on
   a route and isn't retired.
 - No relay is approved while a controller behind it needs the update, isn't kept back or silent, and

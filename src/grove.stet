@@ -5,7 +5,7 @@ must only panic explicitly
 part proofs/grove
 
 import server/store
-import ./messages { ControllerId, Digest, Release, Report, Stamp, Watering }
+import ./messages { ControllerId, Digest, Firmware, Release, Report, Stamp, Watering }
 import ./routes { Controllers, cut_off_by, is_behind, is_tree, route_size, way_to }
 
 // A controller has this long to begin an approved restart, counted from when it sent its check-in.
@@ -173,6 +173,45 @@ fn watering_in_the_way(report: Report) -> Watering? {
   watering
 }
 
+// A controller that runs the release, and can't relay for all that the config says it can.
+pub data Correction { by: ControllerId, oldest_relayed: u32 }
+
+// Returns the highest such number, with the lowest id among those that report it.
+pub fn Grove.correction(self) -> Correction? {
+  claim if result is some(Correction { by, oldest_relayed }) {
+    oldest_relayed > @release.firmware.oldest_relayed
+      and @controllers.get(by) is some(witness)
+      and witness.report.firmware.version == @release.firmware.version
+      and witness.report.firmware.oldest_relayed == oldest_relayed
+  }
+
+  claim every _, witness in @controllers {
+    if witness.report.firmware.version == @release.firmware.version {
+      witness.report.firmware.oldest_relayed
+        <= (result?.oldest_relayed else @release.firmware.oldest_relayed)
+    }
+  }
+
+  configured = @release.firmware
+  corrections = @controllers.filter_map((by, controller) => {
+    Firmware { version, oldest_relayed } = controller.report.firmware
+    is_higher = version == configured.version and oldest_relayed > configured.oldest_relayed
+    if is_higher { Correction { by, oldest_relayed } } else { none }
+  })
+
+  corrections.max_by(found => (found.oldest_relayed, -found.by))
+}
+
+// The oldest version that the release can be trusted to relay for.
+fn Grove.oldest_relayed(self) -> u32 {
+  claim result <= @release.firmware.version
+  claim every id, controller in @controllers {
+    is_too_old(self, id) == (controller.report.firmware.version < result)
+  }
+
+  @correction()?.oldest_relayed else @release.firmware.oldest_relayed
+}
+
 // Why one controller keeps another from restarting.
 pub type Cause = unheard | waiting | too_old
 pub data Hold { by: ControllerId, cause: Cause }
@@ -193,9 +232,10 @@ pub fn Grove.hold_on(self, id: ControllerId) -> Hold? {
 
   if @unheard.first() is some(by) { return Hold { by, cause: :unheard } }
   cut_off = cut_off_by(@controllers, id)
+  oldest_relayed = @oldest_relayed()
   holders = @controllers.filter_map((other, controller) => {
     if other == id or not cut_off.has(other) { return none }
-    (Hold { by: other, cause: try @objection(other) }, controller.report.route.size)
+    (Hold { by: other, cause: try @objection(other, oldest_relayed) }, controller.report.route.size)
   })
 
   (hold, _) = try holders.max_by(((found, depth)) => (found.cause is :too_old, depth))
@@ -203,12 +243,13 @@ pub fn Grove.hold_on(self, id: ControllerId) -> Hold? {
 }
 
 // Returns why a controller's relays can't restart yet.
-fn Grove.objection(self, id: ControllerId) -> Cause? {
+fn Grove.objection(self, id: ControllerId, oldest_relayed: u32) -> Cause? {
   require @controllers.has(id)
+  require oldest_relayed <= @release.firmware.version
   claim result
     == if is_waiting(self, id) {
       some(:waiting)
-    } else if is_too_old(self, id) {
+    } else if @controllers[id].report.firmware.version < oldest_relayed {
       some(:too_old)
     } else {
       none
@@ -218,7 +259,7 @@ fn Grove.objection(self, id: ControllerId) -> Cause? {
     :updated => none
     :downloading(_) | :watering(_) | :ready | :restarting => :waiting
     :silent(_) | :gave_up | :kept_back => {
-      is_relayed = @release.firmware.oldest_relayed <= @controllers[id].report.firmware.version
+      is_relayed = oldest_relayed <= @controllers[id].report.firmware.version
       if is_relayed { none } else { :too_old }
     }
   }

@@ -1,6 +1,6 @@
 // The operator's report: how far each controller has got, and who is holding up each branch.
 import bytes { Bytes }
-import ./grove { Grove, Hold, Progress }
+import ./grove { Correction, Grove, Hold, Progress }
 import ./messages { ControllerId, Release, max_controllers }
 import ./pauses { Pause, Reason }
 import ./routes { way_to }
@@ -29,12 +29,20 @@ pub data Paused { reason: Reason, until: Moment }
 pub const lines_per_page = 8
 
 // The lines that follow the id `after`. A page that isn't full is the last.
-pub data Page is Bytes { release: Release, after: u16, lines: PageLines, paused: Paused? = none }
+pub data Page is Bytes {
+  release: Release,
+  after: u16,
+  lines: PageLines,
+  paused: Paused? = none,
+  correction: Correction? = none,
+}
+
 pub type PageLines = List<Line> where it.size <= lines_per_page
 
 pub fn page_after(grove: Grove, pause: Pause?, after: u16) -> Page {
   paused = pause.map(found => Paused { reason: found.reason, until: grove.now + found.left })
-  Page { release: grove.release, after, lines: lines_after(grove, after, lines_per_page), paused }
+  lines = lines_after(grove, after, lines_per_page)
+  Page { release: grove.release, after, lines, paused, correction: grove.correction() }
 }
 
 // Returns the lines of the first `count` controllers whose ids are above `after`.
@@ -82,12 +90,17 @@ fn dead_relay_of(grove: Grove, id: ControllerId) -> DeadRelay? {
 type Member { id: ControllerId, standing: Standing }
 
 // Each branch lists its controllers in a safe order of restarts, which is farthest first.
-pub fn render(release: Release, paused: Paused?, lines: [Line]) -> Text {
+pub fn render(release: Release, paused: Paused?, correction: Correction?, lines: [Line]) -> Text {
   members = lines.filter_map(line => Member { id: line.id, standing: try line.standing })
   updated = members.count(member => member.standing.progress is :updated)
   var out = "Version {release.firmware.version}: {updated} of {lines.size} controllers updated\n"
   if paused is some(Paused { reason, until }) {
     out.add("Restarts are paused until {to_the_second(until)}, after {cause_of(reason)}\n")
+  }
+
+  if correction is some(Correction { by, oldest_relayed }) {
+    out.add("Controller {by} runs the release and relays only from version {oldest_relayed}, ")
+    out.add("but the config says {release.firmware.oldest_relayed}\n")
   }
 
   for line in lines {

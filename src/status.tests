@@ -31,7 +31,9 @@ fn grove_of(controllers: [Controller]) -> Grove {
   found
 }
 
-fn report_on(found: Grove) -> Text { render(release, none, lines_after(found, 0, 99)).trim_end() }
+fn report_on(found: Grove) -> Text {
+  render(release, none, found.correction(), lines_after(found, 0, 99)).trim_end()
+}
 
 test "each branch names the controller that's holding it up" {
   partial = Download { digest: release.digest, blocks_held: 4, wanted: [] }
@@ -198,6 +200,19 @@ test "a controller that has never called in is named" {
     """
 }
 
+test "the highest number above the config's is given, with the lowest id that reports it" {
+  middling = Report { ..updated, firmware: Firmware { version: 2, oldest_relayed: 1 } }
+  var found = grove_of([heard(middling), heard(middling), heard(updated), heard(updated)])
+  found.release.firmware.oldest_relayed = 0
+  found.unheard = [9]
+  found.controllers.swap_remove(2)  // This puts 4 before 3.
+  expect render(found.release, none, found.correction(), lines_after(found, 0, 9)).lines()[1..3]
+    == [
+      "Controller 3 runs the release and relays only from version 2, but the config says 0",
+      "Controller 9 has never called in",
+    ]
+}
+
 test "an empty grove has only a heading" {
   expect report_on(grove_of([])) == "Version 2: 0 of 0 controllers updated"
 }
@@ -217,12 +232,13 @@ data Sketch { relays: Set<Few>, stage: Stage, is_silent: Bool }
 
 // A route is any of the controllers with lower ids. So routes may be stale, but there's an order.
 fn grove_like(sketches: [Sketch], oldest_relayed: u32) -> Grove {
+  firmware = Firmware { version: 2, oldest_relayed }
   var controllers = List<Controller>()
   for i, sketch in sketches {
     report = match sketch.stage {
       :empty => Report { ..verified, image: :empty }
       :verified => verified
-      :updated => updated
+      :updated => Report { ..updated, firmware }
     }
 
     route: Route = sketch.relays.keys().filter(hop => hop <= i).sorted().map(hop => hop)
@@ -230,7 +246,7 @@ fn grove_like(sketches: [Sketch], oldest_relayed: u32) -> Grove {
   }
 
   var found = grove_of(controllers)
-  found.release.firmware = Firmware { version: 2, oldest_relayed }
+  found.release.firmware = firmware
   found
 }
 

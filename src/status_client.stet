@@ -13,7 +13,9 @@ pub fn fetch_report(socket: net.Socket, key: Key) -> Text {
   loop {
     page = fetch_page(socket, key, u16(lines.last()?.id else 0))
     lines.extend(page.lines)
-    if page.lines.size < lines_per_page { return status.render(page.release, page.paused, lines) }
+    if page.lines.size < lines_per_page {
+      return status.render(page.release, page.paused, page.correction, lines)
+    }
   }
 }
 

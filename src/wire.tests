@@ -165,6 +165,7 @@ test "the largest page fits in a datagram with its seal" {
       reason: :unsaved_check_in,
       until: Moment.from_seconds(9_999_999_999) + 1us,
     },
+    correction: grove.Correction { by: 1000, oldest_relayed: u32.max_value() },
   }
 
   expect encode(:status_page(page)).size + 32 <= link.max_datagram_size
