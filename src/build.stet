@@ -9,6 +9,7 @@ import ./messages {
 import ./wanted { Wanted, nothing }
 
 pub type Build { pub readonly release: Release, bytes: List<u8> } where bytes.size == release.size
+  claim @release.digest == sha256.sha256(@bytes)
 
 // Returns none if the image is empty or too large.
 pub fn Build.of(firmware: Firmware, take bytes: List<u8>) -> Build? {

@@ -1,13 +1,16 @@
 // The operator's file, which describes the release and the grove.
+import codec
 import json { Json }
 import settings
 import ./allowance { Allowance, Allowances, office }
 import ./build { Build }
-import ./messages { ControllerId, Firmware, max_image_size }
+import ./messages { ControllerId, Firmware, Release, max_image_size }
 import ./state { Rollout }
 
-data ReleaseFile { image: Path, version: u32, oldest_relayed: u32 }
+data ReleaseFile { image: Path, version: u32, oldest_relayed: u32, sha256: Text? }
   where oldest_relayed <= version, "oldest_relayed can't be above version"
+
+ReleaseFile is Json { null_is_none = false }
 
 data ControllerEntry { id: ControllerId, allowance: Allowance?, keep: Bool = false }
 
@@ -22,6 +25,13 @@ data ConfigFile is Json {
 pub data Config { build: Build, allowances: Allowances, rollout: Rollout }
 
 pub fn read_config(path: Path) -> Config {
+  // The release is the image that's handed out, and has any SHA-256 that the operator gave.
+  claim if succeeds {
+    result.rollout.release == result.build.release
+      and last settings.read_json<ConfigFile> returned given
+      and is_as_given(result.build.release, given.release)
+  }
+
   file = settings.read_json<ConfigFile>(path)
   var allowances = Allowances { usual: file.allowance }, listed = Set<ControllerId>()
   allowances.exceptions[office] = file.office_allowance
@@ -46,11 +56,17 @@ pub fn read_config(path: Path) -> Config {
 }
 
 fn read_build(release: ReleaseFile) -> Build {
-  ReleaseFile { image, version, oldest_relayed } = release
+  ReleaseFile { image, version, oldest_relayed, sha256: _ } = release
   bytes = settings.read_file(image, max_image_size) catch e {
     fail settings.invalid("release.image", "can't be read: {e}")
   }
 
   Build.of(Firmware { version, oldest_relayed }, bytes)
     else fail settings.invalid("release.image", "is empty")
+}
+
+spec fn is_as_given(release: Release, given: ReleaseFile) -> Bool {
+  if given.sha256 is some(digits) {
+    codec.from_hex(digits) is some(digest) and digest == release.digest
+  }
 }

@@ -52,6 +52,11 @@ fn run_server(options: ServeOptions) {
     any load_config returned given { ids == given.rollout.retired }
   }
 
+  // What's served is what the config gave.
+  claim before Server.run(server) {
+    any load_config returned given { identical(server.config, given) }
+  }
+
   system.private_file_modes()
   key = link.key_from_env()
   loaded = load_config()

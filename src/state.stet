@@ -58,6 +58,9 @@ pub fn State.check_in(
       and @controllers.row(check_in.id)?.approved == rollout.release
   }
 
+  // No other image is ever offered.
+  claim if result is some(:download(offered)) { offered == rollout.release }
+
   // During a pause, one that needs the update and has the whole image is told to wait.
   claim if is_paused { result is not some(:restart(_, _)) }
   claim if is_paused
