@@ -20,6 +20,7 @@
 11. With nobody marked, `keep` changes no answer and no report.
 12. No relay is told to restart if a controller that's running the release has reported that it
     can't relay for the version of one behind that relay.
+13. If the config gives a SHA-256, no other image is ever offered or approved.
 
 ## Other rules
 - A controller that runs the release's version or a later one is left alone. Nothing is downgraded.

@@ -50,9 +50,13 @@ them.
 |-|-|
 | `release.image` | The firmware's file, of up to 16 MiB. A relative path starts from the working folder |
 | `release.version`, `release.oldest_relayed` | Its version, and the oldest version that it can relay for |
+| `release.sha256` | Optional. The image's SHA-256, as 64 hex digits in either case. If the file has another, or the value is anything else, even null, the server says so and doesn't start. Its data is left untouched |
 | `allowance`, `office_allowance` | Blocks of 512 bytes a second, 1 to 100,000, through each controller and through the office's radio |
 | `controllers` | Each one's `id`, from 1 to 1,000, its own `allowance` if that differs, and `keep` (false) to keep it on its old firmware. List them all, since the server can't protect one that it has never heard of |
 | `retired` | Optional. The ids of controllers that were taken out, and mustn't hold up a branch any more |
+
+**Without `release.sha256`, a half-copied file is served as the whole image,** and restarts into it
+are approved. The server can't tell by itself. Take the digest from the original, and not the copy.
 
 In the simulator's file (see demo/valley.json), a controller has an `id`, and may have a `route` from
 the office outward, `version` (1), `oldest_relayed` (0), `restart_seconds` (3), `shares` (false),
@@ -182,6 +186,10 @@ since it last called in, and whatever those relays are behind.
 - Controllers that are ready to restart can't wait for each other for ever: if one is held up only
   by ready ones, it or one behind it may go. This needs each relay's route to be shorter than the
   routes of those behind it.
+
+**The image:**
+- If the config gives a SHA-256, the server runs only with an image whose bytes have it. An answer
+  offers or approves no other.
 
 **Blocks,** which are queued by check-ins and sent in rounds:
 - In each round, the copies that pass a hop don't exceed its allowance. A copy counts once against

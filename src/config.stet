@@ -2,15 +2,15 @@
 import codec
 import json { Json }
 import settings
+import sha256
 import ./allowance { Allowance, Allowances, office }
 import ./build { Build }
 import ./messages { ControllerId, Firmware, Release, max_image_size }
 import ./state { Rollout }
 
-data ReleaseFile { image: Path, version: u32, oldest_relayed: u32, sha256: Text? }
+// `sha256` may be any JSON, so that whatever is wrong with it, the message gives its whole name.
+data ReleaseFile { image: Path, version: u32, oldest_relayed: u32, sha256: json.Tree? }
   where oldest_relayed <= version, "oldest_relayed can't be above version"
-
-ReleaseFile is Json { null_is_none = false }
 
 data ControllerEntry { id: ControllerId, allowance: Allowance?, keep: Bool = false }
 
@@ -56,17 +56,31 @@ pub fn read_config(path: Path) -> Config {
 }
 
 fn read_build(release: ReleaseFile) -> Build {
-  ReleaseFile { image, version, oldest_relayed, sha256: _ } = release
+  ReleaseFile { image, version, oldest_relayed, sha256: expected } = release
   bytes = settings.read_file(image, max_image_size) catch e {
     fail settings.invalid("release.image", "can't be read: {e}")
   }
 
+  if expected is some(value) { check_sha256(value, bytes) }
   Build.of(Firmware { version, oldest_relayed }, bytes)
     else fail settings.invalid("release.image", "is empty")
 }
 
+// The server can't tell by itself that a file is only partly copied.
+fn check_sha256(value: json.Tree, image: [u8]) {
+  given = digest_in(value) else fail settings.invalid("release.sha256", "must be 64 hex digits")
+  found = sha256.sha256(image)
+  if given != found {
+    fail settings.invalid("release.sha256", "doesn't match the image's, {codec.hex(found)}")
+  }
+}
+
+fn digest_in(value: json.Tree) -> List<u8>? {
+  if value is :text(digits) and digits.size == 64 { codec.from_hex(digits) } else { none }
+}
+
 spec fn is_as_given(release: Release, given: ReleaseFile) -> Bool {
-  if given.sha256 is some(digits) {
-    codec.from_hex(digits) is some(digest) and digest == release.digest
+  if given.sha256 is some(value) {
+    value is :text(digits) and codec.from_hex(digits) is some(digest) and digest == release.digest
   }
 }
