@@ -245,4 +245,7 @@ documented.
 - The largest sizes: 1,000 controllers, 32 relays deep, and a 16 MiB image. With all of them sharing
   at an allowance of 200, check-ins are answered within a second. None is answered while a round is
   worked out, which by hand took 0.04 seconds at that allowance, 0.6 at 10,000 and 4 at 100,000.
-  Those tests use one trunk. Where routes cross, an outage slows the server badly (see REVIEWS.md).
+  Those tests use one trunk. Where routes cross, rounds take longer (see REVIEWS.md).
+- That reports and answers are about as fast during and after an outage as before it, with 1,000
+  controllers whose routes cross. test/outages.stet times the rules in groves of several shapes.
+  `slow/outage.py tmp/main` times the built server through a real outage, and takes 11 minutes.

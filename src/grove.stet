@@ -6,7 +6,7 @@ part proofs/grove
 
 import server/store
 import ./messages { ControllerId, Digest, Firmware, Release, Report, Stamp, Watering }
-import ./routes { Controllers, cut_off_by, is_behind, is_tree, route_size, way_to }
+import ./routes { Controllers, behind_none, cut_off_by, is_behind, is_tree, route_size }
 
 // A controller has this long to begin an approved restart, counted from when it sent its check-in.
 pub const approval_seconds: u16 = 5
@@ -129,16 +129,16 @@ pub type Progress =
   | gave_up
   | kept_back
 
-pub fn Grove.progress(self, id: ControllerId) -> Progress {
+pub fn Grove.progress(self, id: ControllerId, silent: Set<ControllerId>) -> Progress {
   require @controllers.has(id)
-  claim (result is :ready) == is_ready(self, id)
+  claim if lists_silent(self, silent) { (result is :ready) == is_ready(self, id) }
 
   controller = @controllers[id]
   report = controller.report
   if report.firmware.version >= @release.firmware.version { return :updated }
   if @marked.has(id) { return :kept_back }
   if controller.has_given_up(@release) { return :gave_up }
-  if @is_silent(id) { return :silent(controller.heard_at) }
+  if silent.has(id) { return :silent(controller.heard_at) }
   if controller.approved is not none { return :restarting }
   match report.image {
     :whole(digest) if digest == @release.digest => {
@@ -153,14 +153,21 @@ pub fn Grove.progress(self, id: ControllerId) -> Progress {
 
 // Once a relay is back from an outage, those behind it get the whole time again to call in. An
 // outage of the server's own counts as one for every relay.
-pub fn Grove.is_silent(self, id: ControllerId) -> Bool {
-  require @controllers.has(id)
-  claim result == not is_in_touch(self, id)
+//
+// This searches the whole grove, so call it once for a decision or a page, and pass its result on.
+pub fn Grove.silent(self) -> Set<ControllerId> {
+  claim lists_silent(self, result)
 
-  @now - @controllers[id].heard_at >= silence and way_to(@controllers, id).all(hop => {
-    relay = @controllers.get(hop) else return true
-    hop == id or @now - relay.in_touch_since >= silence
-  })
+  overdue = @ids_where(controller => @now - controller.heard_at >= silence)
+  if overdue.is_empty() { return overdue }
+
+  // One can be both overdue and just back only if the date was set back.
+  back = @ids_where(relay => @now - relay.in_touch_since < silence)
+  behind_none(@controllers, overdue, back)
+}
+
+fn Grove.ids_where(self, is_wanted: fn(Controller) -> Bool) -> Set<ControllerId> {
+  Set.of(@controllers.filter_map((id, controller) => if is_wanted(controller) { id } else { none }))
 }
 
 // A restart that's said to take no time counts as a second, or it could begin as a watering does.
@@ -218,7 +225,8 @@ pub data Hold { by: ControllerId, cause: Cause }
 
 // If several controllers hold this one up, it names one that needs a visit, or else the one
 // with the longest route.
-pub fn Grove.hold_on(self, id: ControllerId) -> Hold? {
+pub fn Grove.hold_on(self, id: ControllerId, silent: Set<ControllerId>) -> Hold? {
+  proved require lists_silent(self, silent)
   claim (result is none) == is_clear(self, id)
 
   // Whoever it names really is in the way, and for that reason.
@@ -235,7 +243,10 @@ pub fn Grove.hold_on(self, id: ControllerId) -> Hold? {
   oldest_relayed = @oldest_relayed()
   holders = @controllers.filter_map((other, controller) => {
     if other == id or not cut_off.has(other) { return none }
-    (Hold { by: other, cause: try @objection(other, oldest_relayed) }, controller.report.route.size)
+    (
+      Hold { by: other, cause: try @objection(other, silent, oldest_relayed) },
+      controller.report.route.size,
+    )
   })
 
   (hold, _) = try holders.max_by(((found, depth)) => (found.cause is :too_old, depth))
@@ -243,19 +254,26 @@ pub fn Grove.hold_on(self, id: ControllerId) -> Hold? {
 }
 
 // Returns why a controller's relays can't restart yet.
-fn Grove.objection(self, id: ControllerId, oldest_relayed: u32) -> Cause? {
+fn Grove.objection(
+  self,
+  id: ControllerId,
+  silent: Set<ControllerId>,
+  oldest_relayed: u32,
+) -> Cause? {
   require @controllers.has(id)
   require oldest_relayed <= @release.firmware.version
-  claim result
-    == if is_waiting(self, id) {
-      some(:waiting)
-    } else if @controllers[id].report.firmware.version < oldest_relayed {
-      some(:too_old)
-    } else {
-      none
-    }
+  claim if lists_silent(self, silent) {
+    result
+      == if is_waiting(self, id) {
+        some(:waiting)
+      } else if @controllers[id].report.firmware.version < oldest_relayed {
+        some(:too_old)
+      } else {
+        none
+      }
+  }
 
-  match @progress(id) {
+  match @progress(id, silent) {
     :updated => none
     :downloading(_) | :watering(_) | :ready | :restarting => :waiting
     :silent(_) | :gave_up | :kept_back => {
@@ -312,7 +330,8 @@ pub fn Grove.may_restart(self, id: ControllerId) -> Bool {
   // It's refused for no other reason, whatever the rest of the grove is doing.
   claim result == (is_ready(self, id) and is_clear(self, id))
 
-  @controllers.has(id) and @progress(id) is :ready and @hold_on(id) is none
+  silent = @silent()
+  @controllers.has(id) and @progress(id, silent) is :ready and @hold_on(id, silent) is none
 }
 
 // ## The terms of the claims
@@ -380,6 +399,10 @@ pub spec fn is_waiting(grove: Grove, id: ControllerId) -> Bool {
 
 pub spec fn failed_boots(controller: Controller, release: Release) -> Int {
   controller.failures.count_of(release.digest)
+}
+
+pub spec fn lists_silent(grove: Grove, ids: Set<ControllerId>) -> Bool {
+  every id, _ in grove.controllers { ids.has(id) == not is_in_touch(grove, id) }
 }
 
 // In the last ten minutes it has called in, or one of its relays has come back from an outage.

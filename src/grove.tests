@@ -38,10 +38,12 @@ fn Grove.approvable(self) -> List<ControllerId> {
   @controllers.keys().filter(id => @may_restart(id))
 }
 
+fn Grove.hold(self, id: ControllerId) -> Hold? { @hold_on(id, @silent()) }
+
 test "a branch restarts from its far ends, and doesn't wait for another branch" {
   var grove = grove_of([ready(), ready([1]), ready([1, 2]), ready([1]), ready()])
   expect grove.approvable() == [3, 4, 5]
-  expect grove.hold_on(1) == Hold { by: 3, cause: :waiting }
+  expect grove.hold(1) == Hold { by: 3, cause: :waiting }
 
   grove.controllers[3] = updated([1, 2])
   grove.controllers[4] = updated([1])
@@ -63,13 +65,13 @@ test "an approved restart holds its relays until the controller is back" {
 
 test "a controller that has never called in holds everyone" {
   grove = Grove { ..grove_of([ready()]), unheard: [9] }
-  expect grove.hold_on(1) == Hold { by: 9, cause: :unheard }
+  expect grove.hold(1) == Hold { by: 9, cause: :unheard }
 }
 
 test "a controller follows its relays when they move" {
   // 4 last called by way of 3, which has since moved behind 2, which has since moved behind 1.
   grove = grove_of([ready(), updated([1]), updated([2]), ready([3])])
-  expect grove.hold_on(1) == Hold { by: 4, cause: :waiting }
+  expect grove.hold(1) == Hold { by: 4, cause: :waiting }
 }
 
 test "routes that contradict each other hold both controllers" {
@@ -112,13 +114,23 @@ fn with_quiet_one(ago: Duration, oldest: u32) -> Grove {
 }
 
 test "a silent controller holds its relay only if the release can't relay for it" {
-  expect with_quiet_one(10m - 1ms, oldest: 1).hold_on(1) == Hold { by: 2, cause: :waiting }
+  expect with_quiet_one(10m - 1ms, oldest: 1).hold(1) == Hold { by: 2, cause: :waiting }
   expect with_quiet_one(10m, oldest: 1).may_restart(1)
-  expect with_quiet_one(each(10m, 99_999h), oldest: 2).hold_on(1) == Hold { by: 2, cause: :too_old }
+  expect with_quiet_one(each(10m, 99_999h), oldest: 2).hold(1) == Hold { by: 2, cause: :too_old }
 }
 
 test "setting the clock back makes nobody silent" {
-  expect with_quiet_one(-24h, oldest: 1).hold_on(1) == Hold { by: 2, cause: :waiting }
+  expect with_quiet_one(-24h, oldest: 1).hold(1) == Hold { by: 2, cause: :waiting }
+}
+
+test "after the date is set back, a controller is given time by its relays, but not by itself" {
+  // It's overdue, though its last outage ended in the future.
+  early = Controller { ..ready([2]), heard_at: noon - 1h, in_touch_since: noon + 1h }
+  expect grove_of([early, ready([1])]).silent().keys() == [1]
+  expect grove_of([early, ready([3]), Controller { ..early, report: ready().report }])
+      .silent()
+      .keys()
+    == [3]
 }
 
 test "a controller that needs a visit is named before a farther one that's busy" {
@@ -128,7 +140,7 @@ test "a controller that needs a visit is named before a farther one that's busy"
     updated([1]),
     ready([1, 3]),
   ])
-  expect grove.hold_on(1) == Hold { by: 2, cause: :too_old }
+  expect grove.hold(1) == Hold { by: 2, cause: :too_old }
 }
 
 test "a kept controller holds its relay only if the release can't relay for it" {
@@ -138,7 +150,7 @@ test "a kept controller holds its relay only if the release can't relay for it" 
 
   stranding = Grove { ..with_quiet_one(ago, oldest: 2), marked }
   expect stranding.approvable().is_empty()
-  expect stranding.hold_on(1) == Hold { by: 2, cause: :too_old }
+  expect stranding.hold(1) == Hold { by: 2, cause: :too_old }
 }
 
 test "a record from older data keeps its failures, and its approval can still fail" {

@@ -18,25 +18,82 @@ pub fn cut_off_by(known: Controllers, id: ControllerId) -> Set<ControllerId> {
     result.has(other) == (other == id or is_behind(known, other, id))
   }
 
-  var cut_off = Set<ControllerId>()
-  cut_off.add(id)
-  loop {
-    invariant cut_off.has(id)
-    invariant every other in cut_off { other == id or is_behind(known, other, id) }
+  cut_off_by_any(known, Set.of([id]))
+}
 
-    more = known.filter_map((other, controller) => {
-      is_new = not cut_off.has(other) and controller.relays().any(hop => cut_off.has(hop))
-      if is_new { other } else { none }
+// Returns some relays and all that are behind any of them, in one search.
+fn cut_off_by_any(known: Controllers, relays: Set<ControllerId>) -> Set<ControllerId> {
+  claim every id: ControllerId {
+    result.has(id) == (relays.has(id) or any relay in relays { is_behind(known, id, relay) })
+  }
+
+  var cut_off = copy relays
+  loop {
+    invariant every relay in relays { cut_off.has(relay) }
+    invariant every id in cut_off {
+      relays.has(id) or any relay in relays { is_behind(known, id, relay) }
+    }
+
+    more = known.filter_map((id, controller) => {
+      is_new = not cut_off.has(id) and controller.relays().any(hop => cut_off.has(hop))
+      if is_new { id } else { none }
     })
 
     if more.is_empty() {
-      proof has_all_behind(known, id, cut_off)
+      prove every relay in relays {
+        every id: ControllerId {
+          if is_behind(known, id, relay) { cut_off.has(id) }
+        }
+      } by {
+        has_all_behind(known, relay, cut_off)
+      }
+
       return cut_off
     }
 
-    prove every other in more { is_behind(known, other, id) } by { one_farther(known, other, id) }
+    prove every id in more {
+      every relay in relays {
+        if any hop in known_relays(known, id) { hop == relay or is_behind(known, hop, relay) } {
+          is_behind(known, id, relay)
+        }
+      }
+    } by {
+      one_farther(known, id, relay)
+    }
+
     cut_off.extend(more)
   }
+}
+
+// Returns those of `ids` that are behind none of these relays, other than themselves. One search
+// does for them all, except those that are among the relays too.
+pub fn behind_none(
+  known: Controllers,
+  ids: Set<ControllerId>,
+  relays: Set<ControllerId>,
+) -> Set<ControllerId> {
+  claim every id: ControllerId {
+    result.has(id)
+      == (ids.has(id) and not any relay in relays { relay != id and is_behind(known, id, relay) })
+  }
+
+  cut_off = cut_off_by_any(known, relays)
+  var found = Set<ControllerId>()
+  for id in ids {
+    is_cut_off = if relays.has(id) { is_behind_another(known, id, relays) } else { cut_off.has(id) }
+    if not is_cut_off { found.add(id) }
+  }
+
+  found
+}
+
+fn is_behind_another(known: Controllers, id: ControllerId, relays: Set<ControllerId>) -> Bool {
+  claim result == any relay in relays { relay != id and is_behind(known, id, relay) }
+
+  // Its own route usually settles that, with no search.
+  (known.get(id) is some(controller)
+      and controller.relays().any(hop => hop != id and relays.has(hop)))
+    or way_to(known, id).any(hop => hop != id and relays.has(hop))
 }
 
 // Returns a controller and all that it's behind.

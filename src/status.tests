@@ -274,7 +274,7 @@ test "no relay is listed before one behind it, or blamed while it only waits for
     }
 
     if holder is some(id) {
-      expect sketches[id - 1].is_silent or found.hold_on(id) is none
+      expect sketches[id - 1].is_silent or found.hold_on(id, found.silent()) is none
     }
   }
 }
@@ -291,7 +291,7 @@ test "a silence is blamed on the controller where it begins" (sketches: [Sketch;
     if sketches[id - 1].stage is :updated {
       expect sketches[id - 1].is_silent
       expect routes.cut_off_by(found.controllers, id)
-        .any(other => found.progress(other) is :silent(_))
+        .any(other => found.progress(other, found.silent()) is :silent(_))
     }
   }
 }
