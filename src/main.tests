@@ -1500,6 +1500,39 @@ test "status prints every controller, however many pages that takes" {
   })
 }
 
+// Carries datagrams between `status` and the server, and returns what it printed. `before_request`
+// is given the number of each request before it's passed on.
+fn report_by_way_of_test(before_request: fn(Int)) -> Text {
+  scenarios.udp_listen_at("between", 9000)
+  machine = scenarios.host("desk")  // The server's SIGTERM mustn't reach it.
+  command = machine.start_command("GROVE_KEY=\"{key}\" status --server between:9000")
+  var request = write_bytes("between", [], 1s).bytes(), count = 0
+  while not request.is_empty() {
+    before_request(count)
+    count += 1
+    page = exchange(gateway, request) else panic("the server is up")
+    request = write_bytes("between", sealed(page), 500ms).bytes()
+  }
+
+  expect command.wait_for_exit(1s) == 0
+  command.stdout()
+}
+
+test "a status that spans a start with a new release reports on just that release" {
+  version = each(2, 3)
+  with_server(() => {
+    for id in 1..=20 { expect check_in(id, 1, updated()) == :up_to_date }
+
+    printed = report_by_way_of_test(count => if count == 1 {
+      restart_with(config_text().replace(`"version": 2`, `"version": ` + "{version}"))
+    })
+
+    count = if version == 2 { 20 } else { 0 }
+    expect printed.starts_with("Version {version}: {count} of 20 controllers updated\n")
+    expect printed.count("is up to date") == count
+  })
+}
+
 test "status says so if the server doesn't answer" {
   with_server(() => {
     ended = run_command("GROVE_KEY=the-key-of-another-grove {status_command}")
