@@ -1533,6 +1533,49 @@ test "a status that spans a start with a new release reports on just that releas
   })
 }
 
+type RequestNumber = Int where 0 <= it <= 4
+data NewStart { before: RequestNumber, is_newer: Bool, relays_for_old: Bool, is_other_image: Bool }
+
+fn start_with(next: NewStart) {
+  write_file("image.bin", if next.is_other_image { image.reversed() } else { copy image })
+  numbers = "{2 + Int(next.is_newer)}, \"oldest_relayed\": {2 - Int(next.relays_for_old)}"
+  marks = `[{"id": 2, "keep": true}, {"id": 10, "keep": true}]`
+  restart_with(config_text(marks).replace(`2, "oldest_relayed": 2`, numbers))
+}
+
+test "however the release changes during a status, it prints what a later one would" (
+  starts: [NewStart; 2],
+  ends_with_empty_page: Bool,
+) {
+  with_server(() => {
+    // The first two pages each have lines that go by the version, the image and `oldest_relayed`.
+    for id in 1..=2 * lines_per_page + Int(not ends_with_empty_page) {
+      heard = match id % lines_per_page {
+        1 => ready()
+        2 => via([id - 1])
+        else => upgraded
+      }
+
+      expect check_in(id, 1, heard) is not none
+    }
+
+    start_with(NewStart {
+      before: 0,
+      is_newer: false,
+      relays_for_old: false,
+      is_other_image: false,
+    })
+
+    printed = report_by_way_of_test(count => {
+      for next in starts {
+        if next.before == count { start_with(next) }
+      }
+    })
+
+    expect printed == report()
+  })
+}
+
 test "status says so if the server doesn't answer" {
   with_server(() => {
     ended = run_command("GROVE_KEY=the-key-of-another-grove {status_command}")

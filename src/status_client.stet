@@ -3,12 +3,18 @@ import error
 import net
 import tasks
 import ./link { Key }
+import ./messages { Release }
 import ./status { Line, Page, lines_per_page }
 
 const max_attempts = 5
 const reply_timeout = 1s
 
 pub fn fetch_report(socket: net.Socket, key: Key) -> Text {
+  // A report speaks of one release only.
+  claim before status.render(release, _, _, shown) {
+    every line in shown { is_line_of(line, release) }
+  }
+
   var lines = List<Line>()
   loop {
     page = fetch_page(socket, key, u16(lines.last()?.id else 0))
@@ -35,4 +41,9 @@ fn receive_page(socket: net.Socket, key: Key, after: u16) -> Page? {
     received = try key.receive(socket)
     if received.message is :status_page(page) and page.after == after { return page }
   }
+}
+
+// It came in a page that had this release.
+spec fn is_line_of(line: Line, release: Release) -> Bool {
+  any fetch_page returned page { page.release == release and page.lines.has(line) }
 }
