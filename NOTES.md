@@ -21,6 +21,7 @@
 12. No relay is told to restart if a controller that's running the release has reported that it
     can't relay for the version of one behind that relay.
 13. If the config gives a SHA-256, no other image is ever offered or approved.
+14. A report speaks of one release only.
 
 ## Other rules
 - A controller that runs the release's version or a later one is left alone. Nothing is downgraded.
@@ -91,4 +92,5 @@
 - On the line of a downloading sharer that can't share, the report names the lowest id among the
   relays that it counts as behind and that aren't sharers.
 - The report is fetched a few controllers at a time, so its lines may be moments apart. The lines
-  about a pause and about the config's `oldest_relayed` are as of the last few.
+  about a pause and about the config's `oldest_relayed` are as of the last few. If the release's
+  version, image or configured `oldest_relayed` changes meanwhile, `status` starts over.

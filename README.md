@@ -216,6 +216,10 @@ since it last called in, and whatever those relays are behind.
 - A simulated controller keeps its blocks through a power cut, and asks only for those that it
   lacks.
 
+**The report:**
+- Every controller in a report was fetched in a page that named the release in its heading: the same
+  version, image and configured `oldest_relayed`.
+
 The proofs are about calls that return, and assume that Stet's store, timer and bit sets work as
 documented.
 
@@ -238,7 +242,8 @@ documented.
   are only compared with a plain model.
 - The datagrams and their seals. The proofs begin with a decoded check-in, and end before its answer
   is encoded.
-- The report, including its order and whom it blames, and the rest of the simulator.
+- The rest of the report, including its order, whom it blames, its line about `oldest_relayed` and
+  that it's complete after starting over. The rest of the simulator.
 - That a controller keeps its side of the protocol, and that a rollout finishes. Random valleys are
   updated over a radio that loses, repeats, delays and damages datagrams. Simulated controllers
   don't move, so the server's answers to moves are also compared with a plain model.

@@ -9,15 +9,24 @@ import ./status { Line, Page, lines_per_page }
 const max_attempts = 5
 const reply_timeout = 1s
 
+// It starts over if the server is started with another release meanwhile.
 pub fn fetch_report(socket: net.Socket, key: Key) -> Text {
   // A report speaks of one release only.
   claim before status.render(release, _, _, shown) {
     every line in shown { is_line_of(line, release) }
   }
 
-  var lines = List<Line>()
+  var lines = List<Line>(), of_release: Release? = none
   loop {
+    invariant every line in lines { of_release is some(release) and is_line_of(line, release) }
+
     page = fetch_page(socket, key, u16(lines.last()?.id else 0))
+    if not lines.is_empty() and page.release != of_release {
+      lines.clear()
+      continue
+    }
+
+    of_release = page.release
     lines.extend(page.lines)
     if page.lines.size < lines_per_page {
       return status.render(page.release, page.paused, page.correction, lines)
