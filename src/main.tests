@@ -1635,6 +1635,32 @@ test "24 sharers that come on a second apart download through one trunk in two m
   })
 }
 
+test "the simulator goes on until every controller runs a release that came meanwhile" {
+  power_cuts = each("[]", `[{"starts_at": 8, "lasts": 17}]`)
+  config = config_text(`[{"id": 1, "allowance": 2}, {"id": 2}]`)
+    .replace(`"oldest_relayed": 2`, `"oldest_relayed": 1`)
+    .replace(": 50,", ": 100,")
+    .replace(": 30,", ": 100,")
+  with_server(() => {
+    write_file("image.bin", plain_image[..512])
+    restart_with(config)
+    simulator = start_simulator(
+      `[{"id": 1, "power_cuts": CUTS}, {"id": 2, "waterings": [{"starts_at": 0, "lasts": 15}]}]`.replace(
+        "CUTS",
+        power_cuts,
+      )
+    )
+
+    wait(10s)
+    expect simulator.stdout().contains("controller 1 is running version 2")
+    write_file("image.bin", List.filled(100 * 512, u8('x')))
+    restart_with(config.replace(`"version": 2`, `"version": 3`))
+    expect simulator.wait_for_exit(3m) == 0
+    expect report().starts_with("Version 3: 2 of 2 controllers updated\n")
+    expect simulator.stdout().ends_with("1 is running version 3\nEvery controller is up to date\n")
+  })
+}
+
 test "the simulator refuses a valley that makes no sense" {
   (controllers, complaint) = each(
     (`[{"id": 1}, {"id": 1}]`, "twice"),
