@@ -5,7 +5,7 @@ import random
 import ../allowance { Allowances, Grant }
 import ../build { Build }
 import ../downloads { Queue }
-import ../messages { Answer, Firmware, Route }
+import ../messages { Advice, Answer, Firmware, Release, Route, Stamp }
 import ../state { Rollout, State }
 import ./device { Period }
 
@@ -59,6 +59,61 @@ test "a shared block reaches only those whose whole way shares, and is lost for 
   })
 
   expect valley.devices.keys().filter(id => valley.devices[id].flash?.digest is not none) == [6, 7]
+}
+
+// Controller 1 runs version 2, and controller 2 runs version 3. Neither gets a block.
+type Pair = Int where 1 <= it <= 2
+type Told = up_to_date | offer(is_newer: Bool, is_other_image: Bool) | wait | outdated | restart
+type Mishap = lost | late
+data Turn { id: Pair, told: Told, mishap: Mishap? }
+
+fn advice_like(told: Told, stamp: Stamp) -> Advice {
+  match told {
+    :up_to_date => :up_to_date
+    :offer(is_newer, is_other_image) => :download(Release {
+      firmware: Firmware { version: if is_newer { 3 } else { 2 }, oldest_relayed: 1 },
+      size: 1,
+      digest: [u8(Int(is_other_image)); 32],
+    })
+    :wait => :wait
+    :outdated => :outdated(stamp.boot)
+    :restart => :restart([7; 32], 5)
+  }
+}
+
+// Its last answer was "up to date", and nobody has been offered a new release since.
+fn still_counts(taken: [Turn], id: Pair) -> Bool {
+  last = taken.find_last_where(turn => turn.id == id) else return false
+  taken[last].told is :up_to_date and every at in last..taken.size { not is_new_offer(taken, at) }
+}
+
+// It's not the last one's release, or the server has had another since, for which 1 was up to date.
+fn is_new_offer(taken: [Turn], at: Int) -> Bool {
+  :offer(is_newer, _) = taken[at].told else return false
+  taken[..at].last_where(turn => turn.told is :offer(_, _))?.told != taken[at].told
+    or (is_newer and still_counts(taken[..at], 1))
+}
+
+// `probe` is told "up to date" after each turn, so that the valley shows whether the other's counts.
+test "a valley is up to date just while each controller has such an answer that still counts" (
+  turns: [Turn; 8],
+  probe: Pair,
+) {
+  var valley = Valley([Setup { id: 1, version: 2 }, Setup { id: 2, version: 3 }])
+  var taken = List<Turn>(), now = 0s
+  for turn in turns.flat_map(drawn => [
+    drawn,
+    Turn { id: probe, told: :up_to_date, mishap: none },
+  ]) {
+    now += 2s
+    var stamp = valley.advance(now)[turn.id - 1].stamp
+    if turn.mishap == :late { stamp.sequence -= 1 }
+    answer = Answer { id: turn.id, stamp, advice: advice_like(turn.told, stamp) }
+    valley.deliver(:answer(answer), now, () => turn.mishap == :lost)
+
+    if turn.mishap is none { taken.push(turn) }
+    expect valley.is_up_to_date() == (still_counts(taken, 1) and still_counts(taken, 2))
+  }
 }
 
 type Office { build: Build, rollout: Rollout, state: State = State(), queue: Queue = Queue() }
