@@ -94,3 +94,6 @@
 - The report is fetched a few controllers at a time, so its lines may be moments apart. The lines
   about a pause and about the config's `oldest_relayed` are as of the last few. If the release's
   version, image or configured `oldest_relayed` changes meanwhile, `status` starts over.
+- To the simulator, an offer's release is new unless it's that of the last offer that any controller
+  took. It's also new if one below its version has since been told "up to date". An answer that's
+  lost, or that a controller ignores, changes nothing.

@@ -37,7 +37,9 @@ The report lists each branch in its order of restarts, and looks like this:
 Each branch has 10 blocks a second. The four controllers of branch 1 share their copies, so they
 download as fast as the two of branch 5, where 5 has old firmware.
 
-The simulator ends once every controller is up to date. Stop the server with `kill %1`.
+The simulator ends once each controller has an "up to date" answer that still counts. One stops
+counting when that controller takes any other answer, or when any of them is offered a new release.
+Stop the server with `kill %1`.
 
 ## Settings
 GROVE_KEY has at least 16 bytes, and seals every datagram. It's trusted: whoever has it can speak

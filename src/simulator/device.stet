@@ -35,7 +35,6 @@ pub type Device {
   pub readonly firmware: Firmware,
   pub readonly flash: Flash? = none,
   pub readonly is_up: Bool = true,
-  pub readonly is_up_to_date: Bool = false,
   restart_ends: Duration = 0s,
   stamp: Stamp = Stamp { boot: 1, sequence: 0 },
   called_at: Duration = 0s,
@@ -99,11 +98,12 @@ fn Device.next_waterings(self, now: Duration) -> List<Watering> {
   })
 }
 
+pub fn Device.heeds(self, answer: Answer) -> Bool { @is_up and answer.stamp == @stamp }
+
 pub fn Device.take_answer(edit self, answer: Answer, now: Duration) {
-  if not @is_up or answer.stamp != @stamp { return }
+  if not @heeds(answer) { return }
   match answer.advice {
-    :wait => {}
-    :up_to_date => @is_up_to_date = true
+    :wait | :up_to_date => {}
     :outdated(boot) => {
       @stamp = Stamp { boot: boot.checked_add(1) else return, sequence: 0 }
       @next_call = now

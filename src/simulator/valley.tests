@@ -94,7 +94,8 @@ fn is_new_offer(taken: [Turn], at: Int) -> Bool {
     or (is_newer and still_counts(taken[..at], 1))
 }
 
-// `probe` is told "up to date" after each turn, so that the valley shows whether the other's counts.
+// `probe` is told "up to date" after each turn, so that the valley shows whether the other's
+// counts.
 test "a valley is up to date just while each controller has such an answer that still counts" (
   turns: [Turn; 8],
   probe: Pair,
@@ -216,7 +217,7 @@ fn roll_out(
       expect valley.devices[id].flash is none and valley.devices[id].firmware.version == 1
     }
 
-    if valley.devices.all((id, device) => device.is_up_to_date or left_out.has(id)) { return true }
+    if valley.devices.all((id, _) => valley.up_to_date.has(id) or left_out.has(id)) { return true }
   }
 
   false
