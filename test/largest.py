@@ -30,11 +30,16 @@ radio = connect()
 sequence = 0
 
 
-def write_config(trunk_allowance, other_allowance, keep=False, oldest_relayed=2):
+def write_config(trunk_allowance, other_allowance, keep=False, oldest_relayed=2, version=2):
     trunk = {"id": 1, "allowance": trunk_allowance}
     with open("grove.json", "w") as file:
         json.dump({
-            "release": {"image": "image.bin", "version": 2, "oldest_relayed": oldest_relayed},
+            "release": {
+                "image": "image.bin",
+                "sha256": digest.hex(),
+                "version": version,
+                "oldest_relayed": oldest_relayed,
+            },
             "office_allowance": other_allowance,
             "allowance": other_allowance,
             "controllers": [trunk] + [{"id": i, "keep": keep} for i in range(2, 1001)],
@@ -81,6 +86,31 @@ def check_in(controller, version=1, flash=b"\x02" + digest, kind=1, blocks=None)
 
 def status():
     return subprocess.check_output([PROGRAM, "status", "--server", ADDRESS], text=True)
+
+
+def status_across_start():
+    """Carries the datagrams of a status, and starts the server again halfway through."""
+    global server
+    with socket.socket(socket.AF_INET, socket.SOCK_DGRAM) as between, open("report", "w+") as out:
+        between.bind(("127.0.0.1", 0))
+        between.settimeout(0.1)
+        command = [PROGRAM, "status", "--server", "127.0.0.1:%d" % between.getsockname()[1]]
+        client, count = subprocess.Popen(command, stdout=out), 0
+        while client.poll() is None:
+            try:
+                request, sender = between.recvfrom(2000)
+            except socket.timeout:
+                continue
+            count += 1
+            if count == 60:
+                server.terminate()
+                assert server.wait(10) == 0
+                server = start_server()
+            radio.send(request)
+            between.sendto(radio.recv(2000), sender)
+        assert client.returncode == 0
+        out.seek(0)
+        return out.read()
 
 
 def named_by(datagram):
@@ -138,6 +168,11 @@ try:
         assert check_in(controller, version=2, flash=b"\x00") == (UP_TO_DATE, b"")
 
     assert status().startswith("Version 2: 1000 of 1000 controllers updated\n\nBranch 1: updated\n")
+    assert status_across_start().startswith("Version 2: 1000 of 1000 controllers updated\n")
+    write_config(ALLOWANCE, 100_000, version=3)
+    report = status_across_start()
+    assert report.startswith("Version 3: 0 of 1000 controllers updated\n")
+    assert "is up to date" not in report
     server.terminate()
     assert server.wait(10) == 0
 
