@@ -1547,6 +1547,7 @@ test "however the release changes during a status, it prints what a later one wo
   starts: [NewStart; 2],
   ends_with_empty_page: Bool,
 ) {
+  set_time_limit(120s)  // Each run starts the server up to four times.
   with_server(() => {
     // The first two pages each have lines that go by the version, the image and `oldest_relayed`.
     for id in 1..=2 * lines_per_page + Int(not ends_with_empty_page) {
