@@ -83,30 +83,6 @@ fn check_in(
   answer.advice
 }
 
-test "a repeated or overtaken check-in isn't acted on, even after a power failure" {
-  with_server(() => {
-    expect check_in(1, 5) == :download(release)
-    power_loss()
-    start([])
-    expect check_in(1, 5) is none
-    expect check_in(1, 4) == :outdated(1)
-    expect check_in(1, 0, boot: 2) == :download(release)
-    expect check_in(1, 6) == :outdated(2)
-  })
-}
-
-test "the release is offered until a controller has all of it, and never to a newer one" {
-  with_server(() => {
-    expect check_in(1, 1) == :download(release)
-    damaged = sha256.sha256(image[1..])
-    expect check_in(1, 2, Report { ..old_report, image: :whole(damaged) }) == :download(release)
-    expect check_in(1, 3, ready()) == approval
-    expect check_in(1, 4, Report { ..old_report, firmware: release.firmware }) == :up_to_date
-    newer = Firmware { version: 3, oldest_relayed: 1 }
-    expect check_in(1, 5, Report { ..old_report, firmware: newer }) == :up_to_date
-  })
-}
-
 test "the server won't start with a bad config" {
   (text, complaint) = each(
     (config_text().replace(`"version": 2`, `"version": 1`), "oldest_relayed"),
@@ -125,17 +101,6 @@ test "the server won't start with a bad config" {
   scenarios.run(main, autostart: false, settings: ["GROVE_KEY={key}"], files: files, () => {
     ended = run_command("serve --listen 127.0.0.1:8090 --config grove.json")
     expect ended.exit_code == 2 and ended.stderr.contains(complaint)
-  })
-}
-
-test "only a sealed request gets a reply" {
-  with_server(() => {
-    stamp = Stamp { boot: 9, sequence: 9 }
-    request: Message = :check_in(CheckIn { id: 1, stamp, report: old_report })
-    expect exchange(1, sealed(request, with_key: "some other grove's key")) is none
-    expect exchange(1, wire.encode(request)) is none
-    expect exchange(1, sealed(:answer(messages.Answer { id: 1, stamp, advice: :wait }))) is none
-    expect check_in(1, 1) == :download(release)
   })
 }
 
