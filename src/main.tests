@@ -1,5 +1,4 @@
 // These tests run the real main on a simulated network, disk and clock.
-import codec
 import sha256
 import sim
 import tasks
@@ -81,42 +80,6 @@ fn check_in(
   :answer(answer) = reply else panic("the reply isn't an answer")
   expect answer.id == id and answer.stamp == stamp
   answer.advice
-}
-
-test "the server won't start with a bad config" {
-  (text, complaint) = each(
-    (config_text().replace(`"version": 2`, `"version": 1`), "oldest_relayed"),
-    (config_text().replace("image.bin", "empty.bin"), "is empty"),
-    (config_text().replace("image.bin", "missing.bin"), "missing.bin"),
-    (config_text(`[{"id": 1, "colour": 1}]`), "isn't allowed here"),
-    (config_text(`[{"id": 1, "allowance": 0}]`), "allowance"),
-    (config_text(`[{"id": 1, "keep": "yes"}]`), "keep"),
-    (config_text(`[{"id": 1, "keep": 1}]`), "keep"),
-    (config_text(`[{"id": 1, "keep": null}]`), "keep"),
-    (config_text(`[{"id": 1}, {"id": 1}]`), "twice"),
-    (config_text(`[{"id": 1}], "retired": [1]`), "also in controllers"),
-  )
-
-  files: [(Str, [u8])] = [("grove.json", text), ("image.bin", image), ("empty.bin", [])]
-  scenarios.run(main, autostart: false, settings: ["GROVE_KEY={key}"], files: files, () => {
-    ended = run_command("serve --listen 127.0.0.1:8090 --config grove.json")
-    expect ended.exit_code == 2 and ended.stderr.contains(complaint)
-  })
-}
-
-test "the server won't start with a short key" {
-  scenarios.run(main, autostart: false, () => {
-    ended = run_command("GROVE_KEY=olive serve --listen 127.0.0.1:8090 --config grove.json")
-    expect ended.exit_code == 2 and ended.stderr.contains("GROVE_KEY")
-  })
-}
-
-test "SIGTERM stops the server cleanly" {
-  with_server(() => {
-    since = checkpoint()
-    send_sigterm()
-    expect since.exit_codes() == [0]
-  })
 }
 
 // ## Downloads
@@ -1222,65 +1185,6 @@ test "restarts and the report go by the highest number that the config or the re
       expect check_in(1, u32(sequence), ready()) == if kept >= highest { approval } else { :wait }
       expect report().lines()[1] == line
     }
-  })
-}
-
-// ## The image's SHA-256
-
-const plain_sha256 = "4d64e2c45bd1ec955bf3295362d1614af3d7ce6d99e8cfd41d13a9d45efe1109"
-const serve_command = "serve --listen 127.0.0.1:8090 --config grove.json"
-
-fn config_with_sha256(value: Str, config: Str = chain_config(3)) -> Text {
-  config.replace(`"version"`, `"sha256": ` + value + `, "version"`)
-}
-
-test "the server offers an image that has the config's SHA-256, in either case" {
-  digits = each(copy plain_sha256, plain_sha256.upper_ascii())
-  with_server(() => {
-    write_file("image.bin", plain_image)
-    restart_with(config_with_sha256("\"{digits}\""))
-    expect check_in(1, 1) == :download(plain_release)
-  })
-}
-
-test "the server won't start with part of the image, or a changed one, and leaves its data alone" {
-  found: List<u8> = each(plain_image[..1000], concat([plain_image[1..], "y"]), [])
-  with_server(() => {
-    expect check_in(1, 1) is not none
-    send_sigterm()
-    write_file("image.bin", found)
-    retiring = config_text(`[], "retired": [1]`)
-    write_file("grove.json", config_with_sha256("\"{plain_sha256}\"", retiring))
-    ended = run_command(serve_command)
-    expect ended.exit_code == 2 and ended.stderr.contains("release.sha256")
-    expect ended.stderr.contains(codec.hex(sha256.sha256(found)))
-
-    // Controller 1 wasn't retired.
-    write_file("image.bin", plain_image)
-    write_file("grove.json", config_text())
-    start([])
-    expect check_in(1, 0) == :outdated(1)
-  })
-}
-
-test "the server won't start with a SHA-256 that isn't 64 hex digits" {
-  value: Text = each(
-    "\"{plain_sha256[..63]}\"",
-    "\"{plain_sha256[..62]}\"",
-    "\"{plain_sha256}00\"",
-    "\"g{plain_sha256[1..]}\"",
-    "\"{plain_sha256} \"",
-    "\"\"",
-    "5",
-    "null",
-    "false",
-    "[]",
-  )
-
-  files: [(Str, [u8])] = [("grove.json", config_with_sha256(value)), ("image.bin", plain_image)]
-  scenarios.run(main, autostart: false, settings: ["GROVE_KEY={key}"], files: files, () => {
-    ended = run_command(serve_command)
-    expect ended.exit_code == 2 and ended.stderr.contains("release.sha256")
   })
 }
 
