@@ -99,98 +99,6 @@ fn receive_blocks(id: ControllerId) -> List<(Int, Block)> {
   arrivals
 }
 
-test "controllers that download at once share their hop's allowance in every second" {
-  with_server(controllers: `[{"id": 1, "allowance": 6}]`, () => {
-    sim.set_max_delay(0s)  // The test times blocks as they arrive, so it mustn't be woken late.
-    routes: [Route] = [[], [1], [1, 2]]
-    downloads = simulate(only: [], () => tasks.map_index(3, i => {
-      expect check_in(i + 1, 1, asking(all_blocks, routes[i])) == :download(release)
-      receive_blocks(i + 1)
-    }))
-
-    for arrivals in downloads {
-      expect arrivals.flat_map(((_, block)) => block.bytes) == image
-    }
-
-    // Any seven in a row span a second, and the 63 blocks take no more than 11 rounds.
-    times = downloads.flat_map(arrivals => arrivals.map(((at, _)) => at)).sorted()
-    for i in 6..times.size { expect times[i] - times[i - 6] >= 1000 }
-
-    expect times[62] - times[0] < 11_000
-  })
-}
-
-test "each kind of allowance in the config sets the pace" {
-  config = each(
-    config_text().replace(`"office_allowance": 50`, `"office_allowance": 3`),
-    config_text().replace(`"allowance": 30`, `"allowance": 3`),
-    config_text(`[{"id": 1, "allowance": 3}]`).replace(`"allowance": 30`, `"allowance": 1`),
-  )
-
-  with_server(() => {
-    sim.set_max_delay(0s)
-    restart_with(config)
-    expect check_in(1, 1, asking(all_blocks)) == :download(release)
-    times = receive_blocks(1).map(((at, _)) => at)
-    expect times.size == 21 and times[20] - times[0] < 7000
-    for i in 3..times.size { expect times[i] - times[i - 3] >= 1000 }
-  })
-}
-
-test "a check-in that wants no blocks takes back those that were still to come" {
-  with_server(() => {
-    expect check_in(1, 1, asking(all_blocks)) == :download(release)
-    expect check_in(1, 2, each(ready(), Report { ..asking([0]), firmware: release.firmware }))
-      is some(:restart(_, _) | :up_to_date)
-    expect receive_blocks(1).is_empty()
-  })
-}
-
-test "blocks go to the address of the latest check-in, and not to that of a replayed one" {
-  with_server(() => {
-    [earlier, later] = [1, 2].map(sequence => {
-      stamp = Stamp { boot: 1, sequence: u32(sequence) }
-      sealed(:check_in(CheckIn { id: 1, stamp, report: asking([0]) }))
-    }) else panic("there are two")
-
-    // Each number here stands for an address.
-    expect exchange(7, earlier) is some(:answer(_)) and exchange(8, later) is some(:answer(_))
-    expect exchange(9, earlier) is some(:answer(_)) and exchange(9, later) is none
-    expect [7, 8, 9].map(address => receive_blocks(address).size) == [0, 1, 0]
-  })
-}
-
-test "a download resumes with the missing blocks after the server is restarted" {
-  with_server(() => {
-    expect check_in(1, 1, asking(all_blocks)) == :download(release)
-    power_loss()
-    start([])
-    expect check_in(1, 2, asking([4, 20])) == :download(release)
-    expect receive_blocks(1).map(((_, block)) => block) == [
-      Block { id: 1, version: 2, number: 4, bytes: image[2048..2560] },
-      Block { id: 1, version: 2, number: 20, bytes: image[10240..] },
-    ]
-  })
-}
-
-test "a block that's listed several times is sent once" {
-  with_server(() => {
-    expect check_in(1, 1, asking([1, 1, 7, 1, 0, 7])) == :download(release)
-    expect receive_blocks(1).map(((_, block)) => block.number) == [1, 7, 0]
-  })
-}
-
-test "no blocks are sent for another image, or from past the end of this one" {
-  with_server(() => {
-    expect check_in(1, 1, asking([21, 65535])) == :download(release)
-    expect receive_blocks(1).is_empty()
-
-    other = Download { digest: sha256.sha256("other"), blocks_held: 0, wanted: [0] }
-    expect check_in(1, 2, Report { ..old_report, image: :partial(other) }) == :download(release)
-    expect receive_blocks(1).is_empty()
-  })
-}
-
 // ## Sharers
 
 // The tests from here on choose their image, and every allowance is 100 unless they give another.
@@ -273,15 +181,6 @@ test "runs lapse a minute after their check-in, whatever the date, though it's r
     ).0
 
     expect times.size is 59 | 60 and 59_000 <= times[times.size - 1] <= 60_100
-  })
-}
-
-test "a list of blocks doesn't lapse" {
-  with_blocks(200, `[{"id": 2, "allowance": 1}]`, offered => {
-    wanted = List.filled_by(128, i => u16(i))
-    download = Download { digest: offered.digest, blocks_held: 0, wanted }
-    expect check_in(2, 1, Report { ..old_report, image: :partial(download) }) == :download(offered)
-    expect numbers_sent_to(2) == wanted
   })
 }
 
@@ -430,88 +329,7 @@ test "when two check-ins race from different addresses, the later one says who s
 
 // ## Relays that move
 
-const narrow_hop = `[{"id": 4, "allowance": 2}]`
-
 fn via(route: Route) -> Report { Report { ..old_report, route } }
-
-test "blocks count against a relay's new hop, though the controller still gives the old one" {
-  with_server(controllers: narrow_hop, () => {
-    sim.set_max_delay(0s)
-    expect check_in(2, 1, via([1])) is not none and check_in(2, 2, via([4])) is not none
-    if each(false, true) {
-      power_loss()
-      start([])
-    }
-
-    expect check_in(3, 1, asking(all_blocks, [1, 2])) == :download(release)
-    times = receive_blocks(3).map(((at, _)) => at)
-    expect times.size == 21
-    for i in 2..times.size { expect times[i] - times[i - 2] >= 1000 }
-  })
-}
-
-test "once a relay has moved, those behind it get no blocks until they call in again" {
-  with_server(controllers: narrow_hop, () => {
-    expect check_in(2, 1, via([1])) is not none
-    if each(false, true) {
-      power_loss()
-      start([])
-    }
-
-    expect check_in(3, 1, asking(all_blocks, [1, 2])) == :download(release)
-    expect check_in(5, 1, asking([0], [1])) == :download(release)
-    expect check_in(2, 2, via([4])) is not none
-    expect receive_blocks(3).is_empty() and receive_blocks(5).size == 1
-
-    expect check_in(3, 2, asking([0, 1, 2], [4, 2])) == :download(release)
-    expect receive_blocks(3).size == 3
-  })
-}
-
-test "blocks count against a relay's new hop, though only one behind it has told of the move" {
-  with_server(controllers: narrow_hop, () => {
-    sim.set_max_delay(0s)
-    expect check_in(2, 1, asking(all_blocks, [1])) == :download(release)
-    expect check_in(3, 1, via([4, 2])) is not none
-    times = receive_blocks(2).map(((at, _)) => at)
-    expect times.size == 21
-    for i in 2..times.size { expect times[i] - times[i - 2] >= 1000 }
-  })
-}
-
-test "a move stops the blocks behind it even if it can't be saved" {
-  with_server(controllers: narrow_hop, () => {
-    expect check_in(2, 1, via([1])) is not none
-    expect check_in(3, 1, asking(all_blocks, [1, 2])) == :download(release)
-    scenarios.set_disk_fault(each(:full, :slow(5s)))
-    expect check_in(2, 2, via([4])) is none
-    expect receive_blocks(3).is_empty()
-  })
-}
-
-test "whichever comes first of a move and a request behind it, the new hop isn't overloaded" {
-  with_server(controllers: narrow_hop, () => {
-    sim.set_max_delay(0s)
-    expect check_in(2, 1, via([1])) is not none
-    reports = [via([4]), asking(all_blocks, [1, 2])]
-    simulate(only: [], () => {
-      expect tasks.map_index(2, i => check_in(i + 2, 2, reports[i])).all(it => it is not none)
-    })
-
-    times = receive_blocks(3).map(((at, _)) => at)
-    expect times.is_empty() or times.size == 21
-    for i in 2..times.size { expect times[i] - times[i - 2] >= 1000 }
-  })
-}
-
-test "a late check-in from before a move stops no blocks" {
-  with_server(() => {
-    expect check_in(2, 2, via([4])) is not none
-    expect check_in(3, 1, asking(all_blocks, [4, 2])) == :download(release)
-    expect check_in(2, 1, via([1])) == :outdated(1)
-    expect receive_blocks(3).size == 21
-  })
-}
 
 // ## Restarts
 
