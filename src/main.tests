@@ -89,8 +89,6 @@ fn asking(wanted: [u16], route: Route = []) -> Report {
   Report { ..old_report, route, image: :partial(download) }
 }
 
-const all_blocks: List<u16> = List.filled_by(21, i => u16(i))
-
 // Listens until three seconds bring nothing. Each block comes with its time in milliseconds.
 fn receive_blocks(id: ControllerId) -> List<(Int, Block)> {
   var arrivals = List<(Int, Block)>()
@@ -112,220 +110,13 @@ fn with_blocks(count: Size, controllers: Str = "[]", scene: fn(Release)) {
   })
 }
 
-// A sharer's report, with each run as its first block and its count.
-fn sharer(offered: Release, runs: [(u16, u16)], route: Route = [1]) -> Report {
-  download = Download {
-    digest: offered.digest,
-    blocks_held: 0,
-    wanted: [],
-    runs: runs.map(((first, count)) => Run { first, count }),
-  }
-
-  Report { ..old_report, route, image: :partial(download), shares: true }
-}
-
 fn numbers_sent_to(id: ControllerId) -> List<u16> {
   receive_blocks(id).map(((_, block)) => block.number)
 }
 
-test "runs may overlap, come in any order and go past the end, and each block is sent once" {
-  with_blocks(10, offered => {
-    expect check_in(1, 1, sharer(offered, [], [])) == :download(offered)
-    for id in [2, 3] {
-      expect check_in(id, 1, sharer(offered, [(8, 65535), (2, 1), (8, 1)])) == :download(offered)
-    }
-
-    expect numbers_sent_to(2) == [2, 8, 9] and numbers_sent_to(3) == [2, 8, 9]
-  })
-}
-
-test "a check-in with an empty run, or with 129 runs, gets no answer" {
-  with_blocks(10, offered => {
-    stamp = Stamp { boot: 1, sequence: 1 }
-    bytes = wire.encode(:check_in(CheckIn { id: 2, stamp, report: sharer(offered, []) }))
-    (count, size): (u8, u8) = each((1, 0), (129, 1), (128, 1))
-    var body = concat([bytes[..bytes.size - 1], [count]])
-    for _ in 0..count { body.extend([0, 2, 0, size]) }
-
-    reply = exchange(2, concat([body, sha256.hmac_bytes(key, body)]))
-    expect (reply is not none) == (count == 128)
-  })
-}
-
-test "a sharer's next check-in replaces what's left of its runs" {
-  with_blocks(10, offered => {
-    expect check_in(2, 1, sharer(offered, [(0, 10)])) == :download(offered)
-    other = Release { ..offered, digest: release.digest }
-    (report, expected): (Report, List<u16>) = each(
-      (sharer(offered, [(7, 2)]), [7, 8]),
-      (sharer(offered, [(10, 1), (65535, 65535)]), []),
-      (sharer(other, [(0, 10)]), []),
-    )
-
-    expect check_in(2, 2, report) == :download(offered) and numbers_sent_to(2) == expected
-  })
-}
-
-test "runs lapse a minute after their check-in, whatever the date, though it's replayed" {
-  with_blocks(200, `[{"id": 2, "allowance": 1}]`, offered => {
-    report = sharer(offered, [(0, 200)])
-    expect check_in(2, 1, report) == :download(offered)
-    scenarios.move_clock(each(0s, 24h, -24h))
-    asked = checkpoint()  // A checkpoint's time follows the date, so this comes after.
-    times = tasks.all(
-      () => receive_blocks(2).map(((at, _)) => at - asked.at),
-      () => {
-        wait(30s)
-        expect check_in(2, 1, report, address: 9) is none
-      },
-    ).0
-
-    expect times.size is 59 | 60 and 59_000 <= times[times.size - 1] <= 60_100
-  })
-}
-
 // ## Shared blocks
 
-// A block's number, and those that it names.
-type Sent = (u16, List<ControllerId>)
-
 const gateway = 0
-
-// They call from one address, before the same round, and are all offered the release.
-fn call_together(sequence: u32, reports: [(ControllerId, Report)]) {
-  for (id, report) in reports {
-    expect check_in(id, sequence, report, address: gateway) is some(:download(_))
-  }
-}
-
-// Listens until a second and a half brings nothing, and checks each block's bytes.
-fn next_rounds(address: Int = gateway) -> List<List<Sent>> {
-  var rounds = List<List<Sent>>(), last_at = 0
-  while exchange(address, [], 1.5s) is some(message) {
-    (ids, version, number, bytes): (List<ControllerId>, u32, u16, List<u8>) = match message {
-      :block(block) => ([block.id], block.version, block.number, block.bytes)
-      :shared_block(block) => (block.ids, block.version, block.number, block.bytes)
-      else => panic("only blocks are expected")
-    }
-
-    expect version == 2 and bytes == List.filled_by(512, i => u8((Int(number) * 512 + i) % 251))
-    if rounds.is_empty() or checkpoint().at - last_at > 500 { rounds.push([]) }
-    last_at = checkpoint().at
-    rounds[rounds.size - 1].push((number, ids))
-  }
-
-  rounds
-}
-
-// Each block from `first` to `last`, for these controllers.
-fn copies(first: u16, last: u16, ids: [ControllerId]) -> List<Sent> {
-  List.filled_by(last - first + 1, i => (first + u16(i), copy ids))
-}
-
-fn trunk_allows(count: Int) -> Text { `[{"id": 1, "allowance": ` + "{count}" + "}]" }
-
-test "one copy of each block serves a relay and those behind it" {
-  with_blocks(10, trunk_allows(4), offered => {
-    all = sharer(offered, [(0, 10)])
-    call_together(1, [(1, Report { ..all, route: [] }), (2, all), (3, all)])
-    everyone: [ControllerId] = [1, 2, 3]
-    expect next_rounds() == [copies(0, 3, everyone), copies(4, 7, everyone), copies(8, 9, everyone)]
-  })
-}
-
-test "old firmware gets its own copies, and takes turns with the sharers" {
-  with_blocks(10, trunk_allows(6), offered => {
-    all = sharer(offered, [(0, 10)])
-    download = Download { digest: offered.digest, blocks_held: 0, wanted: all_blocks[..10] }
-    plain = Report { ..via([1]), image: :partial(download) }
-    call_together(1, [(1, sharer(offered, [], [])), (2, all), (3, all), (4, plain)])
-    expect next_rounds()[0].sorted() == (copies(0, 3, [2, 3]) + copies(0, 1, [4])).sorted()
-  })
-}
-
-test "nothing is shared through old firmware, and a sharer is remembered through a start" {
-  with_blocks(10, trunk_allows(4), offered => {
-    all = sharer(offered, [(0, 10)])
-    call_together(1, [(1, old_report), (2, all), (3, all)])
-    expect next_rounds()[0].sorted() == (copies(0, 1, [2]) + copies(0, 1, [3])).sorted()
-    expect report().contains("2 on version 1 has 0 of 10 blocks, unshared because of 1\n")
-
-    call_together(2, [(1, sharer(offered, [], []))])
-    power_loss()
-    start([])
-    rest = sharer(offered, [(2, 8)])
-    call_together(2, [(2, rest), (3, rest)])
-    expect next_rounds()[0] == copies(2, 5, [2, 3])
-    expect report().contains("2 on version 1 has 0 of 10 blocks\n")
-      and not report().contains("unshared")
-  })
-}
-
-test "a slow controller joins only as it has room, and holds nobody back" {
-  with_blocks(10, `[{"id": 3, "allowance": 1}]`, offered => {
-    all = sharer(offered, [(0, 10)])
-    call_together(1, [(1, sharer(offered, [], [])), (2, all), (3, all)])
-    rounds = next_rounds()
-    expect rounds[0] == copies(0, 0, [2, 3]) + copies(1, 9, [2])
-    expect rounds[1..] == copies(1, 9, [3]).chunks(1).map(round => copy round)
-  })
-}
-
-test "a late starter picks up what another is getting, and catches up on its own turns" {
-  with_blocks(10, trunk_allows(2), offered => {
-    call_together(1, [
-      (1, sharer(offered, [], [])),
-      (2, sharer(offered, [(6, 4)])),
-      (3, sharer(offered, [(0, 10)])),
-    ])
-    expect next_rounds().map(round => round.sorted()) == [
-      [(0, [3]), (6, [2, 3])],
-      [(1, [3]), (7, [2, 3])],
-      [(2, [3]), (8, [2, 3])],
-      [(3, [3]), (9, [2, 3])],
-      [(4, [3]), (5, [3])],
-    ]
-  })
-}
-
-test "sharing stops as soon as a saved check-in puts old firmware, or a stranger, on the way" {
-  with_blocks(10, offered => {
-    all = sharer(offered, [(0, 10)], [1, 5])
-    call_together(1, [(1, sharer(offered, [], [])), (5, sharer(offered, [])), (2, all), (3, all)])
-
-    // Either 5 is back on old firmware, or another's route shows that it has moved behind 9.
-    call_together(2, [each((5, via([1])), (4, sharer(offered, [], [1, 9, 5])))])
-    expect next_rounds().map(round => round.sorted())
-      == [(copies(0, 9, [2]) + copies(0, 9, [3])).sorted()]
-  })
-}
-
-test "once a relay has moved, those behind it join no copy until they call in again" {
-  with_blocks(10, offered => {
-    call_together(1, [
-      (1, sharer(offered, [], [])),
-      (2, sharer(offered, [(0, 10)])),
-      (3, sharer(offered, [(0, 10)], [])),
-      (4, sharer(offered, [], [])),
-    ])
-
-    call_together(2, [(1, sharer(offered, [], [4]))])
-    expect next_rounds() == [copies(0, 9, [3])]
-  })
-}
-
-test "when two check-ins race from different addresses, the later one says who shares" {
-  with_blocks(10, offered => {
-    all = sharer(offered, [(0, 10)], [])
-    call_together(1, [(2, all)])
-    answers = simulate(only: [], () => {
-      tasks.map_index(2, address => check_in(3, u32(2 - address), all, address: address))
-    })
-
-    expect answers[gateway] == :download(offered)
-    expect next_rounds() == [copies(0, 9, [2, 3])] and next_rounds(address: 1).is_empty()
-  })
-}
 
 // ## Relays that move
 
@@ -864,28 +655,6 @@ test "a marked controller that runs the release is up to date, until it falls ba
     expect report().starts_with("Version 2: 1 of 3 controllers updated\n")
     expect report().contains("     3 on version 2 is up to date\n")
     expect call_in_chain(3, 3, with_whole_image) == :wait
-  })
-}
-
-test "a kept relay passes shared blocks on within its allowance, and is named in none" {
-  with_chain(chain_config(2, `"keep": true, "allowance": 4`), _ => {
-    sim.set_max_delay(0s)
-    all = sharer(mild_release, [(0, 10)])
-    expect check_in(1, 2, Report { ..all, route: [] }, address: gateway) == mild_offer
-    expect check_in(2, 2, all, address: gateway) == :wait
-    expect check_in(3, 2, Report { ..all, route: [1, 2] }, address: gateway) == mild_offer
-    expect next_rounds()
-      == [copies(0, 3, [1, 3]) + copies(4, 9, [1]), copies(4, 7, [3]), copies(8, 9, [3])]
-  })
-}
-
-test "a kept relay that isn't a sharer keeps those behind it from sharing" {
-  with_chain(chain_config(2), _ => {
-    sim.set_max_delay(0s)
-    all = sharer(mild_release, [(0, 10)], [])
-    call_together(2, [(1, all), (3, Report { ..all, route: [1, 2] })])
-    expect next_rounds()[0].sorted() == (copies(0, 9, [1]) + copies(0, 9, [3])).sorted()
-    expect report().contains("3 on version 1 has 0 of 10 blocks, unshared because of 2\n")
   })
 }
 

@@ -141,6 +141,9 @@ pub fn Config.updated(self, route: Route = []) -> Report {
   running(@version, @oldest_relayed, route)
 }
 
+// The route of a controller that's behind all those with lower ids.
+pub fn in_chain(id: ControllerId) -> Route { List.filled_by(id - 1, i => i + 1) }
+
 // ## What the server answers
 
 fn Config.release(self) -> Release {
