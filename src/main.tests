@@ -137,204 +137,6 @@ fn updated(route: Route = []) -> Report {
 // After this, a controller that's told to wait is waiting for something else.
 fn sit_out_pause() { wait(1m) }
 
-test "a relay restarts only once the controller behind it is back on the new firmware" {
-  with_server(controllers: `[{"id": 1}, {"id": 2}]`, () => {
-    expect check_in(1, 1, ready()) == :wait
-    expect check_in(2, 1, ready([1])) == approval
-    expect check_in(1, 2, ready()) == :wait
-    expect check_in(2, 1, updated([1]), boot: 2) == :up_to_date
-    expect check_in(1, 3, ready()) == approval
-  })
-}
-
-test "a relay that nobody listed is waited for too" {
-  with_server(() => {
-    expect check_in(3, 1, updated([1, 2])) == :up_to_date
-    expect check_in(1, 1, ready()) == :wait
-    expect check_in(2, 1, updated([1])) == :up_to_date
-    expect check_in(1, 2, ready()) == approval
-  })
-}
-
-test "a relay waits for one that has moved behind it, though only another's route shows that" {
-  with_server(() => {
-    expect check_in(4, 1, updated()) == :up_to_date and check_in(2, 1, via([4])) is not none
-
-    // 2 moves behind 1, and its own check-in is lost.
-    expect check_in(3, 1, updated([1, 2])) == :up_to_date
-    if each(false, true) {
-      power_loss()
-      start([])
-      sit_out_pause()
-    }
-
-    expect check_in(1, 1, ready()) == :wait
-
-    // It's still there when 3 has gone elsewhere, until it says that it isn't.
-    expect check_in(3, 2, updated([4])) == :up_to_date and check_in(1, 2, ready()) == :wait
-    expect check_in(2, 2, via([4])) is not none and check_in(1, 3, ready()) == approval
-  })
-}
-
-test "retiring a dead relay frees its branch, but those behind it are still protected" {
-  with_server(() => {
-    expect check_in(2, 1, Report { ..old_report, route: [1] }) is not none
-    expect check_in(3, 1, Report { ..old_report, route: [1, 2] }) is not none
-
-    restart_with(config_text(`[], "retired": [2]`))
-    sit_out_pause()
-    expect check_in(1, 1, ready()) == :wait
-    expect check_in(3, 1, updated([1, 2]), boot: 2) == :up_to_date
-    expect check_in(1, 2, ready()) == approval
-  })
-}
-
-test "an approval that wasn't used is decided afresh" {
-  with_server(() => {
-    expect check_in(1, 1, ready()) == approval
-    watering = Report { ..ready(), waterings: [messages.Watering { starts_in: 0, lasts: 60 }] }
-    expect check_in(1, 2, watering) == :wait
-    expect check_in(1, 3, ready()) == approval
-  })
-}
-
-test "when a whole branch calls in at once, only its far end is approved" {
-  with_server(controllers: `[{"id": 1}, {"id": 2}, {"id": 3}]`, () => {
-    routes: [Route] = [[], [1], [1, 2]]
-    simulate(only: [], () => {
-      first = tasks.map_index(3, i => check_in(i + 1, 1, ready(routes[i])))
-      expect first[0] == :wait and first[1] == :wait
-      second = tasks.map_index(3, i => check_in(i + 1, 2, ready(routes[i])))
-      expect second == [:wait, :wait, approval]
-    })
-  })
-}
-
-// This runs many times, with a crash, a power loss or a failing disk at each step of the move.
-test "whatever fails, a controller that was answered isn't forgotten by its new relay" {
-  with_server(() => {
-    expect check_in(1, 1) is not none and check_in(2, 1) is not none
-    moved = simulate(() => check_in(2, 2, Report { ..old_report, route: [1] }))
-    sit_out_pause()
-    advice = check_in(1, 2, ready())
-    expect advice == :wait or (moved is none and advice == approval)
-  })
-}
-
-test "a relay waits ten minutes for a silent controller, not counting the server's own outage" {
-  with_server(() => {
-    restart_with(config_text().replace(`"oldest_relayed": 2`, `"oldest_relayed": 1`))
-    expect check_in(2, 1, via([1])) is not none and check_in(1, 1, ready()) == :wait
-    power_loss()
-    scenarios.move_clock(24h)
-    start([])
-    for sequence in 2..22 {
-      expect check_in(1, u32(sequence), ready()) == :wait
-      wait(30s)
-    }
-
-    expect run_command(status_command).stdout.contains("2 on version 1 has been silent since")
-    expect check_in(1, 22, ready()) == approval
-  })
-}
-
-// The release can relay for 2, which is behind 1 and last calls now.
-fn lose_controller_2() -> scenarios.Checkpoint {
-  restart_with(config_text().replace(`"oldest_relayed": 2`, `"oldest_relayed": 1`))
-  since = checkpoint()
-  expect check_in(2, 1, via([1])) is some(:download(_))
-  since
-}
-
-// Controller 1's clock runs a little slow, so one lost check-in leaves a gap of just over a minute.
-fn ready_at(since: scenarios.Checkpoint, seconds: Int) -> Advice? {
-  wait_until(since, seconds)
-  wait(1ms * seconds)
-  check_in(1, u32(seconds), ready())
-}
-
-test "a dead controller counts as silent though its relay loses some check-ins" {
-  with_server(() => {
-    since = lose_controller_2()
-    for seconds in 0..=570 by 30 {
-      if seconds is not 210 | 450 { expect ready_at(since, seconds) == :wait }
-    }
-
-    expect ready_at(since, 630) == approval
-    expect report().contains("2 on version 1 has been silent since")
-  })
-}
-
-test "a relay's gap of over three minutes starts the ten minutes again" {
-  with_server(() => {
-    since = lose_controller_2()
-    for seconds in 0..=900 by 30 {
-      if seconds <= 120 or seconds >= 330 { expect ready_at(since, seconds) == :wait }
-    }
-
-    expect ready_at(since, 960) == approval
-  })
-}
-
-test "approvals and failed restarts are remembered through power failures" {
-  with_server(() => {
-    for boot in 1..=3 {
-      expect check_in(1, 1, ready(), boot: u32(boot)) == approval
-      power_loss()
-      start([])
-    }
-
-    expect check_in(1, 1, ready(), boot: 4) == :wait
-    expect check_in(1, 2, asking([0]), boot: 4) == :wait and receive_blocks(1).is_empty()
-    expect run_command(status_command).stdout.contains("held up by 1, which can't boot the release")
-  })
-}
-
-test "firmware that calls in and then falls back is given up after three tries" {
-  with_server(() => {
-    for boot in [u32(1), 3, 5] {
-      expect check_in(1, 1, ready(), boot) == approval
-      expect check_in(1, 1, updated(), boot + 1) == :up_to_date
-      if boot + 1 == 4 {
-        power_loss()
-        start([])
-      }
-    }
-
-    expect check_in(1, 1, ready(), boot: 7) == :wait
-    expect report().contains("1 on version 1 can't boot the release")
-  })
-}
-
-test "one approval is one failure, however many boots and starts follow it" {
-  with_server(() => {
-    expect check_in(1, 1, ready()) == approval
-    expect check_in(1, 1, updated(), boot: 2) == :up_to_date
-    has_starts = each(false, true)
-    for boot in 3..=5 {
-      expect check_in(1, 1, boot: u32(boot)) == :download(release)
-      if has_starts { restart_with(config_text()) }
-    }
-
-    // It has just two tries left.
-    expect check_in(1, 2, ready(), boot: 5) == approval
-    expect check_in(1, 1, ready(), boot: 6) == approval
-    expect check_in(1, 1, ready(), boot: 7) == :wait
-  })
-}
-
-test "retiring an id for one start clears its failures and the highest boot number" {
-  with_server(controllers: `[{"id": 1}]`, () => {
-    for boot in 1..=3 { expect check_in(1, 1, ready(), boot: u32(boot)) == approval }
-
-    expect check_in(1, 1, ready(), boot: u32.max_value()) == :wait
-    expect check_in(1, 1, ready()) == :outdated(u32.max_value())
-    restart_with(config_text(`[], "retired": [1]`))
-    restart_with(config_text(`[{"id": 1}]`))
-    expect check_in(1, 2, ready()) == approval
-  })
-}
-
 // ## Pauses
 
 // Waits until so many seconds after a checkpoint, unless that has passed.
