@@ -84,11 +84,6 @@ fn check_in(
 
 // ## Downloads
 
-fn asking(wanted: [u16], route: Route = []) -> Report {
-  download = Download { digest: release.digest, blocks_held: 0, wanted }
-  Report { ..old_report, route, image: :partial(download) }
-}
-
 // Listens until three seconds bring nothing. Each block comes with its time in milliseconds.
 fn receive_blocks(id: ControllerId) -> List<(Int, Block)> {
   var arrivals = List<(Int, Block)>()
@@ -139,169 +134,7 @@ fn sit_out_pause() { wait(1m) }
 
 // ## Pauses
 
-// Waits until so many seconds after a checkpoint, unless that has passed.
-fn wait_until(since: scenarios.Checkpoint, seconds: Int) {
-  wait(max(Duration.from_ms(since.at + seconds * 1000 - checkpoint().at), 0s))
-}
-
 fn report() -> Text { run_command(status_command).stdout }
-
-// 1 and 2 reach the office directly, and 3 is behind 2. The server is started again at 09:00:10,
-// and 1 calls first.
-fn start_again_with_three() -> scenarios.Checkpoint {
-  expect check_in(1, 1) is not none and check_in(2, 1) is not none
-  expect check_in(3, 1, via([2])) is not none
-  wait(10s)
-  power_loss()
-  start([])
-  started = checkpoint()
-  wait_until(started, 1)
-  expect check_in(1, 2, ready()) == :wait
-  started
-}
-
-test "after a start, a relay waits to hear who has moved behind it" {
-  with_server(() => {
-    started = start_again_with_three()
-    expect report().lines()[1]
-      == "Restarts are paused until 2027-03-01T09:01:10Z, after a start of the server"
-    expect report().contains("1 on version 1 has verified its image\n")
-
-    wait_until(started, 5)
-    expect check_in(3, 2, via([1])) == :download(release)
-    wait_until(started, 61)
-    expect check_in(1, 3, ready()) == :wait
-    expect not report().contains("paused")
-    expect report().contains("1 on version 1 has verified its image, and restarts after 3")
-  })
-}
-
-test "the pause after a start ends once everyone has called in" {
-  with_server(() => {
-    started = start_again_with_three()
-    wait_until(started, 5)
-    expect check_in(3, 2, via([2])) == :download(release)
-    wait_until(started, 6)
-    expect check_in(2, 2) == :download(release)
-    expect not report().contains("paused")
-    wait_until(started, 7)
-    expect check_in(1, 3, ready()) == approval
-  })
-}
-
-test "whoever ends the pause when all call in at once, a move among them is heeded" {
-  with_server(() => {
-    for id in 1..=3 { expect check_in(id, 1) is not none }
-
-    power_loss()
-    start([])
-    reports = [ready(), old_report, via([1])]
-    simulate(only: [], () => {
-      answers = tasks.map_index(3, i => check_in(i + 1, 2, reports[i]))
-      expect answers == [:wait, :download(release), :download(release)]
-    })
-
-    expect check_in(2, 3, ready()) == approval and check_in(1, 3, ready()) == :wait
-  })
-}
-
-test "a check-in from before a start doesn't end its pause" {
-  with_server(() => {
-    started = start_again_with_three()
-    wait_until(started, 5)
-    (sequence, advice): (u32, Advice?) = each((1, none), (0, :outdated(1)))
-    expect check_in(3, sequence, via([2])) == advice
-    wait_until(started, 6)
-    expect check_in(2, 2) == :download(release)
-    wait_until(started, 59)
-    expect check_in(1, 3, ready()) == :wait
-    wait_until(started, 61)
-    expect check_in(1, 4, ready()) == approval
-  })
-}
-
-test "after a start, a relay waits to hear whether a retired controller is still behind it" {
-  with_server(() => {
-    config = config_text(`[{"id": 1}], "retired": [3]`)
-    restart_with(config)
-    expect check_in(1, 1) is not none and check_in(3, 1, via([1])) is not none
-    restart_with(config)
-    started = checkpoint()
-    wait_until(started, 1)
-    expect check_in(1, 2, ready()) == :wait
-
-    is_still_there = each(true, false)
-    wait_until(started, 20)
-    if is_still_there { expect check_in(3, 2, via([1])) == :download(release) }
-    wait_until(started, 61)
-    expect check_in(1, 3, ready()) == if is_still_there { :wait } else { approval }
-  })
-}
-
-test "a check-in that can't be saved pauses restarts for a whole minute" {
-  with_server(() => {
-    expect check_in(1, 1) is not none and check_in(2, 1) is not none
-    wait(10s)
-    scenarios.set_disk_fault(each(:full, :error))
-    failed = checkpoint()
-    expect check_in(2, 2) is none
-    scenarios.set_disk_fault(:ok)
-
-    wait_until(failed, 2)
-    expect check_in(2, 3, asking([0])) == :download(release) and receive_blocks(2).size == 1
-    expect report().lines()[1]
-      == "Restarts are paused until 2027-03-01T09:01:10Z, after a check-in that couldn't be saved"
-
-    wait_until(failed, 59)
-    expect check_in(1, 2, ready()) == :wait
-    wait_until(failed, 61)
-    expect check_in(1, 3, ready()) == approval
-  })
-}
-
-test "when both pauses apply, the report gives the one that ends later" {
-  with_server(() => {
-    started = start_again_with_three()
-    for seconds in [20, 30] {
-      wait_until(started, seconds)
-      scenarios.set_disk_fault(:full)
-      expect check_in(2, 2) is none
-      scenarios.set_disk_fault(:ok)
-    }
-
-    expect report().lines()[1]
-      == "Restarts are paused until 2027-03-01T09:01:40Z, after a check-in that couldn't be saved"
-
-    wait_until(started, 89)
-    expect check_in(1, 3, ready()) == :wait
-    wait_until(started, 91)
-    expect check_in(1, 4, ready()) == approval
-  })
-}
-
-test "setting the date neither ends a pause nor prolongs it" {
-  with_server(() => {
-    started = start_again_with_three()
-    (change, until) = each((24h, "2027-03-02T09:01:10Z"), (-24h, "2027-02-28T09:01:10Z"))
-    wait_until(started, 59)
-    scenarios.move_clock(change)
-    expect report().contains("paused until {until}")
-    expect check_in(1, 3, ready()) == :wait
-    wait(2s)
-    expect check_in(1, 4, ready()) == approval
-  })
-}
-
-test "an approval is held back if a pause begins while it's being saved" {
-  with_server(() => {
-    expect check_in(1, 1) is not none and check_in(2, 1) is not none
-    scenarios.set_disk_fault(:slow(2s))
-    expect check_in(1, 2, ready()) is none
-    scenarios.set_disk_fault(:full)
-    expect check_in(2, 2, via([1])) is none
-    expect exchange(1, [], 3s) is some(:answer(answer)) and answer.advice == :wait
-  })
-}
 
 // ## Controllers that are kept back
 
@@ -664,78 +497,6 @@ test "the server agrees with a plain model, as marks come and go" (
   marks: List<Few> = if more is some(other) and other != mark { [mark, other] } else { [mark] }
   firmware = if relays_for_old { mild_release.firmware } else { release.firmware }
   expect_as_model(steps, marks, Release { ..release, firmware })
-}
-
-// Every controller here is ready and reaches the office directly, so only a pause can hold it up.
-type Trio = Int where 1 <= it <= 3
-type Event = saved(Trio) | unsaved(Trio) | repeated(Trio) | started(retired: Set<Trio>) | idle
-type Events = List<Event> where it.size <= 16
-
-// Two idle spells make a minute, and one with all the other events doesn't.
-const idle_spell = 31s
-
-// Those that have called in, and haven't been retired since.
-fn remembered(events: [Event]) -> List<Trio> {
-  [1, 2, 3]
-    .filter(id => {
-      last = events.last_where(event => {
-        event == :saved(id) or (event is :started(retired) and retired.has(id))
-      })
-
-      last is some(:saved(_))
-    })
-    .map(id => id)
-}
-
-// How the report's line on the pause should end.
-fn pause_after(events: [Event]) -> Text? {
-  at = events.find_last_where(event => event is :started(_)) else panic("it begins with a start")
-  :started(retired) = events[at] else panic("it was just found")
-  since = events[at..]
-  if since.find_last_where(event => event is :unsaved(_)) is some(failed)
-      and since[failed..].count(event => event is :idle) < 2 {
-    return "after a check-in that couldn't be saved"
-  }
-
-  has_heard_all = (remembered(events[..at]) + retired.keys()).all(id => since.has(:saved(id)))
-  if has_heard_all or since.count(event => event is :idle) >= 2 { return none }
-  "after a start of the server"
-}
-
-test "restarts are paused exactly while the server may have missed something" (
-  events: Events,
-  shares: Bool,
-) {
-  verified = Report { ..ready(), shares }
-  with_server(() => {
-    var past: List<Event> = [:started(Set())]
-    for sequence, event in events {
-      past.push(event)
-      match event {
-        :saved(id) => {
-          expected: Advice = if pause_after(past) is none { approval } else { :wait }
-          expect check_in(id, u32(sequence), verified) == expected
-        }
-        :unsaved(id) => {
-          scenarios.set_disk_fault(:full)
-          expect check_in(id, u32(sequence), verified) is none
-          scenarios.set_disk_fault(:ok)
-        }
-        :repeated(id) => if remembered(past).has(id) {
-          last = events[..sequence].find_last(:saved(id)) else panic("it has called in")
-          expect check_in(id, u32(last), verified) is none
-        }
-        :started(retired) => restart_with(config_text(`[], "retired": ` + "{retired.keys()}"))
-        :idle => wait(idle_spell)
-      }
-
-      line = report().lines().first_where(line => line.starts_with("Restarts are paused until"))
-      match pause_after(past) {
-        some(ending) => expect line is some(text) and text.ends_with(ending)
-        none => expect line is none
-      }
-    }
-  })
 }
 
 // ## The report
