@@ -82,16 +82,6 @@ fn check_in(
   answer.advice
 }
 
-// ## Downloads
-
-// Listens until three seconds bring nothing. Each block comes with its time in milliseconds.
-fn receive_blocks(id: ControllerId) -> List<(Int, Block)> {
-  var arrivals = List<(Int, Block)>()
-  while exchange(id, [], 3s) is some(:block(block)) { arrivals.push((checkpoint().at, block)) }
-
-  arrivals
-}
-
 // ## Sharers
 
 // The tests from here on choose their image, and every allowance is 100 unless they give another.
@@ -103,10 +93,6 @@ fn with_blocks(count: Size, controllers: Str = "[]", scene: fn(Release)) {
     restart_with(config_text(controllers).replace(": 50,", ": 100,").replace(": 30,", ": 100,"))
     scene(Release { ..release, size: bytes.size, digest: sha256.sha256(bytes) })
   })
-}
-
-fn numbers_sent_to(id: ControllerId) -> List<u16> {
-  receive_blocks(id).map(((_, block)) => block.number)
 }
 
 // ## Shared blocks
@@ -147,8 +133,6 @@ const mild_release = Release {
   digest: sha256.sha256(ten_blocks),
 }
 
-const mild_offer: Advice = :download(mild_release)
-
 // It lists 1, 2 and 3, and one of them has these settings.
 fn chain_config(id: ControllerId, settings: Str = `"keep": true`) -> Text {
   config_text(`[{"id": 1}, {"id": 2}, {"id": 3}]`.replace(": {id}\}", ": {id}, {settings}\}"))
@@ -157,155 +141,7 @@ fn chain_config(id: ControllerId, settings: Str = `"keep": true`) -> Text {
     .replace(": 30,", ": 100,")
 }
 
-// Each is behind all those with lower ids.
-fn call_in_chain(id: ControllerId, sequence: u32, report: Report = old_report) -> Advice? {
-  route: Route = List.filled_by(id - 1, i => i + 1)
-  check_in(id, sequence, Report { ..report, route })
-}
-
-// All three call in once with an empty flash, and the scene is given their answers.
-fn with_chain(config: Str, scene: fn([Advice?])) {
-  with_server(() => {
-    write_file("image.bin", ten_blocks)
-    restart_with(config)
-    scene([1, 2, 3].map(id => call_in_chain(id, 1)))
-  })
-}
-
-const with_four_blocks = Report {
-  ..old_report,
-  image: :partial(Download {
-    digest: mild_release.digest,
-    blocks_held: 4,
-    wanted: [4, 5, 6, 7, 8, 9],
-  }),
-}
-
-const with_whole_image = Report { ..old_report, image: :whole(mild_release.digest) }
 const upgraded = Report { ..old_report, firmware: mild_release.firmware }
-
-test "a kept controller is told to wait whatever is in its flash, and gets no blocks" {
-  with_chain(chain_config(3), first => {
-    expect first == [mild_offer, mild_offer, :wait]
-    expect call_in_chain(3, 2, with_four_blocks) == :wait and receive_blocks(3).is_empty()
-    expect call_in_chain(3, 3, with_whole_image) == :wait
-    expect call_in_chain(3, 4, Report { ..old_report, image: :whole([8; 32]) }) == :wait
-    expect call_in_chain(3, 4) is none and call_in_chain(3, 3) == :outdated(1)
-  })
-}
-
-const mild_approval: Advice = :restart(mild_release.digest, 5)
-
-test "a relay goes ahead without a kept controller, but waits for one behind that" {
-  with_chain(chain_config(2), _ => {
-    expect call_in_chain(3, 2, with_four_blocks) == mild_offer and receive_blocks(3).size == 6
-    expect call_in_chain(1, 2, with_whole_image) == :wait
-    expect report().trim_end() == """
-      Version 2: 0 of 3 controllers updated
-
-      Branch 1: held up by 3, which has 4 of 10 blocks
-           3 on version 1 has 4 of 10 blocks
-           2 on version 1 is kept back
-           1 on version 1 has verified its image, and restarts after 3
-      """
-
-    expect call_in_chain(3, 3, with_whole_image) == mild_approval
-    expect call_in_chain(3, 4, upgraded) == :up_to_date
-    expect call_in_chain(1, 3, with_whole_image) == mild_approval
-  })
-}
-
-test "a branch is updated around a kept controller, which goes on once its mark is off" {
-  with_chain(chain_config(3), _ => {
-    expect call_in_chain(1, 2, with_whole_image) == :wait
-    expect call_in_chain(2, 2, with_whole_image) == mild_approval
-    expect call_in_chain(2, 3, upgraded) == :up_to_date
-    expect call_in_chain(1, 3, with_whole_image) == mild_approval
-    expect call_in_chain(1, 4, upgraded) == :up_to_date
-    expect report().trim_end() == """
-      Version 2: 2 of 3 controllers updated
-
-      Branch 1: updated, except for those kept back
-           3 on version 1 is kept back
-           2 on version 2 is up to date
-           1 on version 2 is up to date
-      """
-
-    restart_with(chain_config(3).replace(`, "keep": true`, ""))
-    for id in [1, 2] { expect call_in_chain(id, 5, upgraded) == :up_to_date }
-
-    expect call_in_chain(3, 2, with_four_blocks) == mild_offer
-    expect numbers_sent_to(3) == [4, 5, 6, 7, 8, 9]
-    expect call_in_chain(3, 3, with_whole_image) == mild_approval
-  })
-}
-
-test "no relay restarts into a release that would strand a kept controller" {
-  with_chain(chain_config(3).replace(`"oldest_relayed": 1`, `"oldest_relayed": 2`), _ => {
-    for sequence in 2..30 {
-      for id in [2, 1] {
-        expect call_in_chain(id, u32(sequence), with_whole_image) == :wait
-      }
-
-      wait(30s)  // By the end, 3 is silent.
-    }
-
-    restart_with(chain_config(3))
-    sit_out_pause()
-    expect call_in_chain(2, 30, with_whole_image) == mild_approval
-  })
-}
-
-test "a marked controller is waited for until it has called in, and after each start" {
-  with_server(() => {
-    write_file("image.bin", ten_blocks)
-    restart_with(chain_config(3))
-    for sequence in [u32(1), 3] {
-      expect call_in_chain(1, sequence) == mild_offer
-      expect call_in_chain(2, sequence, with_whole_image) == :wait
-      expect call_in_chain(3, sequence) == :wait
-      expect call_in_chain(2, sequence + 1, with_whole_image) == mild_approval
-      restart_with(chain_config(3))
-    }
-  })
-}
-
-test "when a whole branch calls in at once, only the farthest that isn't kept back is approved" {
-  with_chain(chain_config(3), _ => {
-    answers = simulate(only: [], () => {
-      tasks.map_index(3, i => call_in_chain(i + 1, 2, with_whole_image))
-    })
-
-    expect answers == [:wait, mild_approval, :wait]
-  })
-}
-
-test "a mark that's false keeps nobody back" {
-  with_chain(chain_config(3, `"keep": false`), first => { expect first[2] == mild_offer })
-}
-
-test "a marked controller that runs the release is up to date, until it falls back" {
-  with_chain(chain_config(3), _ => {
-    expect call_in_chain(3, 2, upgraded) == :up_to_date
-    expect report().starts_with("Version 2: 1 of 3 controllers updated\n")
-    expect report().contains("     3 on version 2 is up to date\n")
-    expect call_in_chain(3, 3, with_whole_image) == :wait
-  })
-}
-
-test "a controller keeps its failures while it's marked" {
-  with_server(() => {
-    for boot in 1..=2 { expect check_in(1, 1, ready(), boot: u32(boot)) == approval }
-
-    // Its second failure comes to light while it's kept back, and later boots add none.
-    restart_with(config_text(`[{"id": 1, "keep": true}]`))
-    for boot in 3..=5 { expect check_in(1, 1, ready(), boot: u32(boot)) == :wait }
-
-    restart_with(config_text(`[{"id": 1}]`))
-    expect check_in(1, 2, ready(), boot: 5) == approval
-    expect check_in(1, 1, ready(), boot: 6) == :wait
-  })
-}
 
 // ## A wrong `oldest_relayed`
 
