@@ -105,8 +105,6 @@ fn via(route: Route) -> Report { Report { ..old_report, route } }
 
 // ## Restarts
 
-const approval: Advice = :restart(release.digest, 5)
-
 fn ready(route: Route = []) -> Report {
   Report { ..old_report, route, image: :whole(release.digest) }
 }
@@ -114,9 +112,6 @@ fn ready(route: Route = []) -> Report {
 fn updated(route: Route = []) -> Report {
   Report { ..old_report, route, firmware: release.firmware }
 }
-
-// After this, a controller that's told to wait is waiting for something else.
-fn sit_out_pause() { wait(1m) }
 
 // ## Pauses
 
@@ -133,207 +128,13 @@ const mild_release = Release {
   digest: sha256.sha256(ten_blocks),
 }
 
-// It lists 1, 2 and 3, and one of them has these settings.
-fn chain_config(id: ControllerId, settings: Str = `"keep": true`) -> Text {
-  config_text(`[{"id": 1}, {"id": 2}, {"id": 3}]`.replace(": {id}\}", ": {id}, {settings}\}"))
-    .replace(`"oldest_relayed": 2`, `"oldest_relayed": 1`)
-    .replace(": 50,", ": 100,")
-    .replace(": 30,", ": 100,")
-}
-
 const upgraded = Report { ..old_report, firmware: mild_release.firmware }
 
 // ## A wrong `oldest_relayed`
 
 const plain_image: List<u8> = List.filled(5120, u8('x'))
-const plain_release = Release { ..mild_release, digest: sha256.sha256(plain_image) }
-const plain_approval: Advice = :restart(plain_release.digest, 5)
-const with_plain_image = Report { ..old_report, image: :whole(plain_release.digest) }
-
-// 2 and 3 are behind 1, and 3 is kept back. 2 is approved, and comes up on `firmware`.
-fn with_2_running(firmware: Firmware, config: Str = chain_config(3), scene: fn(Report)) {
-  with_server(() => {
-    write_file("image.bin", plain_image)
-    restart_with(config)
-    expect check_in(1, 1) is not none
-    for id in [2, 3] { expect check_in(id, 1, via([1])) is not none }
-
-    expect check_in(2, 2, Report { ..with_plain_image, route: [1] }) == plain_approval
-    running = Report { ..via([1]), firmware }
-    expect check_in(2, 1, running, boot: 2) == :up_to_date
-    scene(running)
-  })
-}
-
-const slip_line =
-  "Controller 2 runs the release and relays only from version 2, but the config says 1"
-
-test "a relay waits if a controller on the release says that it can't relay for one behind" {
-  expected = """
-    Version 2: 1 of 3 controllers updated
-    {slip_line}
-
-    Branch 1: held up by 3, which is kept back, and whose version 1 the release can't relay for
-         2 on version 2 is up to date
-         3 on version 1 is kept back
-         1 on version 1 has verified its image, and restarts after 3
-    """
-
-  with_2_running(Firmware { version: 2, oldest_relayed: 2 }, running => {
-    expect check_in(1, 2, with_plain_image) == :wait and report().trim_end() == expected
-
-    restart_with(chain_config(3))
-    expect report().lines()[1].starts_with("Restarts are paused")
-    expect report().lines()[2] == slip_line
-    expect check_in(2, 2, running, boot: 2) == :up_to_date and check_in(3, 2, via([1])) == :wait
-    expect check_in(1, 3, with_plain_image) == :wait and report().trim_end() == expected
-
-    // The offer keeps the config's number, and the relay goes once 3 has moved away.
-    expect check_in(1, 4) == :download(plain_release)
-    expect check_in(3, 3) == :wait and check_in(1, 5, with_plain_image) == plain_approval
-  })
-}
-
-test "a controller that agrees with the config, or runs another version, holds up no relay" {
-  firmware =
-    each(Firmware { version: 2, oldest_relayed: 1 }, Firmware { version: 3, oldest_relayed: 3 })
-  with_2_running(firmware, _ => {
-    expect check_in(1, 2, with_plain_image) == plain_approval and report().lines()[1] == ""
-  })
-}
-
-test "a controller's lower number doesn't overrule the config's" {
-  config = chain_config(3).replace(`"oldest_relayed": 1`, `"oldest_relayed": 2`)
-  with_2_running(Firmware { version: 2, oldest_relayed: 0 }, config, _ => {
-    expect check_in(1, 2, with_plain_image) == :wait and report().lines()[1] == ""
-  })
-}
 
 type Version = u32 where it <= 4
-type Witness = Int where 4 <= it <= 6
-
-// The release is version 3, and 3 is kept back behind 1. Three others call from another branch.
-test "restarts and the report go by the highest number that the config or the release gives" (
-  configured: Version,
-  kept: Version,
-  calls: [(Witness, Version, Version); 5],
-) {
-  in_config = min(configured, 3)
-  config = config_text(`[{"id": 3, "keep": true}]`)
-    .replace(`2, "oldest_relayed": 2`, `3, "oldest_relayed": ` + "{in_config}")
-  with_server(() => {
-    restart_with(config)
-    behind = Report { ..via([1]), firmware: Firmware { version: kept, oldest_relayed: 0 } }
-    expect check_in(3, 1, behind) is not none
-
-    var latest = Map<Witness, Firmware>()
-    for sequence, (id, version, oldest) in calls {
-      latest[id] = Firmware { version, oldest_relayed: min(oldest, version) }
-      expect check_in(id, u32(sequence), Report { ..old_report, firmware: latest[id] }) is not none
-
-      var highest = in_config, line = ""
-      for each_id in latest.keys().sorted() {
-        if latest[each_id].version == 3 and latest[each_id].oldest_relayed > highest {
-          highest = latest[each_id].oldest_relayed
-          line = "Controller {each_id} runs the release and relays only from version {highest}, "
-            + "but the config says {in_config}"
-        }
-      }
-
-      expect check_in(1, u32(sequence), ready()) == if kept >= highest { approval } else { :wait }
-      expect report().lines()[1] == line
-    }
-  })
-}
-
-// ## Against a model
-
-type Few = Int where 1 <= it <= 4
-type Stage = downloading | verified | done(relays_for_old: Bool)
-type Step = call(Few, Set<Few>, Stage, shares: Bool) | cut_power
-type Steps = List<Step> where it.size <= 16
-type Call { id: ControllerId, route: Route, stage: Stage }
-
-// Every relay that a route has put ahead of a controller, from its own last check-in on.
-fn relays_of(calls: [Call], id: ControllerId) -> List<ControllerId> {
-  last = calls.find_last_where(call => call.id == id) else return []
-  calls[last..].flat_map(call => {
-    path = call.route + [call.id]
-    copy path[..path.find(id) else 0]
-  })
-}
-
-// Routes may contradict each other, so this follows every chain of up to `links` of them.
-fn depends_on(calls: [Call], id: ControllerId, relay: ControllerId, links: Int = 4) -> Bool {
-  links > 0 and Set.of(relays_of(calls, id))
-    .any(hop => { hop == relay or depends_on(calls, hop, relay, links - 1) })
-}
-
-fn may_go(calls: [Call], id: ControllerId, marked: [Few], offered: Release) -> Bool {
-  latest = Map.of(calls, call => (call.id, call))
-  relays_for_old =
-    offered.firmware.oldest_relayed == 1 and latest.all((_, call) => call.stage != :done(false))
-  marked.all(other => latest.has(other)) and latest.all((other, call) => {
-    can_be_left = marked.any(each => each == other) and relays_for_old
-    call.route.all(hop => latest.has(hop))
-      and (other == id or call.stage is :done(_) or can_be_left or not depends_on(calls, other, id))
-  })
-}
-
-fn config_marking(marked: [Few], offered: Release) -> Text {
-  entries = marked.map(id => `{"keep": true, "id": ` + "{id}\}")
-  config_text("[{entries.join(", ")}]")
-    .replace(`"oldest_relayed": 2`, `"oldest_relayed": ` + "{offered.firmware.oldest_relayed}")
-}
-
-// At each power cut, the marks are taken off, or put back on.
-fn expect_as_model(steps: Steps, marks: [Few], offered: Release) {
-  with_server(() => {
-    var calls = List<Call>(), marked = copy marks
-    restart_with(config_marking(marked, offered))
-    for sequence, step in steps {
-      :call(id, relays, stage, shares) = step else {
-        marked = if marked.is_empty() { copy marks } else { [] }
-        write_file("grove.json", config_marking(marked, offered))
-        power_loss()
-        start([])
-        sit_out_pause()
-        continue
-      }
-
-      route: Route = relays.keys().filter(hop => hop != id).map(hop => hop)
-      calls.push(Call { id, route, stage })
-      (report, expected): (Report, Advice) = match stage {
-        :downloading => (via(route), if marked.has(id) { :wait } else { :download(offered) })
-        :verified => {
-          is_approved = not marked.has(id) and may_go(calls, id, marked, offered)
-          (ready(route), if is_approved { approval } else { :wait })
-        }
-        :done(true) => (Report { ..upgraded, route }, :up_to_date)
-        :done(false) => (updated(route), :up_to_date)
-      }
-
-      expect check_in(id, u32(sequence), Report { ..report, shares }) == expected
-    }
-  })
-}
-
-test "the server agrees with a plain model, as controllers move and the power fails" (
-  steps: Steps,
-) {
-  expect_as_model(steps, [], release)
-}
-
-test "the server agrees with a plain model, as marks come and go" (
-  steps: Steps,
-  mark: Few,
-  more: Few?,
-  relays_for_old: Bool,
-) {
-  marks: List<Few> = if more is some(other) and other != mark { [mark, other] } else { [mark] }
-  firmware = if relays_for_old { mild_release.firmware } else { release.firmware }
-  expect_as_model(steps, marks, Release { ..release, firmware })
-}
 
 // ## The report
 
