@@ -1,7 +1,9 @@
 // Controllers that run the release, and disagree with the config on what it relays for.
-import server/scenarios
+import server/scenarios { checkpoint }
 import ../messages { Firmware, Report }
-import ./fixtures { Config, check_in, empty, listing, restart_with, running, status, with_server }
+import ./fixtures {
+  Config, check_in, empty, listing, restart_with, running, status, wait_until, with_server,
+}
 
 with scenarios
 
@@ -60,6 +62,63 @@ test "a controller's lower number doesn't overrule the config's" {
   with_server(config, () => {
     update_2(config, running(version: 2, oldest_relayed: 0, route: [1]))
     expect check_in(1, 2, config.ready()) == :wait and status().lines()[1] == ""
+  })
+}
+
+test "a marked controller's word counts, until it's retired" {
+  config = Config { oldest_relayed: 1, controllers: listing([1, 2, 3], marked: [2, 3]) }
+  with_server(config, () => {
+    expect check_in(2, 1, running(version: 2, oldest_relayed: 2)) == :up_to_date
+    expect check_in(3, 1, empty([1])) == :wait
+    expect check_in(1, 1, config.ready()) == :wait and status().lines()[1] == slip_line
+
+    restart_with(Config { ..config, controllers: listing([1, 3], marked: [3]), retired: [2] })
+    started = checkpoint()
+    expect check_in(3, 2, empty([1])) == :wait and check_in(1, 2, config.ready()) == :wait
+    wait_until(started, 61)
+    expect check_in(3, 3, empty([1])) == :wait
+    expect check_in(1, 3, config.ready()) == config.approval()
+    expect status().trim_end() == """
+      Version 2: 0 of 2 controllers updated
+
+      Branch 1: held up by 1, which is restarting
+           3 on version 1 is kept back
+           1 on version 1 is restarting
+      """
+  })
+}
+
+test "a controller's word doesn't take back an approval, but stops the next one" {
+  config = Config { oldest_relayed: 1, controllers: listing([1, 2, 3], marked: [3]) }
+  with_server(config, () => {
+    expect check_in(2, 1) == config.offer() and check_in(3, 1, empty([1])) == :wait
+    expect check_in(1, 1, config.ready()) == config.approval()
+
+    expect check_in(2, 1, running(version: 2, oldest_relayed: 2), boot: 2) == :up_to_date
+    expect status().lines()[1] == slip_line
+    expect status().contains("1 on version 1 is restarting\n")
+    expect check_in(1, 2, config.ready()) == :wait
+  })
+}
+
+test "a controller's word protects one that can't boot the release, until it falls back itself" {
+  config = Config { oldest_relayed: 1, controllers: listing([1, 2, 3]) }
+  with_server(config, () => {
+    expect check_in(1, 1) == config.offer() and check_in(2, 1) == config.offer()
+    for boot in 1..=3 {
+      expect check_in(3, 1, config.ready([1]), boot: u32(boot)) == config.approval()
+    }
+
+    expect check_in(3, 1, config.ready([1]), boot: 4) == :wait
+
+    expect check_in(2, 1, running(version: 2, oldest_relayed: 2), boot: 2) == :up_to_date
+    expect check_in(1, 2, config.ready()) == :wait and status().lines()[1] == slip_line
+    expect status().lines()[3]
+      == "Branch 1: held up by 3, which can't boot the release, "
+        + "and whose version 1 the release can't relay for"
+
+    expect check_in(2, 1, boot: 3) == config.offer()
+    expect check_in(1, 3, config.ready()) == config.approval() and status().lines()[1] == ""
   })
 }
 

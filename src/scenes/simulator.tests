@@ -95,10 +95,22 @@ test "the simulator refuses a valley that makes no sense" {
     ([`{"id": 1}`, `{"id": 1}`], "twice"),
     ([`{"id": 2, "route": [1]}`], "lacks 1"),
     ([`{"id": 1, "route": [1]}`], "its own route"),
+    (
+      [`{"id": 1, "waterings": [{"starts_at": 5, "lasts": 0}]}`],
+      "a period lasts at least 1 second",
+    ),
+    ([`{"id": 1, "version": 1, "oldest_relayed": 2}`], "oldest_relayed can't be above version"),
   )
 
   with_server(Config {}, () => {
     simulator = start_simulator(controllers)
     expect simulator.wait_for_exit(1s) == 2 and simulator.stderr().contains(complaint)
+  })
+}
+
+test "the simulator refuses to lose every datagram" {
+  with_server(Config {}, () => {
+    simulator = start_simulator([`{"id": 1}`], "--loss 100")
+    expect simulator.wait_for_exit(1s) == 2 and simulator.stderr().contains("must be 0 to 99")
   })
 }

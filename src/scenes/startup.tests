@@ -56,10 +56,28 @@ test "the server won't start with a bad config" {
   expect_refused(text, complaint)
 }
 
-test "the server won't start with a short key" {
+test "the server won't start with an image of over 16 MiB" {
+  with_server(Config {}, () => {
+    send_sigterm()
+    write_config(Config { image: List.filled((16 << 20) + 1, u8('x')) })
+    ended = run_command(serve_command)
+    expect ended.exit_code == 2 and ended.stderr.contains("release.image")
+  })
+}
+
+test "the server won't start with a short key, or with none" {
   scenarios.run(main.main, autostart: false, () => {
-    ended = run_command("GROVE_KEY=olive {serve_command}")
+    ended = run_command(each("GROVE_KEY=olive {serve_command}", copy serve_command))
     expect ended.exit_code == 2 and ended.stderr.contains("GROVE_KEY")
+  })
+}
+
+test "a second server won't start on the same data, and the first goes on" {
+  config = Config { controllers: listing([1]) }
+  with_server(config, () => {
+    expect check_in(1, 1) == config.offer()
+    expect run_command("serve --listen 127.0.0.1:8091 --config grove.json").exit_code == 3
+    expect check_in(1, 2, config.ready()) == config.approval()
   })
 }
 
