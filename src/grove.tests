@@ -1,37 +1,18 @@
+import ./helpers { grove_of, now, release }
 import ./messages { Download, Firmware, Route }
 
 const old_firmware = Firmware { version: 1, oldest_relayed: 1 }
 
-// It can't relay for the old firmware.
-const release = Release {
-  firmware: Firmware { version: 2, oldest_relayed: 2 },
-  size: 1000,
-  digest: [7; 32],
-}
-
-const noon = Moment.from_seconds(1_800_000_000)
-
 fn ready(route: Route = []) -> Controller {
   image: messages.Image = :whole(release.digest)
   report = Report { firmware: old_firmware, restart_seconds: 20, route, image }
-  Controller {
-    ..Controller(Stamp { boot: 1, sequence: 1 }, report, noon),
-    in_touch_since: noon - 9h,
-  }
+  Controller { ..Controller(Stamp { boot: 1, sequence: 1 }, report, now), in_touch_since: now - 9h }
 }
 
 fn updated(route: Route = []) -> Controller {
   var controller = ready(route)
   controller.report.firmware = release.firmware
   controller
-}
-
-// The controllers are numbered from 1.
-fn grove_of(controllers: [Controller]) -> Grove {
-  var grove = Grove { release, now: noon, controllers: Map() }
-  for i, controller in controllers { grove.controllers[i + 1] = controller }
-
-  grove
 }
 
 fn Grove.approvable(self) -> List<ControllerId> {
@@ -54,7 +35,7 @@ test "a branch restarts from its far ends, and doesn't wait for another branch" 
 }
 
 test "a relay goes once its own branch is done, however far behind another branch is" {
-  busy = Controller { ..ready([3]), heard_at: noon - each(0s, 1h) }
+  busy = Controller { ..ready([3]), heard_at: now - each(0s, 1h) }
   expect grove_of([ready(), updated([1]), ready(), busy]).may_restart(1)
 }
 
@@ -108,7 +89,7 @@ test "a restart that takes no time still can't begin in a watering" {
 
 // A relay, and one behind it that last called so long ago. The release can relay for `oldest` on.
 fn with_quiet_one(ago: Duration, oldest: u32) -> Grove {
-  var grove = grove_of([ready(), Controller { ..ready([1]), heard_at: noon - ago }])
+  var grove = grove_of([ready(), Controller { ..ready([1]), heard_at: now - ago }])
   grove.release.firmware = Firmware { version: 2, oldest_relayed: oldest }
   grove
 }
@@ -125,7 +106,7 @@ test "setting the clock back makes nobody silent" {
 
 test "after the date is set back, a controller is given time by its relays, but not by itself" {
   // It's overdue, though its last outage ended in the future.
-  early = Controller { ..ready([2]), heard_at: noon - 1h, in_touch_since: noon + 1h }
+  early = Controller { ..ready([2]), heard_at: now - 1h, in_touch_since: now + 1h }
   expect grove_of([early, ready([1])]).silent().keys() == [1]
   expect grove_of([early, ready([3]), Controller { ..early, report: ready().report }])
       .silent()
@@ -136,7 +117,7 @@ test "after the date is set back, a controller is given time by its relays, but 
 test "a controller that needs a visit is named before a farther one that's busy" {
   grove = grove_of([
     ready(),
-    Controller { ..ready([1]), heard_at: noon - 1h },
+    Controller { ..ready([1]), heard_at: now - 1h },
     updated([1]),
     ready([1, 3]),
   ])
@@ -170,7 +151,7 @@ test "a record from older data keeps its failures, and its approval can still fa
   twice: List<Digest> = [release.digest, release.digest]
   expect found == Controller { ..ready(), approved: release, failures: twice, seen_behind: [9] }
 
-  booted = found.after_check_in(Stamp { boot: 2, sequence: 1 }, updated().report, noon)
+  booted = found.after_check_in(Stamp { boot: 2, sequence: 1 }, updated().report, now)
   expect not booted.has_given_up(release)
-  expect booted.after_check_in(Stamp { boot: 3, sequence: 1 }, report, noon).has_given_up(release)
+  expect booted.after_check_in(Stamp { boot: 3, sequence: 1 }, report, now).has_given_up(release)
 }

@@ -1,39 +1,7 @@
-import ./messages { Firmware, Report, Route, Stamp }
-
-const old_firmware = Firmware { version: 1, oldest_relayed: 1 }
-
-// It can relay for the old firmware.
-const release = Release {
-  firmware: Firmware { version: 2, oldest_relayed: 1 },
-  size: 1000,
-  digest: [7; 32],
-}
+import /test/office { Office, release }
+import ./messages { Firmware }
 
 const approval: Advice = :restart(release.digest, 5)
-
-// The state, with a clock and each controller's counters.
-type Office {
-  state: State = State {},
-  rollout: Rollout = Rollout { release },
-  now: Moment = Moment.from_seconds(1_800_000_000),
-  boot: u32 = 1,
-  sequence: u32 = 0,
-  is_paused: Bool = false,
-}
-
-// Checks in a controller that has verified the release.
-fn Office.hear(
-  edit self,
-  id: ControllerId,
-  route: Route = [],
-  firmware: Firmware = old_firmware,
-) -> Advice? {
-  @sequence += 1
-  image: messages.Image = :whole(@rollout.release.digest)
-  report = Report { firmware, restart_seconds: 20, route, image }
-  stamp = Stamp { boot: @boot, sequence: @sequence }
-  @state.check_in(CheckIn { id, stamp, report }, @rollout, @now, @is_paused)
-}
 
 test "after an outage, a relay waits ten minutes for the controller behind it" {
   var office = Office {}

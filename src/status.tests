@@ -1,14 +1,7 @@
 import ./grove { Controller }
+import ./helpers { grove_of, now, release }
 import ./messages { Download, Firmware, Report, Route, Stamp, Watering }
 import ./routes
-
-const release = Release {
-  firmware: Firmware { version: 2, oldest_relayed: 2 },
-  size: 5000,
-  digest: [7; 32],
-}
-
-const now = Moment.from_seconds(1_800_000_000)
 
 const verified = Report {
   firmware: Firmware { version: 1, oldest_relayed: 1 },
@@ -21,14 +14,6 @@ const updated = Report { ..verified, firmware: release.firmware }
 fn heard(report: Report, route: Route = [], ago: Duration = 0s) -> Controller {
   controller = Controller(Stamp { boot: 1, sequence: 1 }, Report { ..report, route }, now - ago)
   Controller { ..controller, in_touch_since: now - 9h }
-}
-
-// The controllers are numbered from 1.
-fn grove_of(controllers: [Controller]) -> Grove {
-  var found = Grove { release, now, controllers: Map() }
-  for i, controller in controllers { found.controllers[i + 1] = controller }
-
-  found
 }
 
 fn report_on(found: Grove) -> Text {

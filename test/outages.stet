@@ -3,22 +3,16 @@
 import error
 import random
 import unix
-import /src/messages { CheckIn, ControllerId, Firmware, Image, Release, Report, Route, Stamp }
-import /src/state { Rollout, State }
+import /src/messages { ControllerId, Route }
 import /src/status
+import ./office { Office, noon }
 
-const release = Release {
-  firmware: Firmware { version: 2, oldest_relayed: 1 },
-  size: 5120,
-  digest: [7; 32],
-}
-
-const noon = Moment.from_seconds(1_800_000_000)
+type Routes = Map<ControllerId, Route>
 
 // The grove is in layers, and each controller has a relay in every layer ahead of it.
-fn layered_routes(layers: Int, choices: Int, edit rng: random.Rng) -> Map<ControllerId, Route> {
+fn layered_routes(layers: Int, choices: Int, edit rng: random.Rng) -> Routes {
   width = 1000 / layers
-  var routes = Map<ControllerId, Route>()
+  var routes = Routes()
   for id in 1..=1000 {
     depth = min((id - 1) / width, layers - 1)
     hops: List<ControllerId> =
@@ -29,16 +23,15 @@ fn layered_routes(layers: Int, choices: Int, edit rng: random.Rng) -> Map<Contro
   routes
 }
 
-type Office { routes: Map<ControllerId, Route>, state: State = State(), sequence: u32 = 0 }
-
-fn Office.hear(edit self, ids: [ControllerId], now: Moment, image: Image = :empty) {
-  firmware = Firmware { version: 1, oldest_relayed: 1 }
-  for id in ids {
-    @sequence += 1
-    report = Report { firmware, restart_seconds: 20, route: @routes[id], image }
-    check_in = CheckIn { id, stamp: Stamp { boot: 1, sequence: @sequence }, report }
-    _ = @state.check_in(check_in, Rollout { release }, now, is_paused: false)
-  }
+fn call_in(
+  edit office: Office,
+  routes: Routes,
+  ids: [ControllerId],
+  now: Moment,
+  has_image: Bool = false,
+) {
+  office.now = now
+  for id in ids { _ = office.hear(id, routes[id], has_image: has_image) }
 }
 
 // This is the processor's time, and the best of three, since other scripts run beside this one.
@@ -53,21 +46,21 @@ fn nanoseconds_for(work: fn()) -> Int {
   least
 }
 
-fn Office.time_pages(self, now: Moment) -> Int {
+fn time_pages(office: Office, now: Moment) -> Int {
   nanoseconds_for(() => {
     for after in 0..1000 by 496 {
-      page = status.page_after(@state.grove(Rollout { release }, now), none, u16(after))
+      page = status.page_after(office.state.grove(office.rollout, now), none, u16(after))
       if page.lines.size < status.lines_per_page { panic("every page is full") }
     }
   })
 }
 
-fn Office.time_answers(self, callers: [ControllerId], now: Moment) -> Int {
+fn time_answers(before: Office, routes: Routes, callers: [ControllerId], now: Moment) -> Int {
   nanoseconds_for(() => {
-    var office = copy self
+    var office = copy before
 
     // allow(lost-edit): each try starts from the same state
-    office.hear(callers, now, :whole(release.digest))
+    call_in(edit office, routes, callers, now, has_image: true)
   })
 }
 
@@ -97,20 +90,22 @@ fn main() {
       (0, 0, 24h),
       (300, 30, 24h),
     ] {
-      var office = Office { routes }
-      office.hear(ids, noon + set_back)
-      office.hear(ids, noon)
+      var office = Office {}
+      call_in(edit office, routes, ids, noon + set_back)
+      call_in(edit office, routes, ids, noon)
       usual = copy office
-      for minutes in 3..=12 by 3 { office.hear(ids[..steady], noon + 1m * minutes) }
+      for minutes in 3..=12 by 3 {
+        call_in(edit office, routes, ids[..steady], noon + 1m * minutes)
+      }
 
       now = noon + 12m
-      office.hear(ids[steady..steady + back], now)
+      call_in(edit office, routes, ids[steady..steady + back], now)
       what = "{layers} layers, {choices} choices, {steady} steady, {back} back, date -{set_back}"
-      expect_as_fast("{what}, pages", office.time_pages(now), usual.time_pages(noon))
+      expect_as_fast("{what}, pages", time_pages(office, now), time_pages(usual, noon))
       expect_as_fast(
         "{what}, answers",
-        office.time_answers(callers, now),
-        usual.time_answers(callers, noon),
+        time_answers(office, routes, callers, now),
+        time_answers(usual, routes, callers, noon),
       )
     }
   }
