@@ -1,10 +1,10 @@
 #!/usr/bin/env python3
 """Runs the built server at its limits, with a client that's written from PROTOCOL.md alone.
 
-There are 1,000 controllers, routes of 32 relays and an image of 16 MiB. They're updated once on old
-firmware, and then start a download as sharers. Last, all but one of them are kept back.
+There are 1,000 controllers, routes of 32 relays and an image of 16 MiB. Each scenario has a server
+and data of its own, and runs even if an earlier one fails.
 """
-import hashlib, hmac, json, os, shutil, socket, struct, subprocess, time
+import hashlib, hmac, itertools, json, os, socket, struct, subprocess, sys, time, traceback
 
 PROGRAM, ADDRESS = os.environ["PROGRAM"], "127.0.0.1:" + os.environ["PORT"]
 KEY = os.environ["GROVE_KEY"] = "a key for the largest grove"
@@ -17,17 +17,12 @@ digest = hashlib.sha256(image).digest()
 with open("image.bin", "wb") as file:
     file.write(image)
 
+# A sharer's flash, when it asks for the whole image in 128 runs that overlap.
+RUNS = b"".join(struct.pack(">HH", first, 65535) for first in reversed(range(128)))
+WANTS_EVERYTHING = b"\x01" + digest + struct.pack(">HB", 0, 128) + RUNS
+EMPTY, WHOLE = b"\x00", b"\x02" + digest
 
-def connect():
-    link = socket.socket(socket.AF_INET, socket.SOCK_DGRAM)
-    link.connect(("127.0.0.1", int(os.environ["PORT"])))
-    link.settimeout(20)
-    link.setsockopt(socket.SOL_SOCKET, socket.SO_RCVBUF, 4 << 20)  # A round comes in one burst.
-    return link
-
-
-radio = connect()
-sequence = 0
+sequences = itertools.count(1)
 
 
 def write_config(trunk_allowance, other_allowance, keep=False, oldest_relayed=2, version=2):
@@ -46,51 +41,67 @@ def write_config(trunk_allowance, other_allowance, keep=False, oldest_relayed=2,
         }, file)
 
 
-def start_server():
-    command = [PROGRAM, "serve", "--listen", ADDRESS, "--config", "grove.json", "--data", "data"]
-    server = subprocess.Popen(command, stdout=subprocess.PIPE)
-    assert server.stdout.readline().startswith(b"listening")
-    return server
-
-
 def seal(body):
     return hmac.digest(KEY.encode(), body, "sha256")
-
-
-def receive():
-    datagram = radio.recv(2000)
-    assert datagram[-32:] == seal(datagram[:-32])
-    return datagram[:-32]
 
 
 def counted(layout, items):
     return bytes([len(items)]) + b"".join(struct.pack(layout, *item) for item in items)
 
 
-def check_in(controller, version=1, flash=b"\x02" + digest, kind=1, blocks=None):
-    """Returns the advice's number and its fields. Any blocks that come first go in `blocks`."""
-    global sequence
-    sequence += 1
-    sender = struct.pack(">HII", controller, 1, sequence)
-    route = counted(">H", [(hop,) for hop in TRUNK[:controller - 1]])
-    waterings = counted(">II", [(3600 * hour, 600) for hour in range(1, 9)])
-    body = bytes([kind]) + sender + struct.pack(">IIH", version, 1, 30) + route + waterings + flash
-    radio.send(body + seal(body))
-    answer = receive()
-    while blocks is not None and answer[0] != 2:
-        blocks.append((time.monotonic(), answer))
-        answer = receive()
-    assert answer[:11] == b"\x02" + sender
-    return answer[11], answer[12:]
-
-
 def status():
     return subprocess.check_output([PROGRAM, "status", "--server", ADDRESS], text=True)
 
 
-def status_across_start():
+class Server:
+    """The built program on a folder of data, and the radio that calls it."""
+
+    def __init__(self, data):
+        self.data, self.process, self.radio = data, None, None
+
+    def start(self):
+        options = ["--listen", ADDRESS, "--config", "grove.json", "--data", self.data]
+        self.process = subprocess.Popen([PROGRAM, "serve", *options], stdout=subprocess.PIPE)
+        assert self.process.stdout.readline().startswith(b"listening")
+
+        # It's a new socket, since blocks from the last start may still be waiting in the old one.
+        self.radio = socket.socket(socket.AF_INET, socket.SOCK_DGRAM)
+        self.radio.connect(("127.0.0.1", int(os.environ["PORT"])))
+        self.radio.settimeout(20)
+        self.radio.setsockopt(socket.SOL_SOCKET, socket.SO_RCVBUF, 4 << 20)  # A round is one burst.
+
+    def stop(self):
+        self.process.terminate()
+        assert self.process.wait(10) == 0
+
+    def kill(self):
+        if self.process:
+            self.process.kill()
+            self.process.wait()
+
+    def receive(self):
+        datagram = self.radio.recv(2000)
+        assert datagram[-32:] == seal(datagram[:-32])
+        return datagram[:-32]
+
+    def check_in(self, controller, version=1, flash=WHOLE, kind=1, blocks=None):
+        """Returns the advice's number and its fields. Any blocks that come first go in `blocks`."""
+        sender = struct.pack(">HII", controller, 1, next(sequences))
+        firmware = struct.pack(">IIH", version, 1, 30)
+        route = counted(">H", [(hop,) for hop in TRUNK[:controller - 1]])
+        waterings = counted(">II", [(3600 * hour, 600) for hour in range(1, 9)])
+        body = bytes([kind]) + sender + firmware + route + waterings + flash
+        self.radio.send(body + seal(body))
+        answer = self.receive()
+        while blocks is not None and answer[0] != 2:
+            blocks.append((time.monotonic(), answer))
+            answer = self.receive()
+        assert answer[:11] == b"\x02" + sender
+        return answer[11], answer[12:]
+
+
+def status_across_start(server):
     """Carries the datagrams of a status, and starts the server again halfway through."""
-    global server
     with socket.socket(socket.AF_INET, socket.SOCK_DGRAM) as between, open("report", "w+") as out:
         between.bind(("127.0.0.1", 0))
         between.settimeout(0.1)
@@ -103,11 +114,10 @@ def status_across_start():
                 continue
             count += 1
             if count == 60:
-                server.terminate()
-                assert server.wait(10) == 0
-                server = start_server()
-            radio.send(request)
-            between.sendto(radio.recv(2000), sender)
+                server.stop()
+                server.start()
+            server.radio.send(request)
+            between.sendto(server.radio.recv(2000), sender)
         assert client.returncode == 0
         out.seek(0)
         return out.read()
@@ -133,25 +143,25 @@ def rounds_in(blocks):
     return rounds
 
 
-write_config(ALLOWANCE, 100_000)
-server = start_server()
-try:
+def old_firmware_is_updated_through_a_kill(server):
+    write_config(ALLOWANCE, 100_000)
+    server.start()
     for controller in range(1, 1000):
-        assert check_in(controller) == (WAIT, b"")
+        assert server.check_in(controller) == (WAIT, b"")
 
     # The last 128 blocks take four rounds to get through controller 1.
     wanted = range(32768 - 128, 32768)
     partial = b"\x01" + digest + struct.pack(">H", wanted[0]) + counted(">H", [(n,) for n in wanted])
     asked_at = time.monotonic()
-    assert check_in(1000, flash=partial) == (DOWNLOAD, struct.pack(">III", 2, 2, len(image)) + digest)
+    offer = struct.pack(">III", 2, 2, len(image)) + digest
+    assert server.check_in(1000, flash=partial) == (DOWNLOAD, offer)
     for count, number in enumerate(wanted):
         header = b"\x03" + struct.pack(">HIHH", 1000, 2, number, 512)
-        assert receive() == header + image[number * 512:][:512]
+        assert server.receive() == header + image[number * 512:][:512]
         assert time.monotonic() - asked_at >= count // ALLOWANCE
 
     server.kill()
-    server.wait()
-    server = start_server()
+    server.start()
     report = status()
     assert "Branch 1: held up by" in report and report.count("restarts after") == len(TRUNK)
     assert "  1000 on version 1 has 32640 of 32768 blocks\n" in report
@@ -159,34 +169,40 @@ try:
     # The pause after the start lasts until the last of them has called in.
     assert report.splitlines()[1].endswith("Z, after a start of the server")
     for controller in range(1000, 0, -1):
-        assert check_in(controller) == (WAIT, b"")
+        assert server.check_in(controller) == (WAIT, b"")
 
     for controller in range(1000, 0, -1):
         if controller > 1:
-            assert check_in(min(controller - 1, TRUNK[-1])) == (WAIT, b"")
-        assert check_in(controller) == (RESTART, digest + struct.pack(">H", 5))
-        assert check_in(controller, version=2, flash=b"\x00") == (UP_TO_DATE, b"")
+            assert server.check_in(min(controller - 1, TRUNK[-1])) == (WAIT, b"")
+        assert server.check_in(controller) == (RESTART, digest + struct.pack(">H", 5))
+        assert server.check_in(controller, version=2, flash=EMPTY) == (UP_TO_DATE, b"")
 
     assert status().startswith("Version 2: 1000 of 1000 controllers updated\n\nBranch 1: updated\n")
-    assert status_across_start().startswith("Version 2: 1000 of 1000 controllers updated\n")
+
+
+def a_status_spans_a_start(server):
+    write_config(ALLOWANCE, 100_000)
+    server.start()
+    for controller in range(1, 1001):
+        assert server.check_in(controller, version=2, flash=EMPTY) == (UP_TO_DATE, b"")
+
+    assert status_across_start(server).startswith("Version 2: 1000 of 1000 controllers updated\n")
     write_config(ALLOWANCE, 100_000, version=3)
-    report = status_across_start()
+    report = status_across_start(server)
     assert report.startswith("Version 3: 0 of 1000 controllers updated\n")
     assert "is up to date" not in report
-    server.terminate()
-    assert server.wait(10) == 0
+    server.stop()
 
-    # Everyone asks for the whole image, in 128 runs that overlap.
-    shutil.rmtree("data")
+
+def sharers_all_ask_for_the_whole_image(server):
     write_config(SHARED_ALLOWANCE, SHARED_ALLOWANCE)
-    server = start_server()
-    runs = counted(">HH", [(first, 65535) for first in reversed(range(128))])
-    everything = b"\x01" + digest + struct.pack(">H", 0) + runs
+    server.start()
     blocks = []
 
     def ask_promptly(controller):
         asked_at = time.monotonic()
-        assert check_in(controller, flash=everything, kind=6, blocks=blocks)[0] == DOWNLOAD
+        advice, _ = server.check_in(controller, flash=WANTS_EVERYTHING, kind=6, blocks=blocks)
+        assert advice == DOWNLOAD
         assert time.monotonic() - asked_at < 1
 
     for controller in range(1, 1001):
@@ -210,23 +226,51 @@ try:
     assert len(sent) == len(set(sent))
     assert "unshared" not in status()
 
+
+def all_but_one_are_kept_back(server):
+    # They're marked in the middle of a download.
+    write_config(SHARED_ALLOWANCE, SHARED_ALLOWANCE)
+    server.start()
+    for controller in range(1, 1001):
+        assert server.check_in(controller, flash=WANTS_EVERYTHING, kind=6, blocks=[])[0] == DOWNLOAD
+
     # Controller 1 goes ahead without the other 999, but only if the release can relay for them.
     for oldest_relayed, advice in [(2, WAIT), (1, RESTART)]:
-        server.terminate()
-        assert server.wait(10) == 0
-        radio = connect()  # Blocks from the last server may still be waiting in the old socket.
+        server.stop()
         write_config(100_000, 100_000, keep=True, oldest_relayed=oldest_relayed)
-        server = start_server()
+        server.start()
         for controller in range(2, 1001):
-            assert check_in(controller, flash=everything, kind=6) == (WAIT, b"")
+            assert server.check_in(controller, flash=WANTS_EVERYTHING, kind=6) == (WAIT, b"")
 
         time.sleep(1.5)  # A round goes by, and a block in it would come before this answer.
-        assert check_in(1)[0] == advice
+        assert server.check_in(1)[0] == advice
         assert status().count(" on version 1 is kept back\n") == 999
 
-    assert check_in(1, version=2, flash=b"\x00") == (UP_TO_DATE, b"")
+    assert server.check_in(1, version=2, flash=EMPTY) == (UP_TO_DATE, b"")
     assert status().startswith(
         "Version 2: 1 of 1000 controllers updated\n\nBranch 1: updated, except for those kept back\n"
     )
-finally:
-    server.kill()
+
+
+def passes(scenario):
+    server = Server(data=scenario.__name__)
+    try:
+        scenario(server)
+        return True
+    except Exception:
+        traceback.print_exc()
+        return False
+    finally:
+        server.kill()
+
+
+SCENARIOS = [
+    old_firmware_is_updated_through_a_kill,
+    a_status_spans_a_start,
+    sharers_all_ask_for_the_whole_image,
+    all_but_one_are_kept_back,
+]
+
+failed = [scenario.__name__ for scenario in SCENARIOS if not passes(scenario)]
+if failed:
+    sys.exit("These failed: " + ", ".join(failed))
