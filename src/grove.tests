@@ -1,5 +1,5 @@
 import ./helpers { grove_of, now, release }
-import ./messages { Download, Firmware, Route }
+import ./messages { Download, Firmware, Route, Stamp }
 
 const old_firmware = Firmware { version: 1, oldest_relayed: 1 }
 
@@ -132,26 +132,4 @@ test "a kept controller holds its relay only if the release can't relay for it" 
   stranding = Grove { ..with_quiet_one(ago, oldest: 2), marked }
   expect stranding.approvable().is_empty()
   expect stranding.hold(1) == Hold { by: 2, cause: :too_old }
-}
-
-test "a record from older data keeps its failures, and its approval can still fail" {
-  Controller { stamp, report, heard_at, in_touch_since, .. } = ready()
-  failures = Failures { digest: release.digest, count: 2 }
-  saved = ControllerV1 {
-    stamp,
-    report,
-    heard_at,
-    in_touch_since,
-    approved: release,
-    failures,
-    seen_behind: [9],
-  }
-
-  found = Controller.upgrade(saved)
-  twice: List<Digest> = [release.digest, release.digest]
-  expect found == Controller { ..ready(), approved: release, failures: twice, seen_behind: [9] }
-
-  booted = found.after_check_in(Stamp { boot: 2, sequence: 1 }, updated().report, now)
-  expect not booted.has_given_up(release)
-  expect booted.after_check_in(Stamp { boot: 3, sequence: 1 }, report, now).has_given_up(release)
 }

@@ -1,4 +1,5 @@
-import ./grove { Controller, Grove }
+import ./controller { Controller }
+import ./grove { Grove }
 import ./messages { ControllerId, Firmware, Release, Report, Route, Stamp }
 import ./routes { Controllers }
 

@@ -7,7 +7,7 @@ must only panic explicitly
 
 part proofs/routes
 
-import ./grove { Controller }
+import ./controller { Controller }
 import ./messages { ControllerId }
 
 pub type Controllers = Map<ControllerId, Controller>

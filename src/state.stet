@@ -1,10 +1,8 @@
 // What the server remembers, and how a check-in changes it.
 import server/saved_state
 import server/store
-import ./grove {
-  Controller, Grove, approval_seconds, failed_boots, is_clear, is_ready, is_same_but_approval,
-  stays_dry,
-}
+import ./controller { Controller, failed_boots }
+import ./grove { Grove, approval_seconds, is_clear, is_ready, is_same_but_approval, stays_dry }
 import ./messages { Advice, CheckIn, ControllerId, Digest, Release, Route }
 import ./routes { Controllers, cut_off_by, is_behind }
 

@@ -1,4 +1,4 @@
-import ./grove { Controller }
+import ./controller { Controller }
 import ./helpers { grove_of, now, release }
 import ./messages { Download, Firmware, Report, Route, Stamp, Watering }
 import ./routes
