@@ -24,171 +24,6 @@ pub data Grove {
   marked: Set<ControllerId> = Set(),  // those that the operator keeps on their old firmware
 }
 
-// How far a controller has got, leaving aside the others.
-pub type Progress =
-  | downloading(blocks_held: u16)
-  | watering(until: Moment)
-  | ready
-  | restarting
-  | updated
-  | silent(since: Moment)
-  | gave_up
-  | kept_back
-
-pub fn Grove.progress(self, id: ControllerId, silent: Set<ControllerId>) -> Progress {
-  require @controllers.has(id)
-  claim if lists_silent(self, silent) { (result is :ready) == is_ready(self, id) }
-
-  controller = @controllers[id]
-  report = controller.report
-  if report.firmware.version >= @release.firmware.version { return :updated }
-  if @marked.has(id) { return :kept_back }
-  if controller.has_given_up(@release) { return :gave_up }
-  if silent.has(id) { return :silent(controller.heard_at) }
-  if controller.approved is not none { return :restarting }
-  match report.image {
-    :whole(digest) if digest == @release.digest => {
-      watering = watering_in_the_way(report) else return :ready
-      ends_in = Int(watering.starts_in) + watering.lasts
-      :watering(controller.heard_at + Duration.from_seconds(ends_in))
-    }
-    :partial(download) if download.digest == @release.digest => :downloading(download.blocks_held)
-    else => :downloading(0)
-  }
-}
-
-// Once a relay is back from an outage, those behind it get the whole time again to call in. An
-// outage of the server's own counts as one for every relay.
-//
-// This searches the whole grove, so call it once for a decision or a page, and pass its result on.
-pub fn Grove.silent(self) -> Set<ControllerId> {
-  claim lists_silent(self, result)
-
-  overdue = @ids_where(controller => @now - controller.heard_at >= silence)
-  if overdue.is_empty() { return overdue }
-
-  // One can be both overdue and just back only if the date was set back.
-  back = @ids_where(relay => @now - relay.in_touch_since < silence)
-  behind_none(@controllers, overdue, back)
-}
-
-fn Grove.ids_where(self, is_wanted: fn(Controller) -> Bool) -> Set<ControllerId> {
-  Set.of(@controllers.filter_map((id, controller) => if is_wanted(controller) { id } else { none }))
-}
-
-// A restart that's said to take no time counts as a second, or it could begin as a watering does.
-fn watering_in_the_way(report: Report) -> Watering? {
-  claim (result is none) == stays_dry(report)
-
-  back_in = Int(approval_seconds) + max(report.restart_seconds, 1)
-  watering = try report.waterings.first_where(watering => watering.starts_in < back_in)
-  prove is_watering(report, watering.starts_in)
-  watering
-}
-
-// A controller that runs the release, and can't relay for all that the config says it can.
-pub data Correction { by: ControllerId, oldest_relayed: u32 }
-
-// Returns the highest such number, with the lowest id among those that report it.
-pub fn Grove.correction(self) -> Correction? {
-  claim if result is some(Correction { by, oldest_relayed }) {
-    oldest_relayed > @release.firmware.oldest_relayed
-      and @controllers.get(by) is some(witness)
-      and witness.report.firmware.version == @release.firmware.version
-      and witness.report.firmware.oldest_relayed == oldest_relayed
-  }
-
-  claim every _, witness in @controllers {
-    if witness.report.firmware.version == @release.firmware.version {
-      witness.report.firmware.oldest_relayed
-        <= (result?.oldest_relayed else @release.firmware.oldest_relayed)
-    }
-  }
-
-  configured = @release.firmware
-  corrections = @controllers.filter_map((by, controller) => {
-    Firmware { version, oldest_relayed } = controller.report.firmware
-    is_higher = version == configured.version and oldest_relayed > configured.oldest_relayed
-    if is_higher { Correction { by, oldest_relayed } } else { none }
-  })
-
-  corrections.max_by(found => (found.oldest_relayed, -found.by))
-}
-
-// The oldest version that the release can be trusted to relay for.
-fn Grove.oldest_relayed(self) -> u32 {
-  claim result <= @release.firmware.version
-  claim every id, controller in @controllers {
-    is_too_old(self, id) == (controller.report.firmware.version < result)
-  }
-
-  @correction()?.oldest_relayed else @release.firmware.oldest_relayed
-}
-
-// Why one controller keeps another from restarting.
-pub type Cause = unheard | waiting | too_old
-pub data Hold { by: ControllerId, cause: Cause }
-
-// If several controllers hold this one up, it names one that needs a visit, or else the one
-// with the longest route.
-pub fn Grove.hold_on(self, id: ControllerId, silent: Set<ControllerId>) -> Hold? {
-  proved require lists_silent(self, silent)
-  claim (result is none) == is_clear(self, id)
-
-  // Whoever it names really is in the way, and for that reason.
-  claim if result is some(Hold { by, cause }) {
-    match cause {
-      :unheard => @unheard.has(by)
-      :waiting => holds_up(self, by, id) and is_waiting(self, by)
-      :too_old => holds_up(self, by, id) and is_too_old(self, by)
-    }
-  }
-
-  if @unheard.first() is some(by) { return Hold { by, cause: :unheard } }
-  cut_off = cut_off_by(@controllers, id)
-  oldest_relayed = @oldest_relayed()
-  holders = @controllers.filter_map((other, controller) => {
-    if other == id or not cut_off.has(other) { return none }
-    (
-      Hold { by: other, cause: try @objection(other, silent, oldest_relayed) },
-      controller.report.route.size,
-    )
-  })
-
-  (hold, _) = try holders.max_by(((found, depth)) => (found.cause is :too_old, depth))
-  hold
-}
-
-// Returns why a controller's relays can't restart yet.
-fn Grove.objection(
-  self,
-  id: ControllerId,
-  silent: Set<ControllerId>,
-  oldest_relayed: u32,
-) -> Cause? {
-  require @controllers.has(id)
-  require oldest_relayed <= @release.firmware.version
-  claim if lists_silent(self, silent) {
-    result
-      == if is_waiting(self, id) {
-        some(:waiting)
-      } else if @controllers[id].report.firmware.version < oldest_relayed {
-        some(:too_old)
-      } else {
-        none
-      }
-  }
-
-  match @progress(id, silent) {
-    :updated => none
-    :downloading(_) | :watering(_) | :ready | :restarting => :waiting
-    :silent(_) | :gave_up | :kept_back => {
-      is_relayed = oldest_relayed <= @controllers[id].report.firmware.version
-      if is_relayed { none } else { :too_old }
-    }
-  }
-}
-
 pub fn Grove.may_restart(self, id: ControllerId) -> Bool {
   // The controller has verified its whole image, and it won't be watering.
   claim if result {
@@ -236,8 +71,175 @@ pub fn Grove.may_restart(self, id: ControllerId) -> Bool {
   // It's refused for no other reason, whatever the rest of the grove is doing.
   claim result == (is_ready(self, id) and is_clear(self, id))
 
-  silent = @silent()
-  @controllers.has(id) and @progress(id, silent) is :ready and @hold_on(id, silent) is none
+  survey = Survey(self)
+  @controllers.has(id) and survey.progress(id) is :ready and survey.hold_on(id) is none
+}
+
+// ## What depends on the whole grove
+
+// A grove, with the facts that take a search of all of it. Make one for a decision or a page, and
+// ask it about as many controllers as you like.
+pub type Survey {
+  pub readonly grove: read Grove,
+  pub readonly silent: Set<ControllerId>,
+  pub readonly correction: Correction?,
+  oldest_relayed: u32,  // the oldest version that the release can be trusted to relay for
+}
+  claim lists_silent(@grove, @silent)
+  claim @oldest_relayed <= @grove.release.firmware.version
+  claim every id, controller in @grove.controllers {
+    is_too_old(@grove, id) == (controller.report.firmware.version < @oldest_relayed)
+  }
+
+pub fn Survey.new(grove: Grove) -> Survey {
+  claim identical(result.grove, grove)
+
+  correction = grove.correction()
+  oldest_relayed = correction?.oldest_relayed else grove.release.firmware.oldest_relayed
+  Survey { grove, silent: grove.silent(), correction, oldest_relayed }
+}
+
+// Once a relay is back from an outage, those behind it get the whole time again to call in. An
+// outage of the server's own counts as one for every relay.
+fn Grove.silent(self) -> Set<ControllerId> {
+  claim lists_silent(self, result)
+
+  overdue = @ids_where(controller => @now - controller.heard_at >= silence)
+  if overdue.is_empty() { return overdue }
+
+  // One can be both overdue and just back only if the date was set back.
+  back = @ids_where(relay => @now - relay.in_touch_since < silence)
+  behind_none(@controllers, overdue, back)
+}
+
+fn Grove.ids_where(self, is_wanted: fn(Controller) -> Bool) -> Set<ControllerId> {
+  Set.of(@controllers.filter_map((id, controller) => if is_wanted(controller) { id } else { none }))
+}
+
+// A controller that runs the release, and can't relay for all that the config says it can.
+pub data Correction { by: ControllerId, oldest_relayed: u32 }
+
+// Returns the highest such number, with the lowest id among those that report it.
+fn Grove.correction(self) -> Correction? {
+  claim if result is some(Correction { by, oldest_relayed }) {
+    oldest_relayed > @release.firmware.oldest_relayed
+      and @controllers.get(by) is some(witness)
+      and witness.report.firmware.version == @release.firmware.version
+      and witness.report.firmware.oldest_relayed == oldest_relayed
+  }
+
+  claim every _, witness in @controllers {
+    if witness.report.firmware.version == @release.firmware.version {
+      witness.report.firmware.oldest_relayed
+        <= (result?.oldest_relayed else @release.firmware.oldest_relayed)
+    }
+  }
+
+  configured = @release.firmware
+  corrections = @controllers.filter_map((by, controller) => {
+    Firmware { version, oldest_relayed } = controller.report.firmware
+    is_higher = version == configured.version and oldest_relayed > configured.oldest_relayed
+    if is_higher { Correction { by, oldest_relayed } } else { none }
+  })
+
+  corrections.max_by(found => (found.oldest_relayed, -found.by))
+}
+
+// ## Where one controller stands
+
+// How far a controller has got, leaving aside the others.
+pub type Progress =
+  | downloading(blocks_held: u16)
+  | watering(until: Moment)
+  | ready
+  | restarting
+  | updated
+  | silent(since: Moment)
+  | gave_up
+  | kept_back
+
+pub fn Survey.progress(self, id: ControllerId) -> Progress {
+  require @grove.controllers.has(id)
+  claim (result is :ready) == is_ready(@grove, id)
+
+  release = @grove.release
+  controller = @grove.controllers[id]
+  report = controller.report
+  if report.firmware.version >= release.firmware.version { return :updated }
+  if @grove.marked.has(id) { return :kept_back }
+  if controller.has_given_up(release) { return :gave_up }
+  if @silent.has(id) { return :silent(controller.heard_at) }
+  if controller.approved is not none { return :restarting }
+  match report.image {
+    :whole(digest) if digest == release.digest => {
+      watering = watering_in_the_way(report) else return :ready
+      ends_in = Int(watering.starts_in) + watering.lasts
+      :watering(controller.heard_at + Duration.from_seconds(ends_in))
+    }
+    :partial(download) if download.digest == release.digest => :downloading(download.blocks_held)
+    else => :downloading(0)
+  }
+}
+
+// A restart that's said to take no time counts as a second, or it could begin as a watering does.
+fn watering_in_the_way(report: Report) -> Watering? {
+  claim (result is none) == stays_dry(report)
+
+  back_in = Int(approval_seconds) + max(report.restart_seconds, 1)
+  watering = try report.waterings.first_where(watering => watering.starts_in < back_in)
+  prove is_watering(report, watering.starts_in)
+  watering
+}
+
+// Why one controller keeps another from restarting.
+pub type Cause = unheard | waiting | too_old
+pub data Hold { by: ControllerId, cause: Cause }
+
+// If several controllers hold this one up, it names one that needs a visit, or else the one
+// with the longest route.
+pub fn Survey.hold_on(self, id: ControllerId) -> Hold? {
+  claim (result is none) == is_clear(@grove, id)
+
+  // Whoever it names really is in the way, and for that reason.
+  claim if result is some(Hold { by, cause }) {
+    match cause {
+      :unheard => @grove.unheard.has(by)
+      :waiting => holds_up(@grove, by, id) and is_waiting(@grove, by)
+      :too_old => holds_up(@grove, by, id) and is_too_old(@grove, by)
+    }
+  }
+
+  if @grove.unheard.first() is some(by) { return Hold { by, cause: :unheard } }
+  cut_off = cut_off_by(@grove.controllers, id)
+  holders = @grove.controllers.filter_map((other, controller) => {
+    if other == id or not cut_off.has(other) { return none }
+    (Hold { by: other, cause: try @objection(other) }, controller.report.route.size)
+  })
+
+  (hold, _) = try holders.max_by(((found, depth)) => (found.cause is :too_old, depth))
+  hold
+}
+
+// Returns why a controller's relays can't restart yet.
+fn Survey.objection(self, id: ControllerId) -> Cause? {
+  require @grove.controllers.has(id)
+  claim result
+    == if is_waiting(@grove, id) {
+      some(:waiting)
+    } else if is_too_old(@grove, id) {
+      some(:too_old)
+    } else {
+      none
+    }
+
+  match @progress(id) {
+    :updated => none
+    :downloading(_) | :watering(_) | :ready | :restarting => :waiting
+    :silent(_) | :gave_up | :kept_back => {
+      is_relayed = @oldest_relayed <= @grove.controllers[id].report.firmware.version
+      if is_relayed { none } else { :too_old }
+    }
+  }
 }
 
 // ## The terms of the claims
@@ -303,7 +305,7 @@ pub spec fn is_waiting(grove: Grove, id: ControllerId) -> Bool {
     and failed_boots(controller, grove.release) < 3
 }
 
-pub spec fn lists_silent(grove: Grove, ids: Set<ControllerId>) -> Bool {
+spec fn lists_silent(grove: Grove, ids: Set<ControllerId>) -> Bool {
   every id, _ in grove.controllers { ids.has(id) == not is_in_touch(grove, id) }
 }
 

@@ -19,7 +19,7 @@ fn Grove.approvable(self) -> List<ControllerId> {
   @controllers.keys().filter(id => @may_restart(id))
 }
 
-fn Grove.hold(self, id: ControllerId) -> Hold? { @hold_on(id, @silent()) }
+fn Grove.hold(self, id: ControllerId) -> Hold? { Survey(self).hold_on(id) }
 
 test "a branch restarts from its far ends, and doesn't wait for another branch" {
   var grove = grove_of([ready(), ready([1]), ready([1, 2]), ready([1]), ready()])

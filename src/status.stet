@@ -1,6 +1,6 @@
 // The operator's report: how far each controller has got, and who is holding up each branch.
 import bytes { Bytes }
-import ./grove { Correction, Grove, Hold, Progress, lists_silent }
+import ./grove { Correction, Grove, Hold, Progress, Survey }
 import ./messages { ControllerId, Release, max_controllers }
 import ./pauses { Pause, Reason }
 import ./routes { way_to }
@@ -41,50 +41,49 @@ pub type PageLines = List<Line> where it.size <= lines_per_page
 
 pub fn page_after(grove: Grove, pause: Pause?, after: u16) -> Page {
   paused = pause.map(found => Paused { reason: found.reason, until: grove.now + found.left })
-  lines = lines_after(grove, after, lines_per_page)
-  Page { release: grove.release, after, lines, paused, correction: grove.correction() }
+  survey = Survey(grove)
+  lines = lines_after(survey, after, lines_per_page)
+  Page { release: grove.release, after, lines, paused, correction: survey.correction }
 }
 
 // Returns the lines of the first `count` controllers whose ids are above `after`.
-fn lines_after(grove: Grove, after: u16, count: Size) -> List<Line> {
-  silent = grove.silent()
+fn lines_after(survey: Survey, after: u16, count: Size) -> List<Line> {
   var lines = List<Line>()
   for id in Int(after) + 1..=max_controllers {
     if lines.size == count { break }
-    standing = standing_of(grove, id, silent)
-    if standing is not none or grove.unheard.has(id) { lines.push(Line { id, standing }) }
+    standing = standing_of(survey, id)
+    if standing is not none or survey.grove.unheard.has(id) { lines.push(Line { id, standing }) }
   }
 
   lines
 }
 
-fn standing_of(grove: Grove, id: ControllerId, silent: Set<ControllerId>) -> Standing? {
-  proved require lists_silent(grove, silent)
-
-  controller = try grove.controllers.get(id)
+fn standing_of(survey: Survey, id: ControllerId) -> Standing? {
+  known = survey.grove.controllers
+  controller = try known.get(id)
   report = controller.report
-  progress = grove.progress(id, silent)
+  progress = survey.progress(id)
   is_settled = progress is :updated | :restarting | :kept_back
   would_share = report.shares and progress is :downloading(_)
   Standing {
     branch: report.route.first() else id,
-    relays: way_to(grove.controllers, id).size - 1,
+    relays: way_to(known, id).size - 1,
     version: report.firmware.version,
     progress,
-    hold: if is_settled { none } else { grove.hold_on(id, silent) },
-    dead_relay: if progress is :silent(_) { dead_relay_of(grove, id, silent) } else { none },
-    unshared_by: if would_share { lowest_non_sharer(grove.controllers, id) } else { none },
+    hold: if is_settled { none } else { survey.hold_on(id) },
+    dead_relay: if progress is :silent(_) { dead_relay_of(survey, id) } else { none },
+    unshared_by: if would_share { lowest_non_sharer(known, id) } else { none },
   }
 }
 
 // A dead relay silences all behind it, so this goes toward the office for as long as relays are
 // silent. It passes over retired ones, which have no record.
-fn dead_relay_of(grove: Grove, id: ControllerId, silent: Set<ControllerId>) -> DeadRelay? {
-  known = grove.controllers
+fn dead_relay_of(survey: Survey, id: ControllerId) -> DeadRelay? {
+  known = survey.grove.controllers
   var nearest = id, passed = Set<ControllerId>()
   while passed.add(nearest) {
     relay = known[nearest].report.route.last_where(hop => known.has(hop)) else break
-    if not silent.has(relay) { break }
+    if not survey.silent.has(relay) { break }
     nearest = relay
   }
 

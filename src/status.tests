@@ -17,7 +17,8 @@ fn heard(report: Report, route: Route = [], ago: Duration = 0s) -> Controller {
 }
 
 fn report_on(found: Grove) -> Text {
-  render(release, none, found.correction(), lines_after(found, 0, 99)).trim_end()
+  survey = Survey(found)
+  render(found.release, none, survey.correction, lines_after(survey, 0, 99)).trim_end()
 }
 
 test "each branch names the controller that's holding it up" {
@@ -191,11 +192,10 @@ test "the highest number above the config's is given, with the lowest id that re
   found.release.firmware.oldest_relayed = 0
   found.unheard = [9]
   found.controllers.swap_remove(2)  // This puts 4 before 3.
-  expect render(found.release, none, found.correction(), lines_after(found, 0, 9)).lines()[1..3]
-    == [
-      "Controller 3 runs the release and relays only from version 2, but the config says 0",
-      "Controller 9 has never called in",
-    ]
+  expect report_on(found).lines()[1..3] == [
+    "Controller 3 runs the release and relays only from version 2, but the config says 0",
+    "Controller 9 has never called in",
+  ]
 }
 
 test "an empty grove has only a heading" {
@@ -204,9 +204,9 @@ test "an empty grove has only a heading" {
 
 test "lines come a few at a time" {
   found = Grove { ..grove_of([heard(verified), heard(verified)]), unheard: [1000] }
-  expect lines_after(found, 0, 1).map(line => line.id) == [1]
-  expect lines_after(found, 1, 9).map(line => line.id) == [2, 1000]
-  expect lines_after(found, each(1000, 65535), 9).is_empty()
+  expect lines_after(Survey(found), 0, 1).map(line => line.id) == [1]
+  expect lines_after(Survey(found), 1, 9).map(line => line.id) == [2, 1000]
+  expect lines_after(Survey(found), each(1000, 65535), 9).is_empty()
 }
 
 // ## Any grove
@@ -259,7 +259,7 @@ test "no relay is listed before one behind it, or blamed while it only waits for
     }
 
     if holder is some(id) {
-      expect sketches[id - 1].is_silent or found.hold_on(id, found.silent()) is none
+      expect sketches[id - 1].is_silent or Survey(found).hold_on(id) is none
     }
   }
 }
@@ -276,7 +276,7 @@ test "a silence is blamed on the controller where it begins" (sketches: [Sketch;
     if sketches[id - 1].stage is :updated {
       expect sketches[id - 1].is_silent
       expect routes.cut_off_by(found.controllers, id)
-        .any(other => found.progress(other, found.silent()) is :silent(_))
+        .any(other => Survey(found).progress(other) is :silent(_))
     }
   }
 }
