@@ -71,5 +71,5 @@ take both kinds. With its seal, a shared block has up to 1,064 bytes.
 
 ## Status (kinds 4 and 5)
 These are between the `status` command and the server, and controllers needn't know them. Kind 4 has
-a u16, and asks for the controllers whose ids are above it. Kind 5 is the `Page` of src/status.stet,
-in Stet's own binary format.
+a u16, and asks for the controllers whose ids are above it. Kind 5 is the `Page` of
+src/status_page.stet, in Stet's own binary format.

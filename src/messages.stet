@@ -1,5 +1,5 @@
 // What controllers and the server say to each other. PROTOCOL.md gives the meaning of each field.
-import ./status { Page }
+import ./status_page { Page }
 
 pub const max_controllers = 1_000
 pub const max_hops = 32

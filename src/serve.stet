@@ -13,7 +13,7 @@ import ./pauses { Pauses }
 import ./routes { Controllers }
 import ./sharing { can_share }
 import ./state { State, database }
-import ./status
+import ./status_page
 import ./wanted { Wanted, nothing }
 
 const max_requests_at_once = 256
@@ -231,7 +231,7 @@ fn Server.send_status(self, to: net.Peer, after: u16) {
 
   pause = Pausing.in_force(Clock.monotonic(), none)
   grove = database.state().grove(@config.rollout, Clock.now())
-  @send(to, :status_page(status.page_after(grove, pause, after)))
+  @send(to, :status_page(status_page.page_after(grove, pause, after)))
 }
 
 // A datagram that can't be sent is as if it were lost, which the protocol allows for.

@@ -4,7 +4,8 @@ import net
 import tasks
 import ./link { Key }
 import ./messages { Release }
-import ./status { Line, Page, lines_per_page }
+import ./status_page { Page, lines_per_page }
+import ./status_text
 
 const max_attempts = 5
 const reply_timeout = 1s
@@ -12,25 +13,23 @@ const reply_timeout = 1s
 // It starts over if the server is started with another release meanwhile.
 pub fn fetch_report(socket: net.Socket, key: Key) -> Text {
   // A report speaks of one release only.
-  claim before status.render(release, _, _, shown) {
-    every line in shown { is_line_of(line, release) }
+  claim before status_text.render(shown) {
+    shown.last() is some(last) and every page in shown { is_page_of(page, last.release) }
   }
 
-  var lines = List<Line>(), of_release: Release? = none
+  var pages = List<Page>()
   loop {
-    invariant every line in lines { of_release is some(release) and is_line_of(line, release) }
+    invariant every page in pages { is_page_of(page, pages[0].release) }
 
-    page = fetch_page(socket, key, u16(lines.last()?.id else 0))
-    if not lines.is_empty() and page.release != of_release {
-      lines.clear()
+    page = fetch_page(socket, key, u16(pages.last()?.lines.last()?.id else 0))
+    if pages.first() is some(first) and page.release != first.release {
+      pages.clear()
       continue
     }
 
-    of_release = page.release
-    lines.extend(page.lines)
-    if page.lines.size < lines_per_page {
-      return status.render(page.release, page.paused, page.correction, lines)
-    }
+    is_last = page.lines.size < lines_per_page
+    pages.push(page)
+    if is_last { return status_text.render(pages) }
   }
 }
 
@@ -52,7 +51,7 @@ fn receive_page(socket: net.Socket, key: Key, after: u16) -> Page? {
   }
 }
 
-// It came in a page that had this release.
-spec fn is_line_of(line: Line, release: Release) -> Bool {
-  any fetch_page returned page { page.release == release and page.lines.has(line) }
+// It came from the server, with this release.
+spec fn is_page_of(page: Page, release: Release) -> Bool {
+  page.release == release and any fetch_page returned fetched { fetched == page }
 }

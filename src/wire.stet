@@ -8,7 +8,7 @@ import ./messages {
   CheckIn, ControllerId, Firmware, Message, Recipients, Report, Route, Run, Runs, SharedBlock,
   Stamp, Watering, Waterings,
 }
-import ./status { Page }
+import ./status_page { Page }
 
 data Malformed {}
 

@@ -146,13 +146,13 @@ test "a message reads back, but not with a byte more or less" (message: Message)
 }
 
 test "the largest page fits in a datagram with its seal" {
-  standing = status.Standing {
+  standing = status_page.Standing {
     branch: 1000,
     relays: 999,
     version: u32.max_value(),
     progress: each(:watering(Moment.from_seconds(9_999_999_999) + 1us), :downloading(65535)),
     hold: grove.Hold { by: 1000, cause: :too_old },
-    dead_relay: status.DeadRelay { id: 1000, since: Moment.from_seconds(9_999_999_999) + 1us },
+    dead_relay: status_page.DeadRelay { id: 1000, since: Moment.from_seconds(9_999_999_999) + 1us },
     unshared_by: 1000,
   }
 
@@ -160,8 +160,8 @@ test "the largest page fits in a datagram with its seal" {
   page = Page {
     release: Release { firmware, size: messages.max_image_size, digest: [255; 32] },
     after: 1000,
-    lines: List.filled(status.lines_per_page, status.Line { id: 1000, standing }),
-    paused: status.Paused {
+    lines: List.filled(status_page.lines_per_page, status_page.Line { id: 1000, standing }),
+    paused: status_page.Paused {
       reason: :unsaved_check_in,
       until: Moment.from_seconds(9_999_999_999) + 1us,
     },

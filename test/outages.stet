@@ -4,7 +4,7 @@ import error
 import random
 import unix
 import /src/messages { ControllerId, Route }
-import /src/status
+import /src/status_page
 import ./office { Office, noon }
 
 type Routes = Map<ControllerId, Route>
@@ -49,8 +49,8 @@ fn nanoseconds_for(work: fn()) -> Int {
 fn time_pages(office: Office, now: Moment) -> Int {
   nanoseconds_for(() => {
     for after in 0..1000 by 496 {
-      page = status.page_after(office.state.grove(office.rollout, now), none, u16(after))
-      if page.lines.size < status.lines_per_page { panic("every page is full") }
+      page = status_page.page_after(office.state.grove(office.rollout, now), none, u16(after))
+      if page.lines.size < status_page.lines_per_page { panic("every page is full") }
     }
   })
 }

@@ -1,6 +1,6 @@
 // The `status` command, which fetches the report a page at a time.
 import server/scenarios { run_command, write_bytes }
-import ../status as pages { lines_per_page }
+import ../status_page { lines_per_page }
 import ./fixtures {
   Config, check_in, empty, exchange, gateway, image_of, key, listing, restart_with, running, sealed,
   status, status_command, with_server,

@@ -1,7 +1,9 @@
 import ./controller { Controller }
+import ./grove { Grove, Survey }
 import ./helpers { grove_of, now, release }
 import ./messages { Download, Firmware, Report, Route, Stamp, Watering }
 import ./routes
+import ./status_page { page_after }
 
 const verified = Report {
   firmware: Firmware { version: 1, oldest_relayed: 1 },
@@ -16,9 +18,10 @@ fn heard(report: Report, route: Route = [], ago: Duration = 0s) -> Controller {
   Controller { ..controller, in_touch_since: now - 9h }
 }
 
+// Every grove here fits in two pages.
 fn report_on(found: Grove) -> Text {
-  survey = Survey(found)
-  render(found.release, none, survey.correction, lines_after(survey, 0, 99)).trim_end()
+  first = page_after(found, none, 0)
+  render([first, page_after(found, none, u16(first.lines.last()?.id else 0))]).trim_end()
 }
 
 test "each branch names the controller that's holding it up" {
@@ -200,13 +203,6 @@ test "the highest number above the config's is given, with the lowest id that re
 
 test "an empty grove has only a heading" {
   expect report_on(grove_of([])) == "Version 2: 0 of 0 controllers updated"
-}
-
-test "lines come a few at a time" {
-  found = Grove { ..grove_of([heard(verified), heard(verified)]), unheard: [1000] }
-  expect lines_after(Survey(found), 0, 1).map(line => line.id) == [1]
-  expect lines_after(Survey(found), 1, 9).map(line => line.id) == [2, 1000]
-  expect lines_after(Survey(found), each(1000, 65535), 9).is_empty()
 }
 
 // ## Any grove
