@@ -2,11 +2,11 @@
 import bitset { BitSet }
 import sha256
 import ./allowance { Grant }
+import ./backlog { Backlog, nothing }
 import ./messages {
   Block, ControllerId, Firmware, ImageSize, Message, Release, Report, Run, SharedBlock, block_size,
   covers,
 }
-import ./wanted { Wanted, nothing }
 
 pub type Build { pub readonly release: Release, bytes: List<u8> } where bytes.size == release.size
   claim @release.digest == sha256.sha256(@bytes)
@@ -18,7 +18,7 @@ pub fn Build.of(firmware: Firmware, take bytes: List<u8>) -> Build? {
 }
 
 // Returns the blocks of this build that a controller is asking for, in a check-in that came `now`.
-pub fn Build.wanted_by(self, report: Report, now: MonotonicTime) -> Wanted {
+pub fn Build.backlog_of(self, report: Report, now: MonotonicTime) -> Backlog {
   claim every number: u16 { result.has(number) == asks_for(report, @release, number) }
   claim every number: u16 {
     if result.has(number) {
@@ -32,7 +32,7 @@ pub fn Build.wanted_by(self, report: Report, now: MonotonicTime) -> Wanted {
     return :runs(blocks_in(download.runs, @release.block_count()), now)
   }
 
-  :listed(download.wanted.filter(number => number < @release.block_count()))
+  :listed(download.list.filter(number => number < @release.block_count()))
 }
 
 // Going through the runs in order visits each block once, however much they overlap.
@@ -73,7 +73,7 @@ fn blocks_in(runs: [Run], block_count: Int) -> BitSet {
 spec fn asks_for(report: Report, release: Release, number: u16) -> Bool {
   report.image is :partial(download)
     and download.digest == release.digest
-    and (if report.shares { covers(download.runs, number) } else { download.wanted.has(number) })
+    and (if report.shares { covers(download.runs, number) } else { download.list.has(number) })
     and Int(number) * 512 < release.size
 }
 

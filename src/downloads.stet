@@ -5,12 +5,12 @@
 must only panic explicitly
 
 import ./allowance { Allowances, Grant, Hop, Round, is_full, load }
+import ./backlog { Backlog, nothing }
 import ./messages { ControllerId, Recipients, Stamp, is_ascending, max_controllers, max_recipients }
 import ./routes { Controllers }
-import ./sharing { can_share, sharers_among }
-import ./wanted { Wanted, nothing }
+import ./sharing { can_share, sharing_addresses }
 
-type Request { stamp: Stamp, wanted: Wanted, last_turn: Int }
+type Request { stamp: Stamp, backlog: Backlog, last_turn: Int }
 
 pub type Queue { requests: Map<ControllerId, Request> = Map(), turns_taken: Int = 0 }
 
@@ -21,12 +21,12 @@ pub fn Queue.new() -> Queue {
 }
 
 // Replaces what a controller asked for before. Asking again doesn't change its place in line.
-pub fn Queue.ask(edit self, id: ControllerId, stamp: Stamp, take wanted: Wanted) {
+pub fn Queue.ask(edit self, id: ControllerId, stamp: Stamp, take backlog: Backlog) {
   spec is_latest = if (old @requests).get(id) is some(earlier) { earlier.stamp < stamp }
   claim every due: Due {
     owed(self, due)
       == if is_latest and due.to == id {
-        Int((old wanted).has(due.block))
+        Int((old backlog).has(due.block))
       } else {
         owed(old self, due)
       }
@@ -38,7 +38,7 @@ pub fn Queue.ask(edit self, id: ControllerId, stamp: Stamp, take wanted: Wanted)
     last_turn = earlier.last_turn
   }
 
-  @requests[id] = Request { stamp, wanted, last_turn }
+  @requests[id] = Request { stamp, backlog, last_turn }
 }
 
 // These controllers get no more blocks until they ask again. They keep their places in line.
@@ -53,7 +53,7 @@ pub fn Queue.drop_requests(edit self, ids: Set<ControllerId>) {
         == if ids.has(due.to) and not _rest.has(due.to) { 0 } else { owed(old self, due) }
     }
 
-    if edit @requests.get(id) is some(request) { request.wanted = nothing }
+    if edit @requests.get(id) is some(request) { request.backlog = nothing }
   }
 }
 
@@ -63,17 +63,18 @@ pub fn Queue.drop_lapsed(edit self, now: MonotonicTime) {
   }
 
   lapsed =
-    @requests.filter_map((id, request) => if request.wanted.has_lapsed(now) { id } else { none })
+    @requests.filter_map((id, request) => if request.backlog.has_lapsed(now) { id } else { none })
   @drop_requests(Set.of(lapsed))
 }
 
 // Shares out one round. Controllers take turns at one block each, until each has all that it asked
-// for or a hop on its way is full. `addresses` has where each last called from.
-pub fn Queue.share<A: Equal + Plain>(
+// for or a hop on its way is full. `addresses` has where each last called from. Addresses are
+// only compared, so they can be of any type, and tests needn't make a socket's.
+pub fn Queue.share<Address: Equal + Plain>(
   edit self,
   known: Controllers,
   allowances: Allowances,
-  addresses: Map<ControllerId, A>,
+  addresses: Map<ControllerId, Address>,
 ) -> List<Grant> {
   claim every hop: Hop { load(known, result, hop) <= allowances.of_hop(hop) }
 
@@ -96,7 +97,7 @@ pub fn Queue.share<A: Equal + Plain>(
 
   var line = @line(known)
   var round = Round(known, allowances, line)
-  sharers = sharers_among(line, known, addresses)
+  addresses_by_id = sharing_addresses(line, known, addresses)  // none unless it can share
   while not line.is_empty() {
     // Each block that was owed is either granted or still owed, and no other is granted.
     invariant every due: Due {
@@ -104,7 +105,7 @@ pub fn Queue.share<A: Equal + Plain>(
     }
 
     invariant every id: ControllerId { line.has(id) or is_done(self, round, id) }
-    invariant are_in_company(sharers, round.grants)
+    invariant are_in_company(addresses_by_id, round.grants)
 
     var served = List<ControllerId>()
     for at, id in line {
@@ -112,7 +113,7 @@ pub fn Queue.share<A: Equal + Plain>(
         served.has(each) or line[at..].has(each) or is_done(self, round, each)
       }
 
-      if @take_turn(id, sharers, edit round) { served.push(id) }
+      if @take_turn(id, addresses_by_id, edit round) { served.push(id) }
     }
 
     line = served
@@ -127,18 +128,18 @@ fn Queue.line(self, known: Controllers) -> List<ControllerId> {
   claim every due: Due { owed(self, due) == 0 or result.has(due.to) }
 
   @requests
-    .filter_map((id, request) => if request.wanted.next() is none { none } else { id })
+    .filter_map((id, request) => if request.backlog.next() is none { none } else { id })
     .sorted_by(id => (@requests[id].last_turn, -(known.get(id)?.report.route.size else 0)))
 }
 
 // Returns whether the controller got a block. Those that join its copy keep their places in line.
-fn Queue.take_turn<A: Equal + Plain>(
+fn Queue.take_turn<Address: Equal + Plain>(
   edit self,
   id: ControllerId,
-  sharers: [A?],
+  addresses_by_id: [Address?],
   edit round: Round,
 ) -> Bool {
-  require sharers.size == max_controllers + 1
+  require addresses_by_id.size == max_controllers + 1
   claim identical(round.known, (old round).known)
   claim identical(round.allowances, (old round).allowances)
   claim every due: Due {
@@ -146,16 +147,19 @@ fn Queue.take_turn<A: Equal + Plain>(
       == granted((old round).grants, due) + owed(old self, due)
   }
 
-  claim if are_in_company(sharers, (old round).grants) { are_in_company(sharers, round.grants) }
+  claim if are_in_company(addresses_by_id, (old round).grants) {
+    are_in_company(addresses_by_id, round.grants)
+  }
+
   claim result or is_done(self, round, id)
   claim every other: ControllerId {
     if is_done(old self, old round, other) { is_done(self, round, other) }
   }
 
   request = @requests.get(id) else panic("everyone in line has a request")
-  block = request.wanted.next() else return false
+  block = request.backlog.next() else return false
   if not round.has_room(id) { return false }
-  grant = Grant { to: @recipients(id, block, sharers, round), block }
+  grant = Grant { to: @recipients(id, block, addresses_by_id, round), block }
   @settle(grant)
   round.add(grant)
   @turns_taken += 1
@@ -165,38 +169,38 @@ fn Queue.take_turn<A: Equal + Plain>(
 
 // Returns the controller whose turn it is, and those that join its copy. That copy isn't counted
 // yet, so the hops that it passes anyway still have room, and only the others can keep one out.
-fn Queue.recipients<A: Equal + Plain>(
+fn Queue.recipients<Address: Equal + Plain>(
   self,
   id: ControllerId,
   block: u16,
-  sharers: [A?],
+  addresses_by_id: [Address?],
   round: Round,
 ) -> Recipients {
-  require sharers.size == max_controllers + 1
+  require addresses_by_id.size == max_controllers + 1
   claim result.has(id)
   claim every other in result {
-    other == id or may_join(self, id, other, block, sharers, round)
+    other == id or may_join(self, id, other, block, addresses_by_id, round)
   }
 
   // One that may join is left out only if the copy is full of lower ids.
   claim every other: ControllerId {
-    if may_join(self, id, other, block, sharers, round) and not result.has(other) {
+    if may_join(self, id, other, block, addresses_by_id, round) and not result.has(other) {
       result.size == 255 and every each in result { each == id or each < other }
     }
   }
 
-  address = sharers[id] else return [id]
+  address = addresses_by_id[id] else return [id]
   var ids = List<ControllerId>(), places = max_recipients - 1
   for other in 1..max_controllers + 1 {
     invariant 0 <= places and ids.size + places == max_recipients - Int(other <= id)
     invariant ids.has(id) == (id < other) and is_ascending(ids)
     invariant every each in ids {
-      each < other and (each == id or may_join(self, id, each, block, sharers, round))
+      each < other and (each == id or may_join(self, id, each, block, addresses_by_id, round))
     }
 
     invariant every passed: ControllerId {
       if passed < other
-          and may_join(self, id, passed, block, sharers, round)
+          and may_join(self, id, passed, block, addresses_by_id, round)
           and not ids.has(passed) {
         places == 0 and every each in ids { each == id or each < passed }
       }
@@ -205,7 +209,7 @@ fn Queue.recipients<A: Equal + Plain>(
     if other == id {
       ids.push(id)
     } else if places > 0
-        and sharers[other] == address
+        and addresses_by_id[other] == address
         and @wants(other, block)
         and round.has_room(other) {
       ids.push(other)
@@ -217,7 +221,7 @@ fn Queue.recipients<A: Equal + Plain>(
 }
 
 fn Queue.wants(self, id: ControllerId, block: u16) -> Bool {
-  @requests.get(id) is some(request) and request.wanted.has(block)
+  @requests.get(id) is some(request) and request.backlog.has(block)
 }
 
 fn Queue.settle(edit self, grant: Grant) {
@@ -227,7 +231,7 @@ fn Queue.settle(edit self, grant: Grant) {
   }
 
   for id in grant.to {
-    if edit @requests.get(id) is some(request) { request.wanted.remove(grant.block) }
+    if edit @requests.get(id) is some(request) { request.backlog.remove(grant.block) }
   }
 }
 
@@ -243,43 +247,46 @@ spec fn granted(grants: [Grant], due: Due) -> Int {
 // How many times that block is still to be sent to that controller.
 spec fn owed(queue: Queue, due: Due) -> Int {
   request = queue.requests.get(due.to) else return 0
-  Int(request.wanted.has(due.block))
+  Int(request.backlog.has(due.block))
 }
 
-spec fn may_join<A: Equal + Plain>(
+spec fn may_join<Address: Equal + Plain>(
   queue: Queue,
   id: ControllerId,
   other: ControllerId,
   block: u16,
-  sharers: [A?],
+  addresses_by_id: [Address?],
   round: Round,
 ) -> Bool {
-  are_together(sharers, id, other)
+  are_together(addresses_by_id, id, other)
     and owed(queue, Due { to: other, block }) == 1
     and not is_full(round.known, round.allowances, round.grants, other)
 }
 
 // Both can share, and they have one address.
-spec fn are_together<A: Equal + Plain>(
-  sharers: [A?],
+spec fn are_together<Address: Equal + Plain>(
+  addresses_by_id: [Address?],
   id: ControllerId,
   other: ControllerId,
 ) -> Bool {
-  sharers.get(id) is some(some(address))
-    and sharers.get(other) is some(some(same))
+  addresses_by_id.get(id) is some(some(address))
+    and addresses_by_id.get(other) is some(some(same))
     and same == address
 }
 
-spec fn are_in_company<A: Equal + Plain>(sharers: [A?], grants: [Grant]) -> Bool {
+spec fn are_in_company<Address: Equal + Plain>(
+  addresses_by_id: [Address?],
+  grants: [Grant],
+) -> Bool {
   every grant in grants {
-    grant.to.size == 1 or every id in grant.to { are_together(sharers, grant.to[0], id) }
+    grant.to.size == 1 or every id in grant.to { are_together(addresses_by_id, grant.to[0], id) }
   }
 }
 
 // It asked by runs, a minute ago or more.
 spec fn is_stale(queue: Queue, id: ControllerId, now: MonotonicTime) -> Bool {
   queue.requests.get(id) is some(request)
-    and request.wanted.asked_at() is some(at)
+    and request.backlog.asked_at() is some(at)
     and now - at >= 60s
 }
 

@@ -4,7 +4,7 @@ import ./helpers { at_routes }
 const first = Stamp { boot: 1, sequence: 1 }
 const second = Stamp { boot: 1, sequence: 2 }
 
-fn blocks(count: u16) -> Wanted { :listed(List.filled_by(count, i => u16(i))) }
+fn blocks(count: u16) -> Backlog { :listed(List.filled_by(count, i => u16(i))) }
 
 fn limited(hop: allowance.Hop, to: allowance.Allowance) -> Allowances {
   Allowances { usual: 100, exceptions: Map.of_pairs([(hop, to)]) }
@@ -218,7 +218,7 @@ test "rounds agree with a plain model, in groves that mix old firmware and new" 
       known[id].report.shares = shares
       addresses[id] = address
       stamp.sequence += 1
-      in_runs: Wanted = :runs(BitSet.of(numbers.map(number => number)), started + model.now)
+      in_runs: Backlog = :runs(BitSet.of(numbers.map(number => number)), started + model.now)
       queue.ask(id, stamp, if shares { in_runs } else { :listed(numbers) })
 
       model.controllers[id] = Modeled {

@@ -64,7 +64,7 @@ test "only the release's whole image will do" {
   controller.report.image = each(
     :empty,
     :whole([8; 32]),
-    :partial(Download { digest: release.digest, blocks_held: 2, wanted: [] }),
+    :partial(Download { digest: release.digest, blocks_held: 2, list: [] }),
   )
   expect not grove_of([controller]).may_restart(1)
 }

@@ -1,10 +1,11 @@
 // What controllers and the server say to each other. PROTOCOL.md gives the meaning of each field.
+import server/store
 import ./status_page { Page }
 
 pub const max_controllers = 1_000
 pub const max_hops = 32
 pub const max_waterings = 8
-pub const max_wanted_blocks = 128
+pub const max_listed_blocks = 128
 pub const max_runs = 128
 pub const max_recipients = 255
 pub const block_size = 512
@@ -29,7 +30,7 @@ pub data Release { firmware: Firmware, size: ImageSize, digest: Digest }
 
 pub fn Release.block_count(self) -> Int { @size.ceil_div(block_size) }
 
-pub type WantedBlocks = List<u16> where it.size <= max_wanted_blocks
+pub type BlockList = List<u16> where it.size <= max_listed_blocks
 
 // Blocks in a row. It may go past the end of the image, and past the highest u16.
 pub data Run { first: u16, count: u16 } where count >= 1
@@ -42,9 +43,11 @@ pub spec fn covers(runs: [Run], number: Int) -> Bool {
   any run in runs { run.first <= number < Int(run.first) + run.count }
 }
 
-// `digest` names the image, as the server offered it. A sharer asks by `runs`, and any other
-// controller by `wanted`.
-pub data Download { digest: Digest, blocks_held: u16, wanted: WantedBlocks, runs: Runs = [] }
+// `digest` names the image, as the server offered it. A sharer asks for blocks by `runs`, and any
+// other controller by `list`, so one of them is always empty. They're two fields, and not two
+// cases, because this is saved with each check-in, and data from before sharing has only the list.
+pub data Download { digest: Digest, blocks_held: u16, list: BlockList, runs: Runs = [] }
+pub Download is store.Row { list as "wanted" }  // the name that it's saved under
 
 // What's in a controller's spare flash. The digest of a `whole` image is the one that the
 // controller computed from that flash.
@@ -74,7 +77,7 @@ pub data CheckIn { id: ControllerId, stamp: Stamp, report: Report }
 
 fn asks_as_its_kind_does(report: Report) -> Bool {
   :partial(download) = report.image else return true
-  if report.shares { download.wanted.is_empty() } else { download.runs.is_empty() }
+  if report.shares { download.list.is_empty() } else { download.runs.is_empty() }
 }
 
 pub type Advice =

@@ -4,6 +4,7 @@ import tasks
 import server/rules
 import server/saved_state
 import ./allowance { Allowances, Grant, Hop, load }
+import ./backlog { Backlog, nothing }
 import ./build { delivers }
 import ./config { Config }
 import ./downloads { Queue }
@@ -14,7 +15,6 @@ import ./routes { Controllers }
 import ./sharing { can_share }
 import ./state { State, database }
 import ./status_page
-import ./wanted { Wanted, nothing }
 
 const max_requests_at_once = 256
 const round_gap = 1s
@@ -24,9 +24,9 @@ type Dispatcher { queue: Queue = Queue(), addresses: Map<ControllerId, net.Peer>
 
 shared port Deliveries = Dispatcher { ask, drop_requests, next_round }
 
-fn Dispatcher.ask(edit self, sender: net.Peer, check_in: CheckIn, take wanted: Wanted) {
+fn Dispatcher.ask(edit self, sender: net.Peer, check_in: CheckIn, take backlog: Backlog) {
   @addresses[check_in.id] = sender
-  @queue.ask(check_in.id, check_in.stamp, wanted)
+  @queue.ask(check_in.id, check_in.stamp, backlog)
 }
 
 fn Dispatcher.drop_requests(edit self, ids: Set<ControllerId>) { @queue.drop_requests(ids) }
@@ -212,13 +212,13 @@ fn Server.handle_check_in(self, sender: net.Peer, check_in: CheckIn) {
   }
 
   if advice is :restart(_, _) { Log.line("controller {check_in.id} may restart") }
-  wanted = if advice is :download(_) {
-    @config.build.wanted_by(check_in.report, arrived_at)
+  backlog = if advice is :download(_) {
+    @config.build.backlog_of(check_in.report, arrived_at)
   } else {
     nothing
   }
 
-  if advice is not :outdated(_) { Deliveries.ask(sender, check_in, wanted) }
+  if advice is not :outdated(_) { Deliveries.ask(sender, check_in, backlog) }
   @send(sender, :answer(Answer { id: check_in.id, stamp: check_in.stamp, advice }))
 }
 

@@ -20,26 +20,27 @@ fn called_as_sharer(known: Controllers, id: ControllerId) -> Bool {
   known.get(id)?.report.shares == true
 }
 
-// Returns a list that's indexed by id, with the address of each of `ids` that can share.
-pub fn sharers_among<A: Equal + Plain>(
+// Returns a list that's indexed by id, with the address of each of `ids` that can share. It isn't a
+// Map, since a round looks at every id for each copy. Addresses can be of any type.
+pub fn sharing_addresses<Address: Equal + Plain>(
   ids: [ControllerId],
   known: Controllers,
-  addresses: Map<ControllerId, A>,
-) -> List<A?> {
+  addresses: Map<ControllerId, Address>,
+) -> List<Address?> {
   claim result.size == max_controllers + 1
   claim every id: ControllerId {
     result[id] == if ids.has(id) and can_share(known, id) { addresses.get(id) } else { none }
   }
 
-  var sharers = List<A?>.filled(max_controllers + 1, none)
+  var addresses_by_id = List<Address?>.filled(max_controllers + 1, none)
   for id in ids {
     // Its own record is looked at first, so that old firmware costs no search of its relays.
     if called_as_sharer(known, id) and lowest_non_sharer(known, id) is none {
-      sharers[id] = addresses.get(id)
+      addresses_by_id[id] = addresses.get(id)
     }
   }
 
-  sharers
+  addresses_by_id
 }
 
 // ## The terms of the claims

@@ -25,7 +25,7 @@ fn report_on(found: Grove) -> Text {
 }
 
 test "each branch names the controller that's holding it up" {
-  partial = Download { digest: release.digest, blocks_held: 4, wanted: [] }
+  partial = Download { digest: release.digest, blocks_held: 4, list: [] }
   found = grove_of([
     heard(verified),
     heard(Report { ..verified, image: :partial(partial) }, [1]),
@@ -80,7 +80,7 @@ test "the report follows a relay's move, though the one behind it still gives th
 }
 
 test "a downloading sharer that can't share has the lowest relay in its way on its own line" {
-  partial = Download { digest: release.digest, blocks_held: 4, wanted: [] }
+  partial = Download { digest: release.digest, blocks_held: 4, list: [] }
   sharer = Report { ..verified, image: :partial(partial), shares: true }
   found = grove_of([
     heard(updated, [2]),

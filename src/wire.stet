@@ -4,9 +4,9 @@ must only panic explicitly
 import bytes
 import cursor { Cursor }
 import ./messages {
-  Block, BlockBytes, Digest, Download, Image, ImageSize, Release, WantedBlocks, Advice, Answer,
-  CheckIn, ControllerId, Firmware, Message, Recipients, Report, Route, Run, Runs, SharedBlock,
-  Stamp, Watering, Waterings,
+  Advice, Answer, Block, BlockBytes, BlockList, CheckIn, ControllerId, Digest, Download, Firmware,
+  Image, ImageSize, Message, Recipients, Release, Report, Route, Run, Runs, SharedBlock, Stamp,
+  Watering, Waterings,
 }
 import ./status_page { Page }
 
@@ -101,8 +101,8 @@ fn put_image(edit out: List<u8>, image: Image, shares: Bool) {
           out.put_be16(run.count)
         }
       } else {
-        out.push(u8(download.wanted.size))
-        for number in download.wanted { out.put_be16(number) }
+        out.push(u8(download.list.size))
+        for number in download.list { out.put_be16(number) }
       }
     }
     :whole(digest) => {
@@ -144,10 +144,10 @@ fn read_image(edit input: Cursor, shares: Bool) -> Image {
       blocks_held = input.be16()
       if shares {
         runs = Runs.of(read_list(edit input, read_run)) else fail Malformed {}
-        :partial(Download { digest, blocks_held, wanted: [], runs })
+        :partial(Download { digest, blocks_held, list: [], runs })
       } else {
-        wanted = WantedBlocks.of(read_list(edit input, Cursor.be16)) else fail Malformed {}
-        :partial(Download { digest, blocks_held, wanted })
+        list = BlockList.of(read_list(edit input, Cursor.be16)) else fail Malformed {}
+        :partial(Download { digest, blocks_held, list })
       }
     }
     2 => :whole(read_digest(edit input))

@@ -74,7 +74,7 @@ test "each kind of image is laid out as documented" {
   (image, fields): (Image, List<u8>) = each(
     (:whole(digest), concat([[2], digest])),
     (
-      :partial(Download { digest, blocks_held: 258, wanted: [3, 256] }),
+      :partial(Download { digest, blocks_held: 258, list: [3, 256] }),
       concat([[1], digest, [1, 2], [2, 0, 3, 1, 0]]),
     ),
   )
@@ -93,7 +93,7 @@ test "a sharer's check-in is laid out as documented" {
   runs: Runs = [Run { first: 8, count: 65535 }, Run { first: 256, count: 1 }]
   expect decode(encoded) is some(:check_in(check_in))
     and check_in.report.shares
-    and check_in.report.image == :partial(Download { digest, blocks_held: 258, wanted: [], runs })
+    and check_in.report.image == :partial(Download { digest, blocks_held: 258, list: [], runs })
     and encode(:check_in(check_in)) == encoded
   expect decode_with(0, 6) is some(:check_in(empty)) and empty.report.shares
 }

@@ -111,7 +111,7 @@ pub fn empty(route: Route = []) -> Report {
 }
 
 pub fn Config.asking(self, wanted: [u16], route: Route = [], blocks_held: u16 = 0) -> Report {
-  download = Download { digest: @release().digest, blocks_held, wanted }
+  download = Download { digest: @release().digest, blocks_held, list: wanted }
   Report { ..empty(route), image: :partial(download) }
 }
 
@@ -120,7 +120,7 @@ pub fn Config.sharer(self, runs: [(u16, u16)], route: Route = []) -> Report {
   download = Download {
     digest: @release().digest,
     blocks_held: 0,
-    wanted: [],
+    list: [],
     runs: runs.map(((first, count)) => Run { first, count }),
   }
 

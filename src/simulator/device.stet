@@ -79,7 +79,7 @@ pub fn Device.advance(edit self, now: Duration) -> CheckIn? {
 }
 
 fn blocks_asked_for(download: Download) -> Set<u16> {
-  var blocks = Set.of(download.wanted)
+  var blocks = Set.of(download.list)
   for run in download.runs {
     for number in run.first..run.first + run.count { blocks.add(number) }
   }

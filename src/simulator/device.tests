@@ -27,7 +27,7 @@ test "after a power cut, it asks only for the blocks that it lacks" {
   expect device.advance(5s) is none
   check_in = device.call(11s)
   expect check_in.stamp == Stamp { boot: 2, sequence: 1 }
-  expect check_in.report.image is :partial(download) and download.wanted == [0, 2]
+  expect check_in.report.image is :partial(download) and download.list == [0, 2]
 }
 
 test "a sharer asks for all that it lacks, and calls again once that has come" {

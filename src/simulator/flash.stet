@@ -1,7 +1,7 @@
 // A simulated controller's spare flash, which keeps its blocks through a restart or a power cut.
 import sha256
 import ../messages {
-  Block, Digest, Download, Image, Release, Run, Runs, covers, max_runs, max_wanted_blocks,
+  Block, Digest, Download, Image, Release, Run, Runs, covers, max_listed_blocks, max_runs,
 }
 
 pub type Flash {
@@ -29,14 +29,14 @@ pub fn Flash.image(self, shares: Bool) -> Image {
   // A download goes on from the blocks that it has: it asks for none that it holds, and for as many
   // of the others as a check-in can list.
   claim if result is :partial(download) {
-    every number in download.wanted { not @blocks.has(number) }
+    every number in download.list { not @blocks.has(number) }
   }
 
   claim if result is :partial(download) { lacks_all(self, download.runs) }
   claim if result is :partial(download) and shares { asks_for_the_rest(self, download.runs) }
   claim if result is :partial(download) and not shares {
-    download.wanted.size == 128 or every number in 0..@release.block_count() {
-      @blocks.has(u16(number)) or download.wanted.has(u16(number))
+    download.list.size == 128 or every number in 0..@release.block_count() {
+      @blocks.has(u16(number)) or download.list.has(u16(number))
     }
   }
 
@@ -44,16 +44,16 @@ pub fn Flash.image(self, shares: Bool) -> Image {
   digest = @release.digest
   blocks_held = u16(@blocks.size)
   if shares {
-    return :partial(Download { digest, blocks_held, wanted: [], runs: @lowest_gaps() })
+    return :partial(Download { digest, blocks_held, list: [], runs: @lowest_gaps() })
   }
 
-  var wanted = List<u16>()
+  var list = List<u16>()
   for number in 0..u16(@release.block_count()) {
-    if wanted.size == max_wanted_blocks { break }
-    if not @blocks.has(number) { wanted.push(number) }
+    if list.size == max_listed_blocks { break }
+    if not @blocks.has(number) { list.push(number) }
   }
 
-  :partial(Download { digest, blocks_held, wanted })
+  :partial(Download { digest, blocks_held, list })
 }
 
 fn Flash.lowest_gaps(self) -> Runs {

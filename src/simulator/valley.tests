@@ -122,7 +122,7 @@ type Office { build: Build, rollout: Rollout, state: State = State(), queue: Que
 fn Office.answer(edit self, check_in: CheckIn, now: Duration) -> Message? {
   CheckIn { id, stamp, report } = check_in
   advice = try @state.check_in(check_in, @rollout, Moment.epoch() + now, is_paused: false)
-  @queue.ask(id, stamp, @build.wanted_by(report, Clock.monotonic()))
+  @queue.ask(id, stamp, @build.backlog_of(report, Clock.monotonic()))
   :answer(Answer { id, stamp, advice })
 }
 

@@ -7,11 +7,11 @@ import bitset { BitSet }
 const life_of_runs = 60s
 
 // The time is monotonic, so that setting the date neither ends runs nor prolongs them.
-pub type Wanted = listed(List<u16>) | runs(blocks: BitSet, asked_at: MonotonicTime)
+pub type Backlog = listed(List<u16>) | runs(blocks: BitSet, asked_at: MonotonicTime)
 
-pub const nothing: Wanted = :listed([])
+pub const nothing: Backlog = :listed([])
 
-pub fn Wanted.has(self, block: u16) -> Bool {
+pub fn Backlog.has(self, block: u16) -> Bool {
   match self {
     :listed(blocks) => blocks.has(block)
     :runs(blocks, _) => blocks.has(block)
@@ -19,7 +19,7 @@ pub fn Wanted.has(self, block: u16) -> Bool {
 }
 
 // A list is served in its own order, and runs from their lowest block.
-pub fn Wanted.next(self) -> u16? {
+pub fn Backlog.next(self) -> u16? {
   claim if result is some(block) {
     @has(block)
   } else {
@@ -38,7 +38,7 @@ pub fn Wanted.next(self) -> u16? {
   }
 }
 
-pub fn Wanted.remove(edit self, block: u16) {
+pub fn Backlog.remove(edit self, block: u16) {
   claim every other: u16 { @has(other) == (other != block and (old self).has(other)) }
   claim @asked_at() == (old self).asked_at()
 
@@ -48,13 +48,13 @@ pub fn Wanted.remove(edit self, block: u16) {
   }
 }
 
-pub fn Wanted.has_lapsed(self, now: MonotonicTime) -> Bool {
+pub fn Backlog.has_lapsed(self, now: MonotonicTime) -> Bool {
   claim result == (@asked_at() is some(at) and now - at >= 60s)
 
   self is :runs(_, asked_at) and now - asked_at >= life_of_runs
 }
 
 // A list has no time, since it never lapses.
-pub spec fn Wanted.asked_at(self) -> MonotonicTime? {
+pub spec fn Backlog.asked_at(self) -> MonotonicTime? {
   if self is :runs(_, at) { at } else { none }
 }
