@@ -192,34 +192,53 @@ fn Server.handle_check_in(self, sender: net.Peer, check_in: CheckIn) {
   // This comes first, so that a move stops blocks even if the disk is slow or full.
   Deliveries.drop_requests(database.state().moved_by(check_in))
 
-  rollout = @config.rollout
   arrived_at = Clock.monotonic()
+  decided = @decide_and_save(check_in, arrived_at) else return
+  if decided is :outdated(_) { return @answer(sender, check_in, decided) }
+
+  Pausing.note_saved(check_in.id)
+  advice = if decided is :restart(_, _) { confirm_approval(check_in.id, decided) } else { decided }
+  Deliveries.ask(sender, check_in, @blocks_to_queue(check_in, advice, arrived_at))
+  @answer(sender, check_in, advice)
+}
+
+// Returns none for a second copy of a check-in, or if it can't be saved, which begins a pause.
+fn Server.decide_and_save(self, check_in: CheckIn, arrived_at: MonotonicTime) -> Advice? {
+  rollout = @config.rollout
   is_paused = Pausing.in_force(arrived_at, check_in.id) is not none
-  saved = database.change(
+  database.change(
     rules.no_caller(),
     (state, tx) => state.check_in(check_in, rollout, tx.now, is_paused),
   ) catch e {
     Pausing.note_unsaved(Clock.monotonic())
-    return Log.line("can't save a check-in from controller {check_in.id}: {e}")
+    Log.line("can't save a check-in from controller {check_in.id}: {e}")
+    none
   }
+}
 
-  var advice = saved else return
-  if advice is not :outdated(_) { Pausing.note_saved(check_in.id) }
+// Another check-in may have failed, and so begun a pause, while this one was being saved.
+fn confirm_approval(id: ControllerId, approval: Advice) -> Advice {
+  if Pausing.in_force(Clock.monotonic(), none) is not none { return :wait }
+  Log.line("controller {id} may restart")
+  approval
+}
 
-  // Another check-in may have failed while this one was being saved.
-  if advice is :restart(_, _) and Pausing.in_force(Clock.monotonic(), none) is not none {
-    advice = :wait
-  }
-
-  if advice is :restart(_, _) { Log.line("controller {check_in.id} may restart") }
-  backlog = if advice is :download(_) {
+// Any answer but an offer takes back the blocks that were still to come.
+fn Server.blocks_to_queue(
+  self,
+  check_in: CheckIn,
+  advice: Advice,
+  arrived_at: MonotonicTime,
+) -> Backlog {
+  if advice is :download(_) {
     @config.build.backlog_of(check_in.report, arrived_at)
   } else {
     nothing
   }
+}
 
-  if advice is not :outdated(_) { Deliveries.ask(sender, check_in, backlog) }
-  @send(sender, :answer(Answer { id: check_in.id, stamp: check_in.stamp, advice }))
+fn Server.answer(self, to: net.Peer, check_in: CheckIn, advice: Advice) {
+  @send(to, :answer(Answer { id: check_in.id, stamp: check_in.stamp, advice }))
 }
 
 spec fn is_sent_as(decided: Advice?, sent: Advice) -> Bool {
