@@ -141,14 +141,14 @@ pub spec fn is_behind(known: Controllers, id: ControllerId, relay: ControllerId)
 
   claim if known_relays(known, id).has(relay) { result }
 
-  // The prover only tries a chain that something mentions, so this names the one that settles it.
-  spec direct = Chain { links: 1 }
-  prove if known_relays(known, id).has(relay) { leads_to(known, id, relay, direct.links) }
+  // The prover only tries a length that something mentions, so this names the one that settles it.
+  prove if known_relays(known, id).has(relay) { leads_to(known, id, relay, 1) }
 
   any chain: Chain { leads_to(known, id, relay, chain.links) }
 }
 
-// A length has a type of its own so that a proof can point to one, among all the Ints in sight.
+// An `any` over Int covers only 64 bits, but a spec record's Int has no limit. So a proof can
+// always make a chain one link longer.
 spec data Chain { links: Int }
 
 spec fn leads_to(known: Controllers, id: ControllerId, relay: ControllerId, links: Int) -> Bool {
