@@ -25,51 +25,31 @@ pub data Grove {
 }
 
 pub fn Grove.may_restart(self, id: ControllerId) -> Bool {
-  // The controller has verified its whole image, and it won't be watering.
+  // This is the whole rule, so a restart is refused for no other reason.
+  claim result == (is_ready(self, id) and is_clear(self, id))
+
+  // That claim covers the next two. This one is here to catch a slip in `is_ready`: the image is
+  // verified, no watering is in the way, the operator hasn't marked it, and it's never a downgrade,
+  // which could leave it too old for its own relays.
   claim if result {
     @controllers.get(id) is some(controller)
       and controller.report.image == :whole(@release.digest)
       and stays_dry(controller.report)
+      and not @marked.has(id)
+      and controller.report.firmware.version < @release.firmware.version
   }
 
-  // It's never a downgrade, which could leave it too old for its own relays.
+  // This one is here to catch a slip in `is_clear`: nobody is unaccounted for, and each controller
+  // behind this one isn't waiting, and can be relayed for by the config's word and by the others'.
   claim if result {
-    @controllers[id].report.firmware.version < @release.firmware.version
-  }
-
-  // The operator hasn't marked it.
-  claim if result { not @marked.has(id) }
-
-  // No controller is unaccounted for.
-  claim if result { @unheard.is_empty() }
-
-  // The new firmware can relay for everything behind it.
-  claim if result {
-    every other, behind in @controllers {
+    @unheard.is_empty() and every other, behind in @controllers {
       if other != id and is_behind(@controllers, other, id) {
-        @release.firmware.oldest_relayed <= behind.report.firmware.version
+        not is_waiting(self, other)
+          and @release.firmware.oldest_relayed <= behind.report.firmware.version
+          and not is_said_to_strand(self, behind.report.firmware.version)
       }
     }
   }
-
-  // No controller that runs that firmware has said otherwise.
-  claim if result {
-    every other, behind in @controllers {
-      if other != id and is_behind(@controllers, other, id) {
-        not is_said_to_strand(self, behind.report.firmware.version)
-      }
-    }
-  }
-
-  // Nothing behind it is still waiting for the update.
-  claim if result {
-    every other, _ in @controllers {
-      if other != id and is_behind(@controllers, other, id) { not is_waiting(self, other) }
-    }
-  }
-
-  // It's refused for no other reason, whatever the rest of the grove is doing.
-  claim result == (is_ready(self, id) and is_clear(self, id))
 
   survey = Survey(self)
   @controllers.has(id) and survey.progress(id) is :ready and survey.hold_on(id) is none

@@ -47,90 +47,7 @@ pub fn State.check_in(
   now: Moment,
   is_paused: Bool,
 ) -> Advice? {
-  // A restart is approved only for a verified image, clear of every watering, and is recorded.
-  claim if result is some(:restart(digest, within_seconds)) {
-    digest == rollout.release.digest
-      and check_in.report.image == :whole(digest)
-      and within_seconds == 5
-      and stays_dry(check_in.report)
-      and @controllers.row(check_in.id)?.approved == rollout.release
-  }
-
-  // No other image is ever offered.
-  claim if result is some(:download(offered)) { offered == rollout.release }
-
-  // During a pause, one that needs the update and has the whole image is told to wait.
-  claim if is_paused { result is not some(:restart(_, _)) }
-  claim if is_paused
-      and is_news(old self, check_in)
-      and check_in.report.firmware.version < rollout.release.firmware.version
-      and check_in.report.image == :whole(rollout.release.digest) {
-    result == :wait
-  }
-
-  // A marked controller is never told to download or restart. It waits until it runs the release.
-  claim if rollout.marked.has(check_in.id) { result is not some(:download(_) | :restart(_, _)) }
-  claim if rollout.marked.has(check_in.id) and is_news(old self, check_in) {
-    is_old = check_in.report.firmware.version < rollout.release.firmware.version
-    result == if is_old { :wait } else { :up_to_date }
-  }
-
-  // It's never a downgrade, or a fourth try at an image that won't boot.
-  claim if result is some(:restart(_, _)) {
-    @controllers.row(check_in.id) is some(caller) and needs(check_in.id, caller, rollout)
-  }
-
-  // The release can relay for every controller whose route passes through this one.
-  claim if result is some(:restart(_, _)) {
-    every id: ControllerId {
-      if @controllers.row(id) is some(other)
-          and other.report.route.has(check_in.id)
-          and id != check_in.id {
-        rollout.release.firmware.oldest_relayed <= other.report.firmware.version
-      }
-    }
-  }
-
-  // So can every controller that already runs it, by its own word.
-  claim if result is some(:restart(_, _)) {
-    every id: ControllerId {
-      if @controllers.row(id) is some(witness)
-          and witness.report.firmware.version == rollout.release.firmware.version {
-        has_none_below(self, check_in.id, witness.report.firmware.oldest_relayed)
-      }
-    }
-  }
-
-  // Every listed controller, and every relay that isn't retired, has said where it is.
-  claim if result is some(:restart(_, _)) { has_heard_all(self, rollout) }
-
-  // No controller that names it as a relay, and is calling in for its update, is left without it.
-  claim if result is some(:restart(_, _)) { has_none_waiting(self, check_in.id, rollout, now) }
-
-  // Nor is any that's behind it through a chain of routes left waiting, or too old.
-  claim if @grove(rollout, now) returns after {
-    if result is some(:restart(_, _)) { is_clear(after, check_in.id) }
-  }
-
-  // A controller that's ready, and that nothing holds up, is told to restart.
-  claim if @grove(rollout, now) returns after {
-    if is_news(old self, check_in)
-        and not is_paused
-        and needs(check_in.id, after.controllers[check_in.id], rollout)
-        and check_in.report.image == :whole(rollout.release.digest)
-        and stays_dry(check_in.report)
-        and is_clear(after, check_in.id) {
-      result == :restart(rollout.release.digest, 5)
-    }
-  }
-
-  // One that lacks any of the image is offered the same release again, so its download goes on.
-  claim if is_news(old self, check_in)
-      and @controllers.row(check_in.id) is some(caller)
-      and needs(check_in.id, caller, rollout)
-      and check_in.report.image != :whole(rollout.release.digest) {
-    result == :download(rollout.release)
-  }
+  // ### What's remembered
 
   // A new check-in is recorded and answered. A late one changes nothing.
   claim if is_news(old self, check_in) {
@@ -151,6 +68,78 @@ pub fn State.check_in(
   // Nothing else is learned about the others, and nothing is forgotten.
   claim every other: ControllerId {
     other == check_in.id or only_follows_route(old self, self, other, check_in.report.route)
+  }
+
+  // ### Downloads
+
+  // One that lacks any of the image is offered the same release again, so its download goes on.
+  claim if is_news(old self, check_in)
+      and @controllers.row(check_in.id) is some(caller)
+      and needs(check_in.id, caller, rollout)
+      and check_in.report.image != :whole(rollout.release.digest) {
+    result == :download(rollout.release)
+  }
+
+  // No other image is ever offered.
+  claim if result is some(:download(offered)) { offered == rollout.release }
+
+  // ### Restarts
+
+  // A restart is approved only for a verified image, clear of every watering, and is recorded. It's
+  // never a downgrade, or a fourth try at an image that won't boot.
+  claim if result is some(:restart(digest, within_seconds)) {
+    digest == rollout.release.digest
+      and check_in.report.image == :whole(digest)
+      and within_seconds == 5
+      and stays_dry(check_in.report)
+      and @controllers.row(check_in.id) is some(caller)
+      and caller.approved == rollout.release
+      and needs(check_in.id, caller, rollout)
+  }
+
+  // Everyone has called in, and no controller behind this one is left waiting, or too old.
+  claim if @grove(rollout, now) returns after {
+    if result is some(:restart(_, _)) { is_clear(after, check_in.id) }
+  }
+
+  // That claim covers this one, which is here to catch a slip in `is_clear` or `is_behind`. It uses
+  // neither, and looks only at the saved rows of those that name this controller as a relay.
+  claim if result is some(:restart(_, _)) {
+    has_heard_all(self, rollout)
+      and has_none_waiting(self, check_in.id, rollout, now)
+      and has_none_stranded(self, check_in.id, rollout.release)
+  }
+
+  // A controller that's ready, and that nothing holds up, is told to restart.
+  claim if @grove(rollout, now) returns after {
+    if is_news(old self, check_in)
+        and not is_paused
+        and needs(check_in.id, after.controllers[check_in.id], rollout)
+        and check_in.report.image == :whole(rollout.release.digest)
+        and stays_dry(check_in.report)
+        and is_clear(after, check_in.id) {
+      result == :restart(rollout.release.digest, 5)
+    }
+  }
+
+  // ### Pauses
+
+  // Nobody is approved, and one that needs the update and has the whole image is told to wait.
+  claim if is_paused { result is not some(:restart(_, _)) }
+  claim if is_paused
+      and is_news(old self, check_in)
+      and check_in.report.firmware.version < rollout.release.firmware.version
+      and check_in.report.image == :whole(rollout.release.digest) {
+    result == :wait
+  }
+
+  // ### Marks
+
+  // A marked controller is never told to download or restart. It waits until it runs the release.
+  claim if rollout.marked.has(check_in.id) { result is not some(:download(_) | :restart(_, _)) }
+  claim if rollout.marked.has(check_in.id) and is_news(old self, check_in) {
+    is_old = check_in.report.firmware.version < rollout.release.firmware.version
+    result == if is_old { :wait } else { :up_to_date }
   }
 
   CheckIn { id, stamp, report } = check_in
@@ -203,7 +192,9 @@ fn State.try_approve(edit self, id: ControllerId, rollout: Rollout, now: Moment)
     if result { is_clear(after, id) }
   }
 
+  // These are for `check_in`'s claim about the saved rows.
   claim if result { has_none_waiting(self, id, rollout, now) }
+  claim if result { has_none_stranded(self, id, rollout.release) }
 
   // It records the approval, and changes nothing else.
   claim if not result { identical(self, old self) }
@@ -215,6 +206,9 @@ fn State.try_approve(edit self, id: ControllerId, rollout: Rollout, now: Moment)
 
   found = @grove(rollout, now)
   if not found.may_restart(id) { return false }
+
+  // The search for this is much shorter before the approval has changed a row.
+  prove has_none_stranded(self, id, rollout.release)
   is_recorded = @controllers.update(id, controller => { controller.approved = rollout.release })
   proof {
     if @grove(rollout, now) returns after { grove.approval_changes_no_hold(found, after, id) }
@@ -395,6 +389,17 @@ spec fn has_none_waiting(state: State, relay: ControllerId, rollout: Rollout, no
   every id: ControllerId {
     if state.controllers.row(id) is some(other) and id != relay and other.report.route.has(relay) {
       now - other.heard_at >= 10m or not needs(id, other, rollout)
+    }
+  }
+}
+
+// The release can relay for all that name this relay, by the config's word and by that of each
+// controller that runs the release.
+spec fn has_none_stranded(state: State, relay: ControllerId, release: Release) -> Bool {
+  has_none_below(state, relay, release.firmware.oldest_relayed) and every id: ControllerId {
+    if state.controllers.row(id) is some(witness)
+        and witness.report.firmware.version == release.firmware.version {
+      has_none_below(state, relay, witness.report.firmware.oldest_relayed)
     }
   }
 }

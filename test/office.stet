@@ -38,5 +38,7 @@ pub fn Office.hear(
   image: Image = if has_image { :whole(@rollout.release.digest) } else { :empty }
   report = Report { firmware, restart_seconds: 20, route, image }
   stamp = Stamp { boot: @boot, sequence: @sequence }
+
+  // allow(slow-guard): a test that puts a controller on its own route should fail
   @state.check_in(CheckIn { id, stamp, report }, @rollout, @now, @is_paused)
 }
