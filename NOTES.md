@@ -69,6 +69,11 @@
   of that check-in doesn't renew them.
 
 ### The report
+- Its heading is followed by any line about a pause, which gives the one that ends later, and then
+  by any about `oldest_relayed`, which gives the lowest id that reports the highest number.
+- A branch in which only kept controllers are left is "updated, except for those kept back".
+- "Unshared because of" gives the lowest id among the relays that a downloading sharer is behind and
+  that aren't sharers, even one that's retired or has never called in.
 - If a branch is held up by a silent controller whose relay is silent too, the report names the
   relay where the silence begins, even one that's up to date or kept back.
 - If a branch is held up by a kept controller that the release can't relay for, the heading names
@@ -78,6 +83,10 @@
   version, image or configured `oldest_relayed` changes meanwhile, `status` starts over.
 
 ### The simulator
+- `shares` covers both a controller's old firmware and its new. `--loss` is drawn separately for
+  each controller that a shared block names.
+- It ends once each controller has an "up to date" answer that still counts. One stops counting when
+  that controller takes any other answer, or when any of them is offered a new release.
 - An offer's release is new unless it's that of the last offer that any controller took. It's also
   new if one below its version has since been told "up to date". An answer that's lost, or that a
   controller ignores, changes nothing.
